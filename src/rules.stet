@@ -1,0 +1,78 @@
+// A reconstruction: one complete guess at how the game was played.
+
+import ./throws { Throws }
+
+// The squares that one player's pieces travel, in order. Number the board as you like. A square
+// that's on two routes is shared, and a route may come to a square more than once. The finish is
+// one step beyond the last square.
+pub data Route { squares: List<Int> }
+
+// What a throw is worth.
+pub data Score {
+  // How far it moves a piece.
+  steps: Size,
+  // Whether it can bring on a waiting piece.
+  can_enter: Bool,
+  // Whether the same player has the next turn, even after a pass.
+  throws_again: Bool,
+}
+
+// Where a piece enters: as far along as the throw is worth, or always on the first square.
+pub type Entry = by_throw | first_square
+
+pub data Entering {
+  at: Entry,
+  // Whether a player has to bring on every waiting piece before moving any other.
+  comes_first: Bool,
+}
+
+// What becomes of a throw that's more than a piece needs to finish: it can't be used, it finishes
+// the piece anyway, or the piece goes back by the steps that are left over.
+pub type Finishing = exact | overshoot | bounce
+
+pub data Rules {
+  // One for each player, in the order of play.
+  routes: List<Route>,
+  // How many pieces each player has.
+  pieces: Size,
+  // One for each number of marks that can show, from none to all.
+  scores: List<Score>,
+  entering: Entering,
+  finishing: Finishing,
+}
+
+// Why rules, or the throws given with them, can't be played.
+pub type BadSetup =
+  | no_routes
+  // This player's route has no squares.
+  | empty_route(Size)
+  | no_pieces
+  | no_scores
+  // There has to be one score more than there are sticks.
+  | scores_dont_fit_sticks
+  // A stick has to be able to land either way up.
+  | bad_stick_odds
+  // The throw recorded for this turn shows more marks than the rules have a score for.
+  | unscored_throw(Size)
+
+pub fn Rules.check(self, throws: Throws) fails BadSetup {
+  if @routes.is_empty() { fail :no_routes }
+  if @routes.find_where(route => route.squares.is_empty()) is some(player) {
+    fail :empty_route(player)
+  }
+
+  if @pieces == 0 { fail :no_pieces }
+  if @scores.is_empty() { fail :no_scores }
+
+  match throws {
+    :seeded(seeded) => {
+      if @scores.size != seeded.sticks.count + 1 { fail :scores_dont_fit_sticks }
+      if not 0 < seeded.sticks.marked_per_thousand < 1000 { fail :bad_stick_odds }
+    }
+    :recorded(record) => {
+      if record.find_where(marks => marks >= @scores.size) is some(turn) {
+        fail :unscored_throw(turn)
+      }
+    }
+  }
+}

@@ -1,0 +1,22 @@
+// Rules and throws that the tests share.
+
+import ./rules { Entering, Route, Rules, Score }
+import ./throws { Seeded, Sticks, Throws }
+
+pub fn plain_score(steps: Size) -> Score { Score { steps, can_enter: true, throws_again: false } }
+
+// Two players with two pieces each race along the same six squares, and each mark is a step.
+pub fn track() -> Rules {
+  route = Route { squares: [10, 11, 12, 13, 14, 15] }
+  Rules {
+    routes: [route, route],
+    pieces: 2,
+    scores: List.filled_by(5, marks => plain_score(marks)),
+    entering: Entering { at: :by_throw, comes_first: false },
+    finishing: :exact,
+  }
+}
+
+pub fn fair_throws(seed: Int) -> Throws {
+  :seeded(Seeded { sticks: Sticks { count: 4, marked_per_thousand: 500 }, seed })
+}
