@@ -1,5 +1,6 @@
 // Rules and throws that the tests share.
 
+import ./position { Place, Position, Side }
 import ./rules { Entering, Route, Rules, Score }
 import ./throws { Seeded, Sticks, Throws }
 
@@ -19,4 +20,13 @@ pub fn track() -> Rules {
 
 pub fn fair_throws(seed: Int) -> Throws {
   :seeded(Seeded { sticks: Sticks { count: 4, marked_per_thousand: 500 }, seed })
+}
+
+// Puts each player's pieces at the given steps of their route, with the first player to throw.
+pub fn position_of(rules: Rules, steps: [List<Int>]) -> Position {
+  sides = List.filled_by(steps.size, player => {
+    Side { pieces: steps[player].map(step => Place.at_step(rules.routes[player], step)) }
+  })
+
+  Position { sides, player: 0, turn: 0 }
 }

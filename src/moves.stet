@@ -1,0 +1,65 @@
+// How a throw can move a piece, and what that does to the board.
+
+import ./position { Place, Position }
+import ./rules { Route, Rules, Score }
+
+// A move of one piece. A player's pieces are alike, so it only says where the piece comes from.
+pub data Advance { from: Place, to: Place }
+
+// Lists the ways that a player can use a throw, from the foremost piece to the hindmost. Pieces at
+// the same place give one move between them, since picking among those is no real choice.
+pub fn advances(rules: Rules, position: Position, player: Size, score: Score) -> List<Advance> {
+  route = rules.routes[player]
+  var places = List<Place>()
+  for place in position.sides[player].pieces { places.push_unique(place) }
+  places.sort_by(place => -place.step_on(route))
+  places.filter_map(from => advance_from(rules, position, player, score, from))
+}
+
+fn advance_from(
+  rules: Rules,
+  position: Position,
+  player: Size,
+  score: Score,
+  from: Place,
+) -> Advance? {
+  steps = try steps_allowed(rules, position.sides[player].pieces, score, from)
+  to = try destination(rules, rules.routes[player], from, steps)
+  Advance { from, to }
+}
+
+// Returns how far a throw carries the piece at `from`, or none if that piece can't use it.
+fn steps_allowed(rules: Rules, pieces: [Place], score: Score, from: Place) -> Size? {
+  match from {
+    :waiting if not score.can_enter => none
+    :waiting => if rules.entering.at is :first_square { 1 } else { score.steps }
+    :on_board(_) if rules.entering.comes_first and pieces.has(:waiting) => none
+    :on_board(_) => score.steps
+    :finished => none
+  }
+}
+
+fn destination(rules: Rules, route: Route, from: Place, steps: Size) -> Place? {
+  start = from.step_on(route)
+  finish = route.squares.size
+  var end = start + steps
+  if end > finish {
+    end = match rules.finishing {
+      :exact => return none
+      :overshoot => finish
+      :bounce => finish - (end - finish)
+    }
+  }
+
+  // A piece can't bounce off the board. Nor can it end where it began, which would be a pass that
+  // the rules hadn't allowed.
+  if end < 0 or end == start { return none }
+  Place.at_step(route, end)
+}
+
+// Makes one of the moves that `advances` lists for the player whose turn it is.
+pub fn make_advance(edit position: Position, advance: Advance) {
+  edit pieces = position.sides[position.player].pieces
+  piece = pieces.find(advance.from) else panic("a listed move starts where a piece is")
+  pieces[piece] = advance.to
+}

@@ -1,0 +1,84 @@
+import ./rules { Finishing }
+import ./samples { plain_score, position_of, track }
+
+const waiting = -1
+const finished = 6
+
+// Lists the first player's moves, as the steps that each goes from and to.
+fn moves(rules: Rules, steps: [List<Int>], marks: Size) -> List<(Int, Int)> {
+  route = rules.routes[0]
+  advances(rules, position_of(rules, steps), 0, rules.scores[marks])
+    .map(advance => (advance.from.step_on(route), advance.to.step_on(route)))
+}
+
+fn moves_alone(rules: Rules, own: List<Int>, marks: Size) -> List<(Int, Int)> {
+  moves(rules, [own, [waiting, waiting]], marks)
+}
+
+test "moves are listed from the foremost piece back" {
+  expect moves_alone(track(), [0, waiting, 3], 2) == [(3, 5), (0, 2), (waiting, 1)]
+}
+
+test "pieces at one place give one move, and a finished piece gives none" {
+  expect moves_alone(track(), [waiting, finished, waiting], 1) == [(waiting, 0)]
+}
+
+test "a throw worth nothing moves nothing" { expect moves_alone(track(), [waiting, 2], 0) == [] }
+
+test "only some throws may enter" {
+  var rules = track()
+  rules.scores[2].can_enter = false
+  expect moves_alone(rules, [waiting, 0], 2) == [(0, 2)]
+}
+
+test "a piece may always enter on the first square, even by a throw worth no steps" {
+  var rules = track()
+  rules.entering.at = :first_square
+  expect moves_alone(rules, [waiting, waiting], each(0, 1, 4)) == [(waiting, 0)]
+}
+
+test "entering may have to come first, even on a throw that can't enter" {
+  var rules = track()
+  rules.entering.comes_first = true
+  expect moves_alone(rules, [waiting, 3], 1) == [(waiting, 0)]
+  expect moves_alone(rules, [finished, 3], 1) == [(3, 4)]
+
+  rules.scores[1].can_enter = false
+  expect moves_alone(rules, [waiting, 3], 1) == []
+}
+
+test "an exact throw always finishes" {
+  rules = Rules { ..track(), finishing: each(Finishing.all) }
+  expect moves_alone(rules, [4], 2) == [(4, finished)]
+}
+
+test "a throw that's too large is useless, finishes or bounces" {
+  expect moves_alone(track(), [4], 3) == []
+  expect moves_alone(Rules { ..track(), finishing: :overshoot }, [4], 3) == [(4, finished)]
+  expect moves_alone(Rules { ..track(), finishing: :bounce }, [4], 3) == [(4, 5)]
+}
+
+test "a bounce can't end where it began, or off the board" {
+  var rules = Rules { ..track(), finishing: :bounce }
+  expect moves_alone(rules, [4], 4) == []
+
+  rules.scores[4] = plain_score(7)
+  expect moves_alone(rules, [5], 4) == [(5, 0)]
+
+  rules.scores[4] = plain_score(each(8, 1 << 56))
+  expect moves_alone(rules, [5], 4) == []
+}
+
+// Makes the first player's foremost move, and returns every piece's step.
+fn after_first_move(rules: Rules, steps: [List<Int>], marks: Size) -> List<List<Int>> {
+  var position = position_of(rules, steps)
+  make_advance(edit position, advances(rules, position, 0, rules.scores[marks])[0])
+  List.filled_by(steps.size, player => {
+    position.sides[player].pieces.map(place => place.step_on(rules.routes[player]))
+  })
+}
+
+test "a move takes one piece" {
+  expect after_first_move(track(), [[waiting, waiting], [waiting, 4]], 2)
+    == [[1, waiting], [waiting, 4]]
+}

@@ -1,0 +1,41 @@
+// Where the pieces are, and whose turn it is.
+
+import ./rules { Route, Rules }
+
+// A point on a player's route: its index there, and the square that it names.
+pub data Spot { step: Size, square: Int }
+
+pub type Place = waiting | on_board(Spot) | finished
+
+// One player's pieces. Each keeps its index for the whole game, so a display can follow it.
+pub data Side { pieces: List<Place> }
+
+pub data Position {
+  // One for each player.
+  sides: List<Side>,
+  // Who throws next.
+  player: Size,
+  // How many turns have been played, which is also the next turn's number. A turn is one throw.
+  turn: Size,
+}
+
+pub fn Position.start(rules: Rules) -> Position {
+  side = Side { pieces: List.filled(rules.pieces, Place.waiting) }
+  Position { sides: List.filled(rules.routes.size, side), player: 0, turn: 0 }
+}
+
+// Steps count along a route from 0. A waiting piece is at step -1, and a finished one is at the
+// route's size.
+pub fn Place.at_step(route: Route, step: Int) -> Place {
+  if step < 0 { return :waiting }
+  square = route.squares.get(step) else return :finished
+  :on_board(Spot { step, square })
+}
+
+pub fn Place.step_on(self, route: Route) -> Int {
+  match self {
+    :waiting => -1
+    :on_board(spot) => spot.step
+    :finished => route.squares.size
+  }
+}
