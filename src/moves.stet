@@ -25,6 +25,11 @@ fn advance_from(
 ) -> Advance? {
   steps = try steps_allowed(rules, position.sides[player].pieces, score, from)
   to = try destination(rules, rules.routes[player], from, steps)
+  if is_barred(rules, position, player, from, to, steps) { return none }
+  if to.square() is some(square) and not can_stop(rules, position, player, from, square) {
+    return none
+  }
+
   Advance { from, to }
 }
 
@@ -55,6 +60,48 @@ fn destination(rules: Rules, route: Route, from: Place, steps: Size) -> Place? {
   // the rules hadn't allowed.
   if end < 0 or end == start { return none }
   Place.at_step(route, end)
+}
+
+// Returns whether a piece would have to pass over a barrier.
+fn is_barred(
+  rules: Rules,
+  position: Position,
+  player: Size,
+  from: Place,
+  to: Place,
+  steps: Size,
+) -> Bool {
+  barrier_size = match rules.blocking.barrier {
+    :no_barrier => return false
+    :any_opponent => 1
+    :opposing_pair => 2
+  }
+
+  // A bounce passes every square up to the finish, and may come back beyond where it began.
+  route = rules.routes[player]
+  start = from.step_on(route)
+  for step in min(start, to.step_on(route)) + 1..min(start + steps, route.squares.size) {
+    for owner, side in position.sides {
+      if owner != player and side.count_on(route.squares[step]) >= barrier_size { return true }
+    }
+  }
+
+  false
+}
+
+fn can_stop(rules: Rules, position: Position, player: Size, from: Place, square: Int) -> Bool {
+  for owner, side in position.sides {
+    count = side.count_on(square)
+    if owner == player {
+      // A route that loops can bring a piece back to the square that it's leaving.
+      others = if from.square() == square { count - 1 } else { count }
+      if others > 0 and not rules.blocking.can_stack { return false }
+    } else if count > 0 and not rules.blocking.can_share {
+      return false
+    }
+  }
+
+  true
 }
 
 // Makes one of the moves that `advances` lists for the player whose turn it is.

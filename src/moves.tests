@@ -1,4 +1,4 @@
-import ./rules { Finishing }
+import ./rules { Blocking, Finishing }
 import ./samples { plain_score, position_of, track }
 
 const waiting = -1
@@ -81,4 +81,61 @@ fn after_first_move(rules: Rules, steps: [List<Int>], marks: Size) -> List<List<
 test "a move takes one piece" {
   expect after_first_move(track(), [[waiting, waiting], [waiting, 4]], 2)
     == [[1, waiting], [waiting, 4]]
+}
+
+test "a piece stops on its own side only if stacking is allowed" {
+  var rules = track()
+  expect moves_alone(rules, [waiting, 1], 2) == [(1, 3)]
+
+  rules.blocking.can_stack = true
+  expect moves_alone(rules, [waiting, 1], 2) == [(1, 3), (waiting, 1)]
+}
+
+test "a piece stops beside an opponent only if sharing is allowed" {
+  var rules = track()
+  expect moves(rules, [[0], [2]], 2) == []
+
+  rules.blocking.can_share = true
+  expect after_first_move(rules, [[0], [2]], 2) == [[2], [2]]
+}
+
+test "pieces meet by square, and not by step" {
+  var rules = track()
+  rules.routes[1].squares.reverse()
+  expect moves(rules, [[0], [2]], 2) == [(0, 2)]
+  expect moves(rules, [[0], [3]], 2) == []
+}
+
+test "on a route that loops, a piece is blocked by its fellows but not by itself" {
+  var rules = track()
+  rules.routes[0].squares = [10, 11, 12, 11, 10]
+  expect moves_alone(rules, [1], 2) == [(1, 3)]
+  expect moves_alone(rules, [1, 2], 1) == []
+}
+
+test "a barrier is one opposing piece or a pair, and never a player's own" {
+  var rules = track()
+  expect moves(rules, [[0], [1, 1]], 2) == [(0, 2)]
+
+  rules.blocking.barrier = :opposing_pair
+  expect moves(rules, [[0], [1, 1]], 2) == []
+  expect moves(rules, [[0], [1, 2]], 3) == [(0, 3)]
+
+  rules.blocking.barrier = :any_opponent
+  expect moves(rules, [[waiting], [0]], 2) == []
+  expect moves(rules, [[0, 1], [5]], 2) == [(1, 3), (0, 2)]
+}
+
+test "a barrier doesn't stop a piece from leaving it or reaching it" {
+  var rules = track()
+  rules.blocking = Blocking { can_stack: true, can_share: true, barrier: :any_opponent }
+  expect moves(rules, [[1], [1, 3]], 2) == [(1, 3)]
+}
+
+test "a bounce can't pass a barrier on its way out or back" {
+  var rules = Rules { ..track(), finishing: :bounce }
+  rules.blocking.barrier = :any_opponent
+  expect moves(rules, [[5], [2]], 4) == [(5, 3)]
+  expect moves(rules, [[5], [4]], 4) == []
+  expect moves(rules, [[4], [5]], 2) == []
 }

@@ -39,3 +39,9 @@ pub fn Place.step_on(self, route: Route) -> Int {
     :finished => route.squares.size
   }
 }
+
+pub fn Place.square(self) -> Int? {
+  if self is :on_board(spot) { spot.square } else { none }
+}
+
+pub fn Side.count_on(self, square: Int) -> Size { @pieces.count(place => place.square() == square) }

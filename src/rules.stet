@@ -26,6 +26,18 @@ pub data Entering {
   comes_first: Bool,
 }
 
+// What can't be passed over: nothing, any opposing piece, or two or more of one opponent's pieces
+// on a square.
+pub type Barrier = no_barrier | any_opponent | opposing_pair
+
+pub data Blocking {
+  // Whether a piece may stop where its owner already has one.
+  can_stack: Bool,
+  // Whether a piece may stop beside an opposing one that it doesn't capture.
+  can_share: Bool,
+  barrier: Barrier,
+}
+
 // What becomes of a throw that's more than a piece needs to finish: it can't be used, it finishes
 // the piece anyway, or the piece goes back by the steps that are left over.
 pub type Finishing = exact | overshoot | bounce
@@ -38,6 +50,7 @@ pub data Rules {
   // One for each number of marks that can show, from none to all.
   scores: List<Score>,
   entering: Entering,
+  blocking: Blocking,
   finishing: Finishing,
 }
 
