@@ -1,10 +1,15 @@
 // How a throw can move a piece, and what that does to the board.
 
-import ./position { Place, Position }
+import ./position { Place, Position, Side, Spot }
 import ./rules { Route, Rules, Score }
 
 // A move of one piece. A player's pieces are alike, so it only says where the piece comes from.
-pub data Advance { from: Place, to: Place }
+pub data Advance {
+  from: Place,
+  to: Place,
+  // How many opposing pieces it captures.
+  captures: Size,
+}
 
 // Lists the ways that a player can use a throw, from the foremost piece to the hindmost. Pieces at
 // the same place give one move between them, since picking among those is no real choice.
@@ -26,11 +31,8 @@ fn advance_from(
   steps = try steps_allowed(rules, position.sides[player].pieces, score, from)
   to = try destination(rules, rules.routes[player], from, steps)
   if is_barred(rules, position, player, from, to, steps) { return none }
-  if to.square() is some(square) and not can_stop(rules, position, player, from, square) {
-    return none
-  }
-
-  Advance { from, to }
+  square = to.square() else return Advance { from, to, captures: 0 }
+  Advance { from, to, captures: try captures_by_stopping(rules, position, player, from, square) }
 }
 
 // Returns how far a throw carries the piece at `from`, or none if that piece can't use it.
@@ -89,24 +91,69 @@ fn is_barred(
   false
 }
 
-fn can_stop(rules: Rules, position: Position, player: Size, from: Place, square: Int) -> Bool {
+// Returns how many pieces are captured by stopping on a square, or none if the piece can't stop
+// there.
+fn captures_by_stopping(
+  rules: Rules,
+  position: Position,
+  player: Size,
+  from: Place,
+  square: Int,
+) -> Size? {
+  var captures: Size = 0
   for owner, side in position.sides {
     count = side.count_on(square)
     if owner == player {
       // A route that loops can bring a piece back to the square that it's leaving.
       others = if from.square() == square { count - 1 } else { count }
-      if others > 0 and not rules.blocking.can_stack { return false }
+      if others > 0 and not rules.blocking.can_stack { return none }
+    } else if is_exposed(rules, side, square) {
+      captures += count
     } else if count > 0 and not rules.blocking.can_share {
-      return false
+      return none
     }
   }
 
-  true
+  captures
+}
+
+// Returns whether any pieces that this side has on a square can be captured there.
+fn is_exposed(rules: Rules, side: Side, square: Int) -> Bool {
+  rules.capturing.effect is not :no_capture
+    and not rules.capturing.safe_squares.has(square)
+    and not (rules.capturing.pairs_are_safe and side.count_on(square) >= 2)
 }
 
 // Makes one of the moves that `advances` lists for the player whose turn it is.
-pub fn make_advance(edit position: Position, advance: Advance) {
+pub fn make_advance(rules: Rules, edit position: Position, advance: Advance) {
   edit pieces = position.sides[position.player].pieces
   piece = pieces.find(advance.from) else panic("a listed move starts where a piece is")
   pieces[piece] = advance.to
+
+  square = advance.to.square() else return
+  refuge = swap_square(rules, position, advance.from)
+  for owner in 0..position.sides.size {
+    if owner != position.player and is_exposed(rules, position.sides[owner], square) {
+      drive_back(edit position.sides[owner], rules.routes[owner], square, refuge)
+    }
+  }
+}
+
+// Returns the square that an attacker has left for its victims, if there is one.
+fn swap_square(rules: Rules, position: Position, from: Place) -> Int? {
+  if rules.capturing.effect is not :swap { return none }
+  square = try from.square()
+  if position.sides.all(side => side.count_on(square) == 0) { square } else { none }
+}
+
+fn drive_back(edit side: Side, route: Route, square: Int, refuge: Int?) {
+  for edit place in side.pieces {
+    if place is :on_board(spot) and spot.square == square { place = retreat(route, spot, refuge) }
+  }
+}
+
+fn retreat(route: Route, from: Spot, refuge: Int?) -> Place {
+  square = refuge else return :waiting
+  step = route.squares[..from.step].find_last_where(behind => behind == square) else return :waiting
+  :on_board(Spot { step, square })
 }

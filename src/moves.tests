@@ -1,4 +1,4 @@
-import ./rules { Blocking, Finishing }
+import ./rules { Blocking, Capture, Finishing }
 import ./samples { plain_score, position_of, track }
 
 const waiting = -1
@@ -72,7 +72,7 @@ test "a bounce can't end where it began, or off the board" {
 // Makes the first player's foremost move, and returns every piece's step.
 fn after_first_move(rules: Rules, steps: [List<Int>], marks: Size) -> List<List<Int>> {
   var position = position_of(rules, steps)
-  make_advance(edit position, advances(rules, position, 0, rules.scores[marks])[0])
+  make_advance(rules, edit position, advances(rules, position, 0, rules.scores[marks])[0])
   List.filled_by(steps.size, player => {
     position.sides[player].pieces.map(place => place.step_on(rules.routes[player]))
   })
@@ -138,4 +138,62 @@ test "a bounce can't pass a barrier on its way out or back" {
   expect moves(rules, [[5], [2]], 4) == [(5, 3)]
   expect moves(rules, [[5], [4]], 4) == []
   expect moves(rules, [[4], [5]], 2) == []
+}
+
+fn capturing(effect: Capture) -> Rules {
+  var rules = track()
+  rules.capturing.effect = effect
+  rules
+}
+
+test "a captured piece waits to enter again" {
+  expect after_first_move(capturing(:send_back), [[0], [2, 3]], 2) == [[2], [waiting, 3]]
+}
+
+test "a safe square turns an attacker away, or is shared" {
+  var rules = capturing(each(:send_back, :swap))
+  rules.capturing.safe_squares = [12]
+  expect moves(rules, [[0], [2]], 2) == []
+
+  rules.blocking.can_share = true
+  expect after_first_move(rules, [[0], [2]], 2) == [[2], [2]]
+}
+
+test "a pair is captured whole, unless pairs are safe" {
+  var rules = capturing(:send_back)
+  expect advances(rules, position_of(rules, [[0], [2, 2]]), 0, plain_score(2))[0].captures == 2
+  expect after_first_move(rules, [[0], [2, 2]], 2) == [[2], [waiting, waiting]]
+
+  rules.capturing.pairs_are_safe = true
+  expect moves(rules, [[0], [2, 2]], 2) == []
+  expect moves(rules, [[0], [2, 3]], 2) == [(0, 2)]
+}
+
+test "each opponent on a square is safe or not by itself" {
+  var rules = capturing(:send_back)
+  rules.routes.push(rules.routes[0])
+  rules.capturing.pairs_are_safe = true
+  rules.blocking.can_share = true
+  expect after_first_move(rules, [[0], [2, 2], [2]], 2) == [[2], [2, 2], [waiting]]
+}
+
+test "a swap puts the victim where the attacker was" {
+  expect after_first_move(capturing(:swap), [[1], [3]], 2) == [[3], [1]]
+}
+
+test "a swap sends the victim back if the attacker left no empty square" {
+  expect after_first_move(capturing(:swap), [[waiting], [1]], 2) == [[1], [waiting]]
+  expect after_first_move(capturing(:swap), [[1, 1], [3]], 2) == [[3, 1], [waiting]]
+}
+
+test "a swap never helps the victim forward, or takes it off its route" {
+  var rules = capturing(:swap)
+  rules.routes[1].squares = each([15, 14, 13, 12, 11, 10], [20, 21, 13, 14])
+  expect after_first_move(rules, [[1], [2]], 2) == [[3], [waiting]]
+}
+
+test "a swap on a route that loops goes back to the latest visit" {
+  var rules = capturing(:swap)
+  rules.routes[1].squares = [11, 20, 11, 13, 11]
+  expect after_first_move(rules, [[1], [3]], 2) == [[3], [2]]
 }

@@ -38,6 +38,19 @@ pub data Blocking {
   barrier: Barrier,
 }
 
+// What stopping on an opposing piece does to it. `send_back` makes it wait to enter again. `swap`
+// puts it on the square that the attacker left, if that's now empty and is behind it on its own
+// route, and otherwise sends it back.
+pub type Capture = no_capture | send_back | swap
+
+pub data Capturing {
+  effect: Capture,
+  // Squares where no piece can be captured.
+  safe_squares: List<Int>,
+  // Whether two or more of a player's pieces on a square are safe. If not, all are captured.
+  pairs_are_safe: Bool,
+}
+
 // What becomes of a throw that's more than a piece needs to finish: it can't be used, it finishes
 // the piece anyway, or the piece goes back by the steps that are left over.
 pub type Finishing = exact | overshoot | bounce
@@ -51,6 +64,7 @@ pub data Rules {
   scores: List<Score>,
   entering: Entering,
   blocking: Blocking,
+  capturing: Capturing,
   finishing: Finishing,
 }
 

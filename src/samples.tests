@@ -1,7 +1,7 @@
 // Rules and throws that the tests share.
 
 import ./position { Place, Position, Side }
-import ./rules { Blocking, Entering, Route, Rules, Score }
+import ./rules { Blocking, Capturing, Entering, Route, Rules, Score }
 import ./throws { Seeded, Sticks, Throws }
 
 pub fn plain_score(steps: Size) -> Score { Score { steps, can_enter: true, throws_again: false } }
@@ -15,6 +15,7 @@ pub fn track() -> Rules {
     scores: List.filled_by(5, marks => plain_score(marks)),
     entering: Entering { at: :by_throw, comes_first: false },
     blocking: Blocking { can_stack: false, can_share: false, barrier: :no_barrier },
+    capturing: Capturing { effect: :no_capture, safe_squares: [], pairs_are_safe: false },
     finishing: :exact,
   }
 }
