@@ -45,3 +45,5 @@ pub fn Place.square(self) -> Int? {
 }
 
 pub fn Side.count_on(self, square: Int) -> Size { @pieces.count(place => place.square() == square) }
+
+pub fn Side.is_home(self) -> Bool { @pieces.all(place => place is :finished) }

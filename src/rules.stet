@@ -55,6 +55,9 @@ pub data Capturing {
 // the piece anyway, or the piece goes back by the steps that are left over.
 pub type Finishing = exact | overshoot | bounce
 
+// When a player may pass: not at all, only with no move to make, or on any turn.
+pub type Passing = forbidden | when_stuck | at_will
+
 pub data Rules {
   // One for each player, in the order of play.
   routes: List<Route>,
@@ -62,10 +65,13 @@ pub data Rules {
   pieces: Size,
   // One for each number of marks that can show, from none to all.
   scores: List<Score>,
+  // Squares that give another throw to a player who stops on them.
+  extra_throw_squares: List<Int>,
   entering: Entering,
   blocking: Blocking,
   capturing: Capturing,
   finishing: Finishing,
+  passing: Passing,
 }
 
 // Why rules, or the throws given with them, can't be played.

@@ -13,10 +13,12 @@ pub fn track() -> Rules {
     routes: [route, route],
     pieces: 2,
     scores: List.filled_by(5, marks => plain_score(marks)),
+    extra_throw_squares: [],
     entering: Entering { at: :by_throw, comes_first: false },
     blocking: Blocking { can_stack: false, can_share: false, barrier: :no_barrier },
     capturing: Capturing { effect: :no_capture, safe_squares: [], pairs_are_safe: false },
     finishing: :exact,
+    passing: :when_stuck,
   }
 }
 

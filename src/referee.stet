@@ -1,0 +1,81 @@
+// Takes turns: what a player may do, who throws next, and when the game is over.
+
+import ./moves { Advance, advances, make_advance }
+import ./position { Position }
+import ./rules { Rules }
+import ./throws { Throws }
+
+// All that a game depends on, apart from the players' choices.
+pub data Setup {
+  rules: Rules,
+  throws: Throws,
+  // The most turns that are played.
+  turn_limit: Size,
+}
+
+pub type Move = pass | advance(Advance)
+
+// `deadlock` means that no throw could ever move a piece again. `cannot_pass` means that a player
+// has no move, and the rules forbid passing.
+pub type Stall = deadlock | cannot_pass
+
+pub type Cutoff = turn_limit | out_of_throws
+
+// There are no draws. `won` holds the first player to finish every piece.
+pub type Status = playing | won(Size) | stalled(Stall) | unfinished(Cutoff)
+
+// How a game stands, and the moves that its next throw allows.
+pub data Outlook { status: Status, moves: List<Move> }
+
+pub fn Setup.outlook(self, position: Position) -> Outlook {
+  if position.sides.find_where(side => side.is_home()) is some(winner) { return over(:won(winner)) }
+  if position.turn >= @turn_limit { return over(:unfinished(:turn_limit)) }
+  marks = @throws.marks_at(position.turn) else return over(:unfinished(:out_of_throws))
+
+  var moves = advances(@rules, position, position.player, @rules.scores[marks])
+    .map(advance => Move.advance(advance))
+  if moves.is_empty() {
+    if @rules.passing is :forbidden { return over(:stalled(:cannot_pass)) }
+    if is_deadlocked(@rules, position) { return over(:stalled(:deadlock)) }
+  }
+
+  if moves.is_empty() or @rules.passing is :at_will { moves.push(:pass) }
+  Outlook { status: :playing, moves }
+}
+
+fn over(status: Status) -> Outlook { Outlook { status, moves: [] } }
+
+fn is_deadlocked(rules: Rules, position: Position) -> Bool {
+  // If every throw earns another, the other players' moves are no way out.
+  can_hand_over = rules.scores.any(score => not score.throws_again)
+  for player in 0..position.sides.size {
+    if player != position.player and not can_hand_over { continue }
+    if rules.scores.any(score => not advances(rules, position, player, score).is_empty()) {
+      return false
+    }
+  }
+
+  true
+}
+
+// Returns the throw of a game that's still being played.
+pub fn Setup.marks(self, position: Position) -> Size {
+  @throws.marks_at(position.turn) else panic("a game that's being played has a throw")
+}
+
+// Plays one of the moves that `outlook` lists.
+pub fn Setup.play(self, edit position: Position, move: Move) {
+  var throws_again = @rules.scores[@marks(position)].throws_again
+  if move is :advance(advance) {
+    make_advance(@rules, edit position, advance)
+    if advance.to.square() is some(square) and @rules.extra_throw_squares.has(square) {
+      throws_again = true
+    }
+  }
+
+  if not throws_again {
+    position.player = (position.player + 1) % position.sides.size
+  }
+
+  position.turn += 1
+}
