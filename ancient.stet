@@ -1,1 +1,61 @@
 // Plays ancient race games under competing guesses about their rules, for a program in C.
+
+import ./src/position { Position }
+import ./src/referee { Move, Setup, Status }
+import ./src/rules { BadSetup }
+
+// One throw, and what was done with it. A turn's number is its index in the replay.
+pub data Turn {
+  player: Size,
+  // How many marks showed.
+  marks: Size,
+  // The legal moves. If there's just one, the turn was forced.
+  options: List<Move>,
+  move: Move,
+  after: Position,
+}
+
+// `not_legal` means that the move isn't among the legal moves of this turn.
+pub type BadMove = game_over | not_legal
+
+// A game under one reconstruction. It keeps its own copy of the setup, and every turn so far.
+pub type Game { setup: Setup, start: Position, turns: List<Turn> }
+
+// Begins a game with every piece waiting, and the first route's player to throw.
+export fn Game.new(setup: Setup) -> Game fails BadSetup {
+  setup.rules.check(setup.throws)
+  Game { setup, start: Position.start(setup.rules), turns: [] }
+}
+
+fn Game.now(self) -> read Position {
+  if @turns.is_empty() { @start } else { @turns[@turns.size - 1].after }
+}
+
+export fn Game.position(self) -> Position { @now() }
+
+export fn Game.status(self) -> Status { @setup.outlook(@now()).status }
+
+// Returns how many marks show on a turn, past or to come, or none if the record of throws has
+// ended.
+export fn Game.throw_at(self, turn: Size) -> Size? { @setup.throws.marks_at(turn) }
+
+// Lists the moves for this turn's throw, from the foremost piece to the hindmost, and then the pass
+// if it's allowed. The list is empty just when the game is over.
+export fn Game.legal_moves(self) -> List<Move> { @setup.outlook(@now()).moves }
+
+// Plays one of the legal moves.
+export fn Game.play(edit self, move: Move) fails BadMove {
+  options = @legal_moves()
+  if options.is_empty() { fail :game_over }
+  if not options.has(move) { fail :not_legal }
+
+  var after = @position()
+  @setup.play(edit after, move)
+  @turns.push(Turn { player: @now().player, marks: @setup.marks(@now()), options, move, after })
+}
+
+// Takes back the last turn, even if it ended the game. Returns false if there's none.
+export fn Game.undo(edit self) -> Bool { @turns.pop() is not none }
+
+// Returns the turns so far, without any that were undone.
+export fn Game.replay(self) -> List<Turn> { @turns }

@@ -1,0 +1,67 @@
+import ./src/moves { Advance }
+import ./src/position { Place, Spot }
+import ./src/rules { Rules }
+import ./src/samples { fair_throws, track }
+
+// A game of one piece each, with captures.
+fn duel(record: List<Size>) -> Game {
+  var rules = Rules { ..track(), pieces: 1 }
+  rules.capturing.effect = :send_back
+  Game.new(Setup { rules, throws: :recorded(record), turn_limit: 100 })
+}
+
+fn Game.play_first(edit self, turns: Size) {
+  for _ in 0..turns { @play(@legal_moves()[0]) }
+}
+
+test "a game can't begin under rules that can't be played" {
+  expect duel([5]) fails BadSetup.unscored_throw(0)
+}
+
+test "a replay has each throw, move and position" {
+  var game = duel([3, 3, 0, 4])
+  game.play_first(4)
+  expect game.status() == :won(1)
+
+  turns = game.replay()
+  expect turns.map(turn => (turn.player, turn.marks)) == [(0, 3), (1, 3), (0, 0), (1, 4)]
+
+  third_square = Place.on_board(Spot { step: 2, square: 12 })
+  expect turns[1].move == :advance(Advance { from: :waiting, to: third_square, captures: 1 })
+  expect turns[1].after.sides.map(side => side.pieces[0]) == [:waiting, third_square]
+  expect turns[2].options == [Move.pass]
+  expect turns[3].after == game.position()
+}
+
+test "a move that isn't listed is refused, and changes nothing" {
+  var game = duel([3])
+  leap = Move.advance(Advance { from: :waiting, to: :finished, captures: 0 })
+  expect game.play(each(:pass, leap)) fails BadMove.not_legal
+  expect game == duel([3])
+
+  game.play_first(1)
+  expect game.play(:pass) fails BadMove.game_over
+}
+
+test "undo takes back a win and a capture, and stops at the start" {
+  var game = duel([3, 3, 0, 4])
+  game.play_first(1)
+  before = copy game
+  game.play_first(3)
+  for _ in 0..3 { expect game.undo() }
+  expect game == before and game.status() == :playing
+  expect game.undo() and not game.undo()
+  expect game == duel([3, 3, 0, 4])
+}
+
+test "after an undo the same throws come, whatever is played" (seed: Int) {
+  rules = Rules { ..track(), pieces: 9, passing: :at_will }
+  var game = Game.new(Setup { rules, throws: fair_throws(seed), turn_limit: 100 })
+  game.play_first(8)
+  throws = game.replay().map(turn => turn.marks)
+
+  while game.undo() {}
+  for _ in 0..8 { game.play(:pass) }
+  expect game.replay().map(turn => turn.marks) == throws
+  for turn, marks in throws { expect game.throw_at(turn) == marks }
+}
