@@ -1,0 +1,104 @@
+// Tests what only a caller in C can: values crossing over, who frees them, and bad arguments.
+#include <stdio.h>
+#include <stdlib.h>
+#include "ancient.h"
+
+#define EXPECT(condition) expect(condition, #condition, __LINE__)
+
+static void expect(bool is_true, const char *condition, int line) {
+  if (is_true) return;
+  fprintf(stderr, "test.c:%d: failed: %s\n", line, condition);
+  exit(1);
+}
+
+static int64_t squares[] = {10, 11, 12, 13, 14, 15};
+static ancient_Route routes[] = {{.squares = {squares, 6, 0}}, {.squares = {squares, 6, 0}}};
+static ancient_Score scores[] = {
+  {.steps = 0},
+  {.steps = 1, .can_enter = true},
+  {.steps = 2, .can_enter = true},
+  {.steps = 3, .can_enter = true},
+  {.steps = 4, .can_enter = true},
+};
+
+// One piece each on six shared squares. The second player captures, and wins on the fourth turn.
+static ancient_Setup duel(void) {
+  static int64_t record[] = {3, 3, 0, 4};
+  return (ancient_Setup){
+    .rules = {
+      .routes = {routes, 2, 0},
+      .pieces = 1,
+      .scores = {scores, 5, 0},
+      .capturing = {.effect = ancient_Capture_send_back},
+      .passing = ancient_Passing_when_stuck,
+    },
+    .throws = {.kind = ancient_Throws_recorded, .recorded = {record, 4, 0}},
+    .turn_limit = 100,
+  };
+}
+
+static ancient_Game begin(ancient_Setup setup) {
+  ancient_GameOrBadSetup made = ancient_Game_new(&setup);
+  EXPECT(made.kind == ancient_GameOrBadSetup_ok);
+  return made.ok;
+}
+
+static void play_only_move(ancient_Game *game) {
+  ancient_MoveList moves = ancient_Game_legal_moves(game);
+  EXPECT(moves.size == 1);
+  EXPECT(ancient_Game_play(game, &moves.data[0]).kind == ancient_NothingOrBadMove_ok);
+  ancient_drop_MoveList(&moves);
+}
+
+static void a_game_is_played_replayed_and_undone(void) {
+  ancient_Game game = begin(duel());
+  ancient_NothingOrBadMove pass = ancient_Game_play(&game, &(ancient_Move){.kind = ancient_Move_pass});
+  EXPECT(pass.kind == ancient_NothingOrBadMove_failed && pass.failed == ancient_BadMove_not_legal);
+
+  for (int turn = 0; turn < 4; turn++) play_only_move(&game);
+  ancient_Status status = ancient_Game_status(&game);
+  EXPECT(status.kind == ancient_Status_won && status.won == 1);
+  ancient_TurnList replay = ancient_Game_replay(&game);
+
+  for (int turn = 0; turn < 3; turn++) EXPECT(ancient_Game_undo(&game));
+  ancient_Position position = ancient_Game_position(&game);
+  ancient_Place piece = position.sides.data[0].pieces.data[0];
+  EXPECT(piece.kind == ancient_Place_on_board && piece.on_board.square == 12);
+  EXPECT(position.player == 1 && ancient_Game_throw_at(&game, position.turn).value == 3);
+  ancient_drop_Position(&position);
+  ancient_drop_Game(&game);
+
+  // A replay is the caller's own, so it outlives the undo and the game.
+  EXPECT(replay.size == 4 && replay.data[1].move.advance.captures == 1);
+  EXPECT(replay.data[1].after.sides.data[0].pieces.data[0].kind == ancient_Place_waiting);
+  ancient_drop_TurnList(&replay);
+}
+
+static void a_game_keeps_its_own_copy_of_the_rules(void) {
+  ancient_Game game = begin(duel());
+  squares[2] = 99;
+  ancient_MoveList moves = ancient_Game_legal_moves(&game);
+  squares[2] = 12;
+  EXPECT(moves.data[0].advance.to.on_board.square == 12);
+  ancient_drop_MoveList(&moves);
+  ancient_drop_Game(&game);
+}
+
+static void bad_setups_are_refused(void) {
+  ancient_GameOrBadSetup made = ancient_Game_new(&(ancient_Setup){0});
+  EXPECT(made.kind == ancient_GameOrBadSetup_failed && made.failed.kind == ancient_BadSetup_no_routes);
+
+  // A value outside its type stops the call before it begins.
+  ancient_Setup setup = duel();
+  setup.turn_limit = -1;
+  EXPECT(ancient_TRY(NULL, made = ancient_Game_new(&setup)) != ancient_RETURNED);
+  setup = duel();
+  setup.rules.finishing = 7;
+  EXPECT(ancient_TRY(NULL, made = ancient_Game_new(&setup)) != ancient_RETURNED);
+}
+
+int main(void) {
+  a_game_is_played_replayed_and_undone();
+  a_game_keeps_its_own_copy_of_the_rules();
+  bad_setups_are_refused();
+}

@@ -1,0 +1,12 @@
+#!/bin/sh
+# Builds the library for C, and runs its callers. The sanitizer also reports what they fail to free.
+set -eu
+
+stet build --lib c ancient.stet -o dist/c
+compile() {
+  cc -O1 -Wall -Wextra -Werror -fsanitize=address -iquote dist/c \
+    "$@" dist/c/ancient_rt.c dist/c/libancient.a -pthread
+}
+
+compile hosts/c/test.c -o dist/test
+dist/test
