@@ -1,5 +1,6 @@
 // Plays ancient race games under competing guesses about their rules, for a program in C.
 
+import ./src/players { Strategy }
 import ./src/position { Position }
 import ./src/referee { Move, Setup, Status }
 import ./src/rules { BadSetup }
@@ -48,7 +49,25 @@ export fn Game.play(edit self, move: Move) fails BadMove {
   options = @legal_moves()
   if options.is_empty() { fail :game_over }
   if not options.has(move) { fail :not_legal }
+  @take_turn(options, move)
+}
 
+// Has an automatic player take this turn. Returns false if the game is over.
+export fn Game.play_auto(edit self, strategy: Strategy) -> Bool {
+  options = @legal_moves()
+  if options.is_empty() { return false }
+  move = strategy.choose(options, @setup.throws, @now().turn)
+  @take_turn(options, move)
+  true
+}
+
+// Has automatic players, one for each route, play until the game is over.
+export fn Game.play_out(edit self, strategies: [Strategy]) fails BadSetup {
+  if strategies.size != @setup.rules.routes.size { fail :strategies_dont_fit_routes }
+  while @play_auto(strategies[@now().player]) {}
+}
+
+fn Game.take_turn(edit self, take options: List<Move>, move: Move) {
   var after = @position()
   @setup.play(edit after, move)
   @turns.push(Turn { player: @now().player, marks: @setup.marks(@now()), options, move, after })

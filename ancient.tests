@@ -65,3 +65,36 @@ test "after an undo the same throws come, whatever is played" (seed: Int) {
   expect game.replay().map(turn => turn.marks) == throws
   for turn, marks in throws { expect game.throw_at(turn) == marks }
 }
+
+test "an automatic player takes over from a person, and stops at the end" {
+  var game = duel([3, 3, 0, 4, 1])
+  game.play_first(1)
+  expect game.play_auto(:hindmost) and game.replay().size == 2
+  game.play_out([:random, :hunter])
+  expect game.status() == :won(1)
+  expect not game.play_auto(:foremost) and game.replay().size == 4
+}
+
+test "each player needs a strategy" {
+  var game = duel([3])
+  expect game.play_out([:foremost]) fails BadSetup.strategies_dont_fit_routes
+  expect game == duel([3])
+}
+
+test "each player follows their own strategy" {
+  var rules = track()
+  rules.blocking.can_share = true
+  var game = Game.new(Setup { rules, throws: :recorded([2, 2, 1, 1]), turn_limit: 100 })
+  game.play_out([:foremost, :hindmost])
+  squares = game.position().sides.map(side => side.pieces.filter_map(place => place.square()))
+  expect squares == [[12], [11, 10]]
+}
+
+test "a game that's undone is played out the same way again" (seed: Int) {
+  var game = Game.new(Setup { rules: track(), throws: fair_throws(seed), turn_limit: 100 })
+  game.play_out([:random, :random])
+  first = copy game
+  for _ in 0..5 { _ = game.undo() }
+  game.play_out([:random, :random])
+  expect game == first
+}

@@ -74,7 +74,7 @@ pub data Rules {
   passing: Passing,
 }
 
-// Why rules, or the throws given with them, can't be played.
+// Why rules, or the throws or players given with them, can't be played.
 pub type BadSetup =
   | no_routes
   // This player's route has no squares.
@@ -87,6 +87,8 @@ pub type BadSetup =
   | bad_stick_odds
   // The throw recorded for this turn shows more marks than the rules have a score for.
   | unscored_throw(Size)
+  // There has to be one strategy for each route.
+  | strategies_dont_fit_routes
 
 pub fn Rules.check(self, throws: Throws) fails BadSetup {
   if @routes.is_empty() { fail :no_routes }

@@ -21,6 +21,16 @@ pub fn Throws.marks_at(self, turn: Size) -> Size? {
   }
 }
 
+// Draws a number below `count` for a random player. Throws use the streams from 0 up and lots use
+// the negative ones, so a player's choices neither use up throws nor follow them.
+pub fn Throws.lot_at(self, turn: Size, count: Size) -> Size {
+  require count > 0
+
+  seed = if self is :seeded(seeded) { seeded.seed } else { 0 }
+  var rng = random.stream(seed, -1 - turn)
+  rng.below(count)
+}
+
 fn Seeded.marks_at(self, turn: Size) -> Size {
   claim result <= @sticks.count
 

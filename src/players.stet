@@ -1,0 +1,23 @@
+// Simple automatic players.
+
+import ./referee { Move }
+import ./throws { Throws }
+
+// `foremost` and `hindmost` move the piece that's nearest to the finish, or farthest from it.
+// `hunter` captures as many pieces as it can, and otherwise plays as `foremost`. `random` moves any
+// piece, and picks the same way whenever it's given the same seed, turn and moves. None of them
+// passes if it can move.
+pub type Strategy = foremost | hindmost | hunter | random
+
+// Picks one of a turn's legal moves, which come foremost first.
+pub fn Strategy.choose(self, moves: [Move], throws: Throws, turn: Size) -> Move {
+  advances = moves.filter_map(move => if move is :advance(advance) { advance } else { none })
+  if advances.is_empty() { return :pass }
+
+  :advance(match self {
+    :foremost => advances[0]
+    :hindmost => advances[advances.size - 1]
+    :hunter => advances.max_by(advance => advance.captures) else panic("there's a move")
+    :random => advances[throws.lot_at(turn, advances.size)]
+  })
+}
