@@ -4,6 +4,7 @@ import ./src/players { Strategy }
 import ./src/position { Position }
 import ./src/referee { Move, Setup, Status }
 import ./src/rules { BadSetup }
+import ./src/survey { Summary, Tally }
 
 // One throw, and what was done with it. A turn's number is its index in the replay.
 pub data Turn {
@@ -78,3 +79,10 @@ export fn Game.undo(edit self) -> Bool { @turns.pop() is not none }
 
 // Returns the turns so far, without any that were undone.
 export fn Game.replay(self) -> List<Turn> { @turns }
+
+// Returns how the game stands, how long it has lasted, and how many of its turns were forced.
+export fn Game.summary(self) -> Summary {
+  var tally = Tally {}
+  for turn in @turns { tally.count_turn(turn.options, turn.move) }
+  Summary { status: @status(), tally }
+}

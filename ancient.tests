@@ -2,6 +2,7 @@ import ./src/moves { Advance }
 import ./src/position { Place, Spot }
 import ./src/rules { Rules }
 import ./src/samples { fair_throws, track }
+import ./src/throws { Sticks }
 
 // A game of one piece each, with captures.
 fn duel(record: List<Size>) -> Game {
@@ -97,4 +98,35 @@ test "a game that's undone is played out the same way again" (seed: Int) {
   for _ in 0..5 { _ = game.undo() }
   game.play_out([:random, :random])
   expect game == first
+}
+
+test "a summary tells forced moves from forced passes and choices" {
+  var game = duel([3, 3, 0, 4])
+  game.play_first(4)
+  tally = Tally { turns: 4, forced_moves: 3, forced_passes: 1, choices: 0, captures: 1 }
+  expect game.summary() == Summary { status: :won(1), tally }
+
+  // Two waiting pieces are no choice, but one on the board and one waiting are.
+  game = Game.new(Setup { rules: track(), throws: :recorded([1, 0, 2]), turn_limit: 100 })
+  game.play_first(3)
+  expect game.summary().tally == Tally { turns: 3, forced_moves: 1, forced_passes: 1, choices: 1 }
+}
+
+test "a surveyed game can be played again from its seed" (
+  seed: Int,
+  first: Strategy,
+  second: Strategy,
+) {
+  rules = duel([]).setup.rules
+  var game = Game.new(Setup {
+    rules: Rules { ..rules, pieces: 3 },
+    throws: fair_throws(seed),
+    turn_limit: 60,
+  })
+
+  game.play_out([first, second])
+
+  sticks = Sticks { count: 4, marked_per_thousand: 500 }
+  found = survey.survey(game.setup.rules, sticks, [7, seed], [first, second], 60)
+  expect found.games[1] == game.summary()
 }

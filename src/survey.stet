@@ -1,0 +1,84 @@
+// Measures reconstructions: how games end, how long they last, and how much choice they leave.
+
+import ./players { Strategy }
+import ./position { Position }
+import ./referee { Move, Setup, Status }
+import ./rules { BadSetup, Rules }
+import ./throws { Seeded, Sticks, Throws }
+
+// Every turn is a forced move, a forced pass or a choice.
+pub data Tally {
+  turns: Size = 0,
+  // Turns on which the only legal move was to move a piece.
+  forced_moves: Size = 0,
+  // Turns on which the only legal move was to pass.
+  forced_passes: Size = 0,
+  // Turns with two or more legal moves. A pass that's allowed counts as one of them.
+  choices: Size = 0,
+  // How many pieces were captured.
+  captures: Size = 0,
+}
+
+pub fn Tally.count_turn(edit self, options: [Move], move: Move) {
+  @turns += 1
+  if options.size > 1 {
+    @choices += 1
+  } else if move is :pass {
+    @forced_passes += 1
+  } else {
+    @forced_moves += 1
+  }
+
+  if move is :advance(advance) { @captures += advance.captures }
+}
+
+pub data Summary { status: Status, tally: Tally }
+
+pub data Survey {
+  // One for each seed, in order. To watch one of them, play a Game with its seed.
+  games: List<Summary>,
+  // How many games each player won.
+  wins: List<Size>,
+  stalled: Size,
+  unfinished: Size,
+}
+
+// Has automatic players, one for each route, play a game for each seed. Survey each variant with
+// the same sticks and seeds, and they all get the same throws.
+export fn survey(
+  rules: Rules,
+  sticks: Sticks,
+  seeds: [Int],
+  strategies: [Strategy],
+  turn_limit: Size,
+) -> Survey fails BadSetup {
+  rules.check(Throws.seeded(Seeded { sticks, seed: 0 }))
+  if strategies.size != rules.routes.size { fail :strategies_dont_fit_routes }
+
+  games = seeds.map(seed => {
+    summarize(Setup { rules, throws: :seeded(Seeded { sticks, seed }), turn_limit }, strategies)
+  })
+
+  Survey {
+    wins: List.filled_by(
+      rules.routes.size,
+      player => games.count(game => game.status == :won(player)),
+    ),
+    stalled: games.count(game => game.status is :stalled(_)),
+    unfinished: games.count(game => game.status is :unfinished(_)),
+    games,
+  }
+}
+
+// This keeps no replay, so a game that never ends takes no more memory than a short one.
+fn summarize(setup: Setup, strategies: [Strategy]) -> Summary {
+  var position = Position.start(setup.rules), tally = Tally {}
+  loop {
+    outlook = setup.outlook(position)
+    if outlook.status is not :playing { return Summary { status: outlook.status, tally } }
+
+    move = strategies[position.player].choose(outlook.moves, setup.throws, position.turn)
+    tally.count_turn(outlook.moves, move)
+    setup.play(edit position, move)
+  }
+}

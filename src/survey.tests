@@ -1,0 +1,36 @@
+import ./samples { plain_score, track }
+
+const sticks = Sticks { count: 4, marked_per_thousand: 500 }
+const racers: List<Strategy> = [:foremost, :foremost]
+
+// One piece each, and every throw is worth the same.
+fn steady(steps: Size) -> Rules {
+  var rules = Rules { ..track(), pieces: 1, scores: List.filled(5, plain_score(steps)) }
+  rules.blocking.can_share = true
+  rules
+}
+
+test "a survey counts wins" {
+  found = survey(steady(1), sticks, [1, 2, 3], racers, 13)
+  expect found.wins == [3, 0] and found.stalled == 0 and found.unfinished == 0
+  expect found.games[2] == Summary { status: :won(0), tally: Tally { turns: 13, forced_moves: 13 } }
+}
+
+test "a game that's cut off a turn short is nobody's win" {
+  found = survey(steady(1), sticks, [1, 2, 3], racers, 12)
+  expect found.wins == [0, 0] and found.stalled == 0 and found.unfinished == 3
+}
+
+test "a game that stalls ends there, and one that goes round forever is unfinished" {
+  stuck = survey(steady(2), sticks, [1], racers, 1000)
+  expect stuck.stalled == 1 and stuck.unfinished == 0 and stuck.games[0].tally.turns == 6
+
+  endless = survey(Rules { ..steady(4), finishing: :bounce }, sticks, [1], racers, 1000)
+  expect endless.stalled == 0 and endless.unfinished == 1 and endless.games[0].tally.turns == 1000
+}
+
+test "a survey checks its setup, even with no seeds" {
+  expect survey(track(), sticks, [], racers, 9).wins == [0, 0]
+  expect survey(track(), sticks, [], [:hunter], 9) fails :strategies_dont_fit_routes
+  expect survey(track(), Sticks { ..sticks, count: 3 }, [], racers, 9) fails :scores_dont_fit_sticks
+}
