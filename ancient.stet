@@ -1,21 +1,11 @@
 // Plays ancient race games under competing guesses about their rules, for a program in C.
 
+import ./src/difference { Difference, first_between }
 import ./src/players { Strategy }
 import ./src/position { Position }
-import ./src/referee { Move, Setup, Status }
+import ./src/referee { Move, Setup, Status, Turn }
 import ./src/rules { BadSetup }
 import ./src/survey { Summary, Tally }
-
-// One throw, and what was done with it. A turn's number is its index in the replay.
-pub data Turn {
-  player: Size,
-  // How many marks showed.
-  marks: Size,
-  // The legal moves. If there's just one, the turn was forced.
-  options: List<Move>,
-  move: Move,
-  after: Position,
-}
 
 // `not_legal` means that the move isn't among the legal moves of this turn.
 pub type BadMove = game_over | not_legal
@@ -85,4 +75,10 @@ export fn Game.summary(self) -> Summary {
   var tally = Tally {}
   for turn in @turns { tally.count_turn(turn.options, turn.move) }
   Summary { status: @status(), tally }
+}
+
+// Returns the first turn on which two games differ, or none if they agree as far as both have got.
+// To compare two reconstructions, play each with the same throws and strategies.
+export fn first_difference(a: Game, b: Game) -> Difference? {
+  first_between(a.turns, a.status(), b.turns, b.status())
 }

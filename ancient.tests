@@ -130,3 +130,69 @@ test "a surveyed game can be played again from its seed" (
   found = survey.survey(game.setup.rules, sticks, [7, seed], [first, second], 60)
   expect found.games[1] == game.summary()
 }
+
+fn played(rules: Rules, record: List<Size>, strategy: Strategy = :foremost) -> Game {
+  var game = Game.new(Setup { rules, throws: :recorded(record), turn_limit: 100 })
+  game.play_out([strategy, strategy])
+  game
+}
+
+// Checks that the order of the two games doesn't matter, too.
+fn parting(a: Game, b: Game) -> (Size, difference.Aspect)? {
+  expect first_difference(a, b) == first_difference(b, a)
+  first_difference(a, b).map(found => (found.turn, found.aspect))
+}
+
+test "a rule makes no difference until it comes into play" {
+  bouncing = Rules { ..track(), finishing: :bounce }
+  expect parting(played(track(), [4, 0, 1]), played(bouncing, [4, 0, 1])) is none
+  expect parting(played(track(), [4, 0, 1, 0, 3]), played(bouncing, [4, 0, 1, 0, 3]))
+    == (4, :options)
+}
+
+test "games may differ in who throws, what's thrown or what's chosen" {
+  game = played(track(), [2, 3, 4])
+  expect parting(game, played(Rules { ..track(), extra_throw_squares: [11] }, [2, 3, 4]))
+    == (1, :player)
+  expect parting(game, played(track(), [2, 1, 4])) == (1, :marks)
+  expect parting(game, played(track(), [2, 3, 4], :hindmost)) == (2, :move)
+}
+
+test "the same move may leave different boards" {
+  var sending = track(), swapping = track()
+  sending.capturing.effect = :send_back
+  swapping.capturing.effect = :swap
+  expect parting(played(sending, [1, 3, 2]), played(swapping, [1, 3, 2])) == (2, :board)
+}
+
+test "routes are compared by their squares" {
+  var detour = track()
+  detour.routes[0].squares[3] = 99
+  expect parting(played(track(), [1, 0, 3]), played(detour, [1, 0, 3])) == (2, :options)
+
+  // Twice the steps on a route that's twice as long reach the same squares.
+  var doubled = track()
+  for edit route in doubled.routes {
+    route.squares = route.squares.flat_map(square => [-square, square])
+  }
+
+  for edit score in doubled.scores { score.steps *= 2 }
+  expect parting(played(track(), [1, 2, 3, 4]), played(doubled, [1, 2, 3, 4])) is none
+}
+
+test "the number of pieces makes no difference until one game has none to enter" {
+  more = Rules { ..track(), pieces: 3 }
+  record: List<Size> = [4, 0, 2, 0, 1]
+  expect parting(played(track(), record, :hindmost), played(more, record, :hindmost))
+    == (4, :options)
+}
+
+test "a game that has ended differs from one that goes on, but one that's only behind doesn't" {
+  game = played(track(), [1, 0, 2])
+  expect parting(game, played(Rules { ..track(), passing: :forbidden }, [1, 0, 2])) == (1, :ending)
+  expect parting(game, played(track(), [1, 0])) == (2, :ending)
+
+  var behind = copy game
+  _ = behind.undo()
+  expect parting(game, behind) is none
+}

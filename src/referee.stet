@@ -15,6 +15,17 @@ pub data Setup {
 
 pub type Move = pass | advance(Advance)
 
+// One throw, and what was done with it. A turn's number is its index in the replay.
+pub data Turn {
+  player: Size,
+  // How many marks showed.
+  marks: Size,
+  // The legal moves. If there's just one, the turn was forced.
+  options: List<Move>,
+  move: Move,
+  after: Position,
+}
+
 // `deadlock` means that no throw could ever move a piece again. `cannot_pass` means that a player
 // has no move, and the rules forbid passing.
 pub type Stall = deadlock | cannot_pass

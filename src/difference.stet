@@ -1,0 +1,53 @@
+// Finds where two games part. They're compared as an onlooker sees them, by the board's squares and
+// not by steps, since the same step of two routes may be different squares.
+
+import ./position { Position }
+import ./referee { Move, Status, Turn }
+
+// What differs on a turn, in the order that it would be noticed. `board` is the pieces on the board
+// after the move. `ending` means that a game was over before this turn, and the other went on or
+// ended another way.
+pub type Aspect = player | marks | options | move | board | ending
+
+pub data Difference { turn: Size, aspect: Aspect }
+
+// Compares two games, each given by its turns and how it stands after them.
+pub fn first_between(a: [Turn], a_status: Status, b: [Turn], b_status: Status) -> Difference? {
+  shared = min(a.size, b.size)
+  for turn in 0..shared {
+    if differing_aspect(a[turn], b[turn]) is some(aspect) { return Difference { turn, aspect } }
+  }
+
+  a_then: Status = if a.size > shared { :playing } else { a_status }
+  b_then: Status = if b.size > shared { :playing } else { b_status }
+  if a_then == b_then { none } else { Difference { turn: shared, aspect: :ending } }
+}
+
+fn differing_aspect(a: Turn, b: Turn) -> Aspect? {
+  if a.player != b.player { return :player }
+  if a.marks != b.marks { return :marks }
+  if not same_options(a.options, b.options) { return :options }
+  if not looks_same(a.move, b.move) { return :move }
+  if occupied_squares(a.after) != occupied_squares(b.after) { return :board }
+  none
+}
+
+// Moves are listed in the order of a route, which the two games needn't share.
+fn same_options(a: [Move], b: [Move]) -> Bool {
+  a.size == b.size and a.all(move => count_like(a, move) == count_like(b, move))
+}
+
+fn count_like(moves: [Move], move: Move) -> Size { moves.count(other => looks_same(other, move)) }
+
+fn looks_same(a: Move, b: Move) -> Bool {
+  :advance(first) = a else return b is :pass
+  :advance(second) = b else return false
+  first.from.square() == second.from.square()
+    and first.to.square() == second.to.square()
+    and first.captures == second.captures
+}
+
+// Waiting pieces are left out, so that games with more or fewer pieces differ only once it matters.
+fn occupied_squares(position: Position) -> List<List<Int>> {
+  position.sides.map(side => side.pieces.filter_map(place => place.square()).sorted())
+}
