@@ -55,9 +55,11 @@ export fn survey(
   rules.check(Throws.seeded(Seeded { sticks, seed: 0 }))
   if strategies.size != rules.routes.size { fail :strategies_dont_fit_routes }
 
-  games = seeds.map(seed => {
-    summarize(Setup { rules, throws: :seeded(Seeded { sticks, seed }), turn_limit }, strategies)
-  })
+  var setup = Setup { rules, throws: :recorded([]), turn_limit }, games = List<Summary>()
+  for seed in seeds {
+    setup.throws = :seeded(Seeded { sticks, seed })
+    games.push(summarize(setup, strategies))
+  }
 
   Survey {
     wins: List.filled_by(
