@@ -1,0 +1,291 @@
+// Plays random reconstructions on both the library and a slow model, which walks a piece one step
+// at a time. The model calls none of the library's code.
+
+import random
+import ../ancient { Game }
+import ../src/position { Place, Position }
+import ../src/referee { Move, Setup, Status }
+import ../src/rules {
+  Barrier, Blocking, Capture, Capturing, Entering, Entry, Finishing, Passing, Route, Rules, Score,
+}
+
+// `walked` is 0 for a waiting piece, and one more than the route's size for a finished one.
+data Piece { owner: Int, walked: Int }
+
+data Model { rules: Rules, pieces: List<Piece>, player: Int = 0 }
+
+fn Model.goal(self, owner: Int) -> Int { @rules.routes[owner].squares.size + 1 }
+
+fn Model.square(self, piece: Piece) -> Int? {
+  @rules.routes[piece.owner].squares.get(piece.walked - 1)
+}
+
+fn Model.crowd(self, owner: Int, square: Int?) -> Int {
+  @pieces.count(piece => piece.owner == owner and square is not none and @square(piece) == square)
+}
+
+fn Model.is_barrier(self, mover: Int, square: Int?) -> Bool {
+  @pieces.any(
+    other => other.owner != mover and match @rules.blocking.barrier {
+      :no_barrier => false
+      :any_opponent => @crowd(other.owner, square) > 0
+      :opposing_pair => @crowd(other.owner, square) > 1
+    }
+  )
+}
+
+// Returns where a piece ends up, if it can get there.
+fn Model.walk(self, start: Piece, score: Score) -> Piece? {
+  goal = @goal(start.owner)
+  is_entering = start.walked == 0
+  someone_waits = @pieces.has(Piece { owner: start.owner, walked: 0 })
+  if start.walked == goal or (is_entering and not score.can_enter) { return none }
+  if not is_entering and someone_waits and @rules.entering.comes_first { return none }
+
+  var piece = start, direction = 1
+  steps = if is_entering and @rules.entering.at == :first_square { 1 } else { score.steps }
+  for taken in 0..steps {
+    if taken > 0 and @is_barrier(piece.owner, @square(piece)) { return none }
+    if piece.walked == goal {
+      match @rules.finishing {
+        :exact => return none
+        :overshoot => break
+        :bounce => direction = -1
+      }
+    }
+
+    piece.walked += direction
+    if piece.walked == 0 { return none }
+  }
+
+  if piece == start { none } else { piece }
+}
+
+// Returns the pieces after one of them is moved, if that's legal.
+fn Model.moved(self, index: Int, score: Score) -> List<Piece>? {
+  start = @pieces[index]
+  end = try @walk(start, score)
+  var after = copy @pieces
+  after[index] = end
+  square = @square(end) else return after
+
+  capturing = @rules.capturing
+  left = @square(start)
+  can_swap =
+    capturing.effect == :swap and left is not none and after.all(piece => @square(piece) != left)
+  for at, other in @pieces {
+    if at == index or @square(other) != square { continue }
+    is_safe = capturing.effect == :no_capture
+      or capturing.safe_squares.has(square)
+      or (capturing.pairs_are_safe and @crowd(other.owner, square) > 1)
+    if other.owner == start.owner {
+      if not @rules.blocking.can_stack { return none }
+    } else if is_safe {
+      if not @rules.blocking.can_share { return none }
+    } else {
+      after[at].walked -= 1
+      while after[at].walked > 0 and not (can_swap and @square(after[at]) == left) {
+        after[at].walked -= 1
+      }
+    }
+  }
+
+  after
+}
+
+// What a move leaves. A pass leaves the pieces as they were.
+data Outcome { pieces: List<Piece>, player: Int, captures: Int }
+
+fn Model.piece_moves(self, player: Int, score: Score) -> List<Outcome> {
+  var outcomes = List<Outcome>()
+  for index, piece in @pieces {
+    if piece.owner != player or @pieces[..index].has(piece) { continue }
+    pieces = @moved(index, score) else continue
+    is_lucky = @rules.extra_throw_squares.any(square => @square(pieces[index]) == square)
+
+    var captures = 0
+    for at, other in pieces {
+      if at != index and other != @pieces[at] { captures += 1 }
+    }
+
+    outcomes.push(Outcome {
+      pieces,
+      player: @thrower_after(player, score.throws_again or is_lucky),
+      captures,
+    })
+  }
+
+  outcomes
+}
+
+fn Model.thrower_after(self, player: Int, throws_again: Bool) -> Int {
+  if throws_again { player } else if player + 1 == @rules.routes.size { 0 } else { player + 1 }
+}
+
+fn Model.outcomes(self, score: Score) -> List<Outcome> {
+  var outcomes = @piece_moves(@player, score)
+  if @rules.passing == :at_will or (@rules.passing == :when_stuck and outcomes.is_empty()) {
+    outcomes.push(Outcome {
+      pieces: @pieces,
+      player: @thrower_after(@player, score.throws_again),
+      captures: 0,
+    })
+  }
+
+  outcomes
+}
+
+// Follows every run of passes, to see whether any of them leads to a move.
+fn Model.can_ever_move(self) -> Bool {
+  var throwers: List<Int> = [@player], tried = 0
+  while tried < throwers.size {
+    player = throwers[tried]
+    for score in @rules.scores {
+      if not @piece_moves(player, score).is_empty() { return true }
+      throwers.push_unique(@thrower_after(player, score.throws_again))
+    }
+
+    tried += 1
+  }
+
+  false
+}
+
+fn Model.status(self, record: [Size], turn: Int, turn_limit: Int) -> Status {
+  for owner in 0..@rules.routes.size {
+    if @pieces.count(piece => piece == Piece { owner, walked: @goal(owner) }) == @rules.pieces {
+      return :won(owner)
+    }
+  }
+
+  if turn == turn_limit { return :unfinished(:turn_limit) }
+  if turn == record.size { return :unfinished(:out_of_throws) }
+  if @outcomes(@rules.scores[record[turn]]).is_empty() { return :stalled(:cannot_pass) }
+  if @can_ever_move() { :playing } else { :stalled(:deadlock) }
+}
+
+// Reads the library's position as the model's pieces.
+fn Model.pieces_of(self, position: Position) -> List<Piece> {
+  var pieces = List<Piece>()
+  for owner, side in position.sides {
+    for place in side.pieces {
+      walked = match place {
+        :waiting => 0
+        :on_board(spot) => spot.step + 1
+        :finished => @goal(owner)
+      }
+
+      pieces.push(Piece { owner, walked })
+      if place is :on_board(spot) { expect @square(Piece { owner, walked }) == spot.square }
+    }
+  }
+
+  pieces
+}
+
+// What the rules are there to prevent, whichever way the moves are worked out.
+fn Model.expect_no_harm(self, after: [Piece]) {
+  for at, piece in after {
+    before = @pieces[at]
+    is_sheltered = @rules.capturing.safe_squares.any(square => @square(before) == square)
+    if before.walked == @goal(before.owner) { expect piece == before }
+    if piece.owner != @player {
+      expect piece.walked <= before.walked
+      if is_sheltered or @rules.capturing.effect == :no_capture { expect piece == before }
+    }
+
+    for other in after[..at] {
+      if @square(piece) is none or @square(piece) != @square(other) { continue }
+      expect if other.owner == piece.owner {
+        @rules.blocking.can_stack
+      } else {
+        @rules.blocking.can_share
+      }
+    }
+  }
+}
+
+fn pick<T: Copy>(edit rng: random.Rng, items: [T]) -> T { items[rng.below(items.size)] }
+
+// The board has just seven squares, so that routes often cross and loop.
+fn some_squares(edit rng: random.Rng, fewest: Int, most: Int) -> List<Int> {
+  List.filled_by(rng.between(fewest, most), _ => rng.below(7))
+}
+
+fn random_rules(edit rng: random.Rng) -> Rules {
+  common = Route { squares: some_squares(edit rng, 1, 9) }
+  Rules {
+    routes: List.filled_by(rng.between(1, 3), _ => {
+      if rng.chance(0.5) { copy common } else { Route { squares: some_squares(edit rng, 1, 9) } }
+    }),
+    pieces: rng.between(1, 4),
+    scores: List.filled_by(rng.between(1, 4), _ => {
+      Score { steps: rng.below(6), can_enter: rng.chance(0.8), throws_again: rng.chance(0.2) }
+    }),
+    extra_throw_squares: some_squares(edit rng, 0, 2),
+    entering: Entering { at: pick(edit rng, Entry.all), comes_first: rng.chance(0.3) },
+    blocking: Blocking {
+      can_stack: rng.chance(0.5),
+      can_share: rng.chance(0.5),
+      barrier: pick(edit rng, Barrier.all),
+    },
+    capturing: Capturing {
+      effect: pick(edit rng, Capture.all),
+      safe_squares: some_squares(edit rng, 0, 2),
+      pairs_are_safe: rng.chance(0.5),
+    },
+    finishing: pick(edit rng, Finishing.all),
+    passing: pick(edit rng, Passing.all),
+  }
+}
+
+// Plays a game at random. On each turn it tries every legal move and undoes it.
+fn play_both(seed: Int) -> Status {
+  var rng = random.new(seed)
+  rules = random_rules(edit rng)
+  record: List<Size> = List.filled_by(rng.between(20, 60), _ => rng.below(rules.scores.size))
+  turn_limit = rng.between(20, 60)
+
+  var game = Game.new(Setup { rules, throws: :recorded(record), turn_limit })
+  pieces = List.filled_by(rules.routes.size * rules.pieces, at => Piece {
+    owner: at / rules.pieces,
+    walked: 0,
+  })
+
+  var model = Model { rules, pieces }, turn = 0
+  loop {
+    status = model.status(record, turn, turn_limit)
+    expect game.status() == status
+    moves = game.legal_moves()
+    expect moves.is_empty() == (status != :playing)
+    if status != :playing { return status }
+
+    position = game.position()
+    var outcomes = List<Outcome>()
+    for move in moves {
+      game.play(move)
+      after = game.position()
+      captures = if move is :advance(advance) { advance.captures } else { 0 }
+      outcomes.push(Outcome { pieces: model.pieces_of(after), player: after.player, captures })
+      model.expect_no_harm(model.pieces_of(after))
+      expect game.undo() and game.position() == position and game.legal_moves() == moves
+    }
+
+    expected = model.outcomes(rules.scores[record[turn]])
+    expect outcomes.size == expected.size and expected.all(outcome => outcomes.has(outcome))
+
+    chosen = rng.below(moves.size)
+    game.play(moves[chosen])
+    model.pieces = outcomes[chosen].pieces
+    model.player = outcomes[chosen].player
+    turn += 1
+  }
+}
+
+test "the library agrees with the model, on games that end in every way" {
+  set_time_limit(120s)
+  endings = List.filled_by(3000, seed => play_both(seed))
+  expect endings.has(:won(0)) and endings.has(:won(2))
+  expect endings.has(:stalled(:deadlock)) and endings.has(:stalled(:cannot_pass))
+  expect endings.has(:unfinished(:turn_limit)) and endings.has(:unfinished(:out_of_throws))
+}
