@@ -10,3 +10,7 @@ compile() {
 
 compile hosts/c/test.c -o dist/test
 dist/test
+
+compile hosts/c/ur.c -o dist/ur
+dist/ur > dist/compare.txt
+diff test/expected/compare.txt dist/compare.txt

@@ -1,0 +1,149 @@
+// A historian's program: seven guesses at the rules for the board from Ur, with four sticks.
+// It compares them over the same thousand sets of throws.
+#include <inttypes.h>
+#include <stdio.h>
+#include <stdlib.h>
+#include "ancient.h"
+
+#define COUNT(array) (sizeof(array) / sizeof *(array))
+#define LIST(array) {array, COUNT(array), 0}
+
+enum { GAMES = 1000, TURN_LIMIT = 1000 };
+
+//  0  1  2  3        6  7
+//  8  9 10 11 12 13 14 15
+// 16 17 18 19       22 23
+static int64_t short_x[] = {3, 2, 1, 0, 8, 9, 10, 11, 12, 13, 14, 15, 7, 6};
+static int64_t short_o[] = {19, 18, 17, 16, 8, 9, 10, 11, 12, 13, 14, 15, 23, 22};
+static int64_t long_x[] = {3, 2, 1, 0, 8, 9, 10, 11, 12, 13, 14, 6, 7, 15, 23, 22};
+static int64_t long_o[] = {19, 18, 17, 16, 8, 9, 10, 11, 12, 13, 14, 22, 23, 15, 7, 6};
+static int64_t rosettes[] = {0, 6, 11, 16, 22};
+static ancient_Route short_routes[] = {{LIST(short_x)}, {LIST(short_o)}};
+static ancient_Route long_routes[] = {{LIST(long_x)}, {LIST(long_o)}};
+
+// What 0 to 4 marks are worth.
+#define STEPS(n) {.steps = n, .can_enter = true}
+static ancient_Score by_marks[] = {STEPS(0), STEPS(1), STEPS(2), STEPS(3), STEPS(4)};
+static ancient_Score doubled[] = {STEPS(0), STEPS(2), STEPS(4), STEPS(6), STEPS(8)};
+static ancient_Score blank_is_five[] = {STEPS(5), STEPS(1), STEPS(2), STEPS(3), STEPS(4)};
+
+static const ancient_Sticks sticks = {.count = 4, .marked_per_thousand = 500};
+static const ancient_Strategy hunters[] = {ancient_Strategy_hunter, ancient_Strategy_hunter};
+static const ancient_StrategySlice players = {hunters, COUNT(hunters)};
+
+enum { USUAL, LONG, SWAP, BACKLOG, WALLS, NO_PASS, DOUBLED, GUESSES };
+static const char *const names[GUESSES] = {"usual", "long", "swap", "backlog", "walls", "no-pass", "doubled"};
+
+static ancient_Rules rules_for(int guess) {
+  ancient_Rules rules = {
+    .routes = LIST(short_routes),
+    .pieces = 7,
+    .scores = LIST(by_marks),
+    .extra_throw_squares = LIST(rosettes),
+    .entering = {.at = ancient_Entry_by_throw},
+    .blocking = {.barrier = ancient_Barrier_no_barrier},
+    .capturing = {.effect = ancient_Capture_send_back, .safe_squares = LIST(rosettes)},
+    .finishing = ancient_Finishing_exact,
+    .passing = ancient_Passing_when_stuck,
+  };
+
+  switch (guess) {
+    case LONG:
+      rules.routes = (ancient_RouteList)LIST(long_routes);
+      break;
+    case SWAP:
+      rules.capturing.effect = ancient_Capture_swap;
+      break;
+    case BACKLOG:  // Every piece has to enter before any moves on.
+      rules.entering.comes_first = true;
+      break;
+    case WALLS:  // The long routes meet head on, and nobody may pass over an opponent.
+      rules.routes = (ancient_RouteList)LIST(long_routes);
+      rules.blocking.barrier = ancient_Barrier_any_opponent;
+      rules.capturing.effect = ancient_Capture_no_capture;
+      break;
+    case NO_PASS:
+      rules.scores = (ancient_ScoreList)LIST(blank_is_five);
+      rules.finishing = ancient_Finishing_overshoot;
+      rules.passing = ancient_Passing_forbidden;
+      break;
+    case DOUBLED:  // Even throws on a route of odd length never come out.
+      rules.scores = (ancient_ScoreList)LIST(doubled);
+      rules.finishing = ancient_Finishing_bounce;
+      break;
+  }
+  return rules;
+}
+
+static _Noreturn void refuse(int guess, ancient_BadSetup why) {
+  fprintf(stderr, "The guess %s can't be played (BadSetup %d).\n", names[guess], why.kind);
+  exit(1);
+}
+
+static ancient_Game begin(int guess, int64_t seed) {
+  ancient_Setup setup = {
+    .rules = rules_for(guess),
+    .throws = {.kind = ancient_Throws_seeded, .seeded = {.sticks = sticks, .seed = seed}},
+    .turn_limit = TURN_LIMIT,
+  };
+  ancient_GameOrBadSetup made = ancient_Game_new(&setup);
+  if (made.kind == ancient_GameOrBadSetup_failed) refuse(guess, made.failed);
+  return made.ok;
+}
+
+static ancient_Game played_out(int guess, int64_t seed) {
+  ancient_Game game = begin(guess, seed);
+  ancient_NothingOrBadSetup played = ancient_Game_play_out(&game, players);
+  if (played.kind == ancient_NothingOrBadSetup_failed) refuse(guess, played.failed);
+  return game;
+}
+
+static void print_survey(int guess) {
+  int64_t seeds[GAMES];
+  for (int i = 0; i < GAMES; i++) seeds[i] = i + 1;
+  ancient_Rules rules = rules_for(guess);
+  ancient_SurveyOrBadSetup found =
+    ancient_survey(&rules, &sticks, (ancient_IntSlice){seeds, GAMES}, players, TURN_LIMIT);
+  if (found.kind == ancient_SurveyOrBadSetup_failed) refuse(guess, found.failed);
+
+  double turns = 0, forced = 0, passes = 0, choices = 0;
+  for (int i = 0; i < GAMES; i++) {
+    ancient_Tally tally = found.ok.games.data[i].tally;
+    turns += tally.turns;
+    forced += tally.forced_moves;
+    passes += tally.forced_passes;
+    choices += tally.choices;
+  }
+  printf("%-8s %6" PRId64 " %6" PRId64 " %8" PRId64 " %11" PRId64 " %7.1f %7.1f %7.1f %8.1f\n",
+         names[guess], found.ok.wins.data[0], found.ok.wins.data[1], found.ok.stalled,
+         found.ok.unfinished, turns / GAMES, forced / GAMES, passes / GAMES, choices / GAMES);
+  ancient_drop_Survey(&found.ok);
+}
+
+static void print_difference(int guess, const ancient_Game *usual) {
+  static const char *const aspects[] = {
+    [ancient_Aspect_player] = "who throws", [ancient_Aspect_marks] = "the throw",
+    [ancient_Aspect_options] = "the legal moves", [ancient_Aspect_move] = "the move chosen",
+    [ancient_Aspect_board] = "the board", [ancient_Aspect_ending] = "whether the game is over",
+  };
+  ancient_Game game = played_out(guess, 1);
+  ancient_DifferenceOrNone found = ancient_first_difference(usual, &game);
+  if (found.is_some) {
+    printf("%-8s turn %" PRId64 ", in %s\n", names[guess], found.value.turn, aspects[found.value.aspect]);
+  } else {
+    printf("%-8s never\n", names[guess]);
+  }
+  ancient_drop_Game(&game);
+}
+
+static void compare(void) {
+  printf("guess     X won  O won  stalled  unfinished   turns  forced  passes  choices\n");
+  for (int guess = 0; guess < GUESSES; guess++) print_survey(guess);
+
+  printf("\nWith seed 1, each first differs from the usual rules on:\n");
+  ancient_Game usual = played_out(USUAL, 1);
+  for (int guess = USUAL + 1; guess < GUESSES; guess++) print_difference(guess, &usual);
+  ancient_drop_Game(&usual);
+}
+
+int main(void) { compare(); }
