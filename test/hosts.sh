@@ -14,3 +14,9 @@ dist/test
 compile hosts/c/ur.c -o dist/ur
 dist/ur > dist/compare.txt
 diff test/expected/compare.txt dist/compare.txt
+
+dist/ur replay backlog 1 > dist/replay.txt
+diff test/expected/replay.txt dist/replay.txt
+
+echo 1 9 2 u q | dist/ur play usual 1 > dist/play.txt
+diff test/expected/play.txt dist/play.txt

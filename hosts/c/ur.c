@@ -1,8 +1,13 @@
 // A historian's program: seven guesses at the rules for the board from Ur, with four sticks.
-// It compares them over the same thousand sets of throws.
+//
+//   ur                    compares the guesses over the same thousand sets of throws
+//   ur replay GUESS SEED  shows one of those games
+//   ur play GUESS SEED    lets you play it, as X
+#include <errno.h>
 #include <inttypes.h>
 #include <stdio.h>
 #include <stdlib.h>
+#include <string.h>
 #include "ancient.h"
 
 #define COUNT(array) (sizeof(array) / sizeof *(array))
@@ -146,4 +151,150 @@ static void compare(void) {
   ancient_drop_Game(&usual);
 }
 
-int main(void) { compare(); }
+static const char symbols[] = "XO";
+
+static void print_position(const ancient_Position *position) {
+  char board[] = "....  .." "........" "....  ..";
+  int waiting[2] = {0}, finished[2] = {0};
+  for (size_t i = 0; i < COUNT(rosettes); i++) board[rosettes[i]] = '*';
+  for (int player = 0; player < 2; player++) {
+    ancient_PlaceList pieces = position->sides.data[player].pieces;
+    for (size_t i = 0; i < pieces.size; i++) {
+      if (pieces.data[i].kind == ancient_Place_waiting) waiting[player]++;
+      else if (pieces.data[i].kind == ancient_Place_finished) finished[player]++;
+      else board[pieces.data[i].on_board.square] = symbols[player];
+    }
+  }
+
+  printf("    a b c d e f g h\n");
+  for (int row = 0; row < 3; row++) {
+    printf("  %d", row + 1);
+    for (int column = 0; column < 8; column++) printf(" %c", board[row * 8 + column]);
+    if (row != 1) printf("   %c: %d waiting, %d finished", symbols[row / 2], waiting[row / 2], finished[row / 2]);
+    printf("\n");
+  }
+}
+
+static void print_place(ancient_Place place) {
+  if (place.kind == ancient_Place_waiting) printf("start");
+  else if (place.kind == ancient_Place_finished) printf("finish");
+  else printf("%c%d", 'a' + (int)(place.on_board.square % 8), 1 + (int)(place.on_board.square / 8));
+}
+
+static void print_move(ancient_Move move) {
+  if (move.kind == ancient_Move_pass) {
+    printf("pass");
+    return;
+  }
+  print_place(move.advance.from);
+  printf(" to ");
+  print_place(move.advance.to);
+  if (move.advance.captures > 0) printf(", capturing");
+}
+
+static void print_turns(const ancient_Game *game, size_t first) {
+  ancient_TurnList turns = ancient_Game_replay(game);
+  for (size_t i = first; i < turns.size; i++) {
+    const ancient_Turn *turn = &turns.data[i];
+    printf("Turn %zu: %c throws %" PRId64 ": ", i, symbols[turn->player], turn->marks);
+    print_move(turn->move);
+    printf(turn->options.size == 1 ? " (forced)\n" : "\n");
+  }
+  ancient_drop_TurnList(&turns);
+}
+
+static void print_ending(const ancient_Game *game) {
+  ancient_Position position = ancient_Game_position(game);
+  print_position(&position);
+  ancient_Status status = ancient_Game_status(game);
+  if (status.kind == ancient_Status_won) printf("%c won", symbols[status.won]);
+  else if (status.kind == ancient_Status_playing) printf("Left in play");
+  else if (status.kind == ancient_Status_unfinished) printf("Unfinished");
+  else if (status.stalled == ancient_Stall_deadlock) printf("Stalled, with every piece stuck,");
+  else printf("Stalled, with no move and no right to pass,");
+  printf(" after %" PRId64 " turns.\n", position.turn);
+  ancient_drop_Position(&position);
+}
+
+static void replay(int guess, int64_t seed) {
+  ancient_Game game = played_out(guess, seed);
+  print_turns(&game, 0);
+  print_ending(&game);
+  ancient_drop_Game(&game);
+}
+
+static int64_t next_player(const ancient_Game *game) {
+  ancient_Position position = ancient_Game_position(game);
+  int64_t player = position.player;
+  ancient_drop_Position(&position);
+  return player;
+}
+
+// Asks the person what to do, and does it. Returns false if they've stopped.
+static bool ask(ancient_Game *game, const ancient_Position *position) {
+  print_position(position);
+  printf("Turn %" PRId64 ": you throw %" PRId64 ".\n", position->turn,
+         ancient_Game_throw_at(game, position->turn).value);
+  ancient_MoveList moves = ancient_Game_legal_moves(game);
+  for (size_t i = 0; i < moves.size; i++) {
+    printf("  %zu) ", i + 1);
+    print_move(moves.data[i]);
+    printf("\n");
+  }
+  printf("Type a number, u to undo, or q to quit.\n");
+  fflush(stdout);
+
+  char word[32];
+  bool goes_on = scanf("%31s", word) == 1 && strcmp(word, "q") != 0;
+  if (goes_on && strcmp(word, "u") == 0) {
+    while (ancient_Game_undo(game) && next_player(game) != 0) {}
+  } else if (goes_on) {
+    char *end;
+    unsigned long number = strtoul(word, &end, 10);
+    bool is_listed = *end == '\0' && number >= 1 && number <= moves.size;
+    if (!is_listed || ancient_Game_play(game, &moves.data[number - 1]).kind != ancient_NothingOrBadMove_ok) {
+      printf("That isn't one of the moves.\n");
+    }
+  }
+  ancient_drop_MoveList(&moves);
+  return goes_on;
+}
+
+static void play(int guess, int64_t seed) {
+  ancient_Game game = begin(guess, seed);
+  bool goes_on = true;
+  while (goes_on && ancient_Game_status(&game).kind == ancient_Status_playing) {
+    ancient_Position position = ancient_Game_position(&game);
+    if (position.player == 0) goes_on = ask(&game, &position);
+    else if (ancient_Game_play_auto(&game, ancient_Strategy_hunter)) print_turns(&game, position.turn);
+    ancient_drop_Position(&position);
+  }
+  print_ending(&game);
+  ancient_drop_Game(&game);
+}
+
+static int usage(void) {
+  fprintf(stderr, "usage: ur [replay GUESS SEED | play GUESS SEED]\nThe guesses are:");
+  for (int guess = 0; guess < GUESSES; guess++) fprintf(stderr, " %s", names[guess]);
+  fprintf(stderr, "\n");
+  return 2;
+}
+
+int main(int argc, char **argv) {
+  if (argc == 1) {
+    compare();
+    return 0;
+  }
+  if (argc != 4) return usage();
+
+  int guess = 0;
+  while (guess < GUESSES && strcmp(argv[2], names[guess]) != 0) guess++;
+  char *end;
+  errno = 0;
+  int64_t seed = strtoll(argv[3], &end, 10);
+  if (guess == GUESSES || errno != 0 || end == argv[3] || *end != '\0') return usage();
+
+  if (strcmp(argv[1], "replay") == 0) replay(guess, seed);
+  else if (strcmp(argv[1], "play") == 0) play(guess, seed);
+  else return usage();
+}
