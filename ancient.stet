@@ -12,6 +12,9 @@ pub type BadMove = game_over | not_legal
 
 // A game under one reconstruction. It keeps its own copy of the setup, and every turn so far.
 pub type Game { setup: Setup, start: Position, turns: List<Turn> }
+  // No piece is lost, added or off its route, now or anywhere in the replay.
+  claim @start.fits(@setup.rules)
+  claim every turn in @turns { turn.after.fits(@setup.rules) }
 
 // Begins a game with every piece waiting, and the first route's player to throw.
 export fn Game.new(setup: Setup) -> Game fails BadSetup {
@@ -23,7 +26,12 @@ fn Game.now(self) -> read Position {
   if @turns.is_empty() { @start } else { @turns[@turns.size - 1].after }
 }
 
-export fn Game.position(self) -> Position { @now() }
+// Returns where every piece is, and whose turn it is.
+export fn Game.position(self) -> Position {
+  claim result.fits(@setup.rules)
+
+  @now()
+}
 
 export fn Game.status(self) -> Status { @setup.outlook(@now()).status }
 
@@ -59,6 +67,8 @@ export fn Game.play_out(edit self, strategies: [Strategy]) fails BadSetup {
 }
 
 fn Game.take_turn(edit self, take options: List<Move>, move: Move) {
+  proved require move.fits(@setup.rules.routes[@now().player])
+
   var after = @position()
   @setup.play(edit after, move)
   @turns.push(Turn { player: @now().player, marks: @setup.marks(@now()), options, move, after })

@@ -14,6 +14,8 @@ pub data Advance {
 // Lists the ways that a player can use a throw, from the foremost piece to the hindmost. Pieces at
 // the same place give one move between them, since picking among those is no real choice.
 pub fn advances(rules: Rules, position: Position, player: Size, score: Score) -> List<Advance> {
+  claim every advance in result { advance.to.fits(rules.routes[player]) }
+
   route = rules.routes[player]
   var places = List<Place>()
   for place in position.sides[player].pieces { places.push_unique(place) }
@@ -28,6 +30,8 @@ fn advance_from(
   score: Score,
   from: Place,
 ) -> Advance? {
+  claim if result is some(advance) { advance.to.fits(rules.routes[player]) }
+
   steps = try steps_allowed(rules, position.sides[player].pieces, score, from)
   to = try destination(rules, rules.routes[player], from, steps)
   if is_barred(rules, position, player, from, to, steps) { return none }
@@ -126,6 +130,10 @@ fn is_exposed(rules: Rules, side: Side, square: Int) -> Bool {
 
 // Makes one of the moves that `advances` lists for the player whose turn it is.
 pub fn make_advance(rules: Rules, edit position: Position, advance: Advance) {
+  proved require position.fits(rules) and advance.to.fits(rules.routes[position.player])
+  claim position.fits(rules)
+  claim position.player == old position.player and position.turn == old position.turn
+
   edit pieces = position.sides[position.player].pieces
   piece = pieces.find(advance.from) else panic("a listed move starts where a piece is")
   pieces[piece] = advance.to
@@ -147,6 +155,8 @@ fn swap_square(rules: Rules, position: Position, from: Place) -> Int? {
 }
 
 fn drive_back(edit side: Side, route: Route, square: Int, refuge: Int?) {
+  claim if (old side).fits(route, old side.pieces.size) { side.fits(route, old side.pieces.size) }
+
   for edit place in side.pieces {
     if place is :on_board(spot) and spot.square == square { place = retreat(route, spot, refuge) }
   }

@@ -19,7 +19,27 @@ pub data Position {
   turn: Size,
 }
 
+// A piece on the board is on its owner's route.
+pub spec fn Place.fits(self, route: Route) -> Bool {
+  :on_board(spot) = self else return true
+  spot.step < route.squares.size and route.squares[spot.step] == spot.square
+}
+
+pub spec fn Side.fits(self, route: Route, count: Int) -> Bool {
+  @pieces.size == count and every place in @pieces { place.fits(route) }
+}
+
+// Every player has all of their pieces, and each is waiting, on their route or finished.
+pub spec fn Position.fits(self, rules: Rules) -> Bool {
+  @player < @sides.size
+    and @sides.size == rules.routes.size
+    and every owner, side in @sides { side.fits(rules.routes[owner], rules.pieces) }
+}
+
 pub fn Position.start(rules: Rules) -> Position {
+  claim if rules.routes.size > 0 { result.fits(rules) }
+  claim result.turn == 0
+
   side = Side { pieces: List.filled(rules.pieces, Place.waiting) }
   Position { sides: List.filled(rules.routes.size, side), player: 0, turn: 0 }
 }
@@ -27,6 +47,8 @@ pub fn Position.start(rules: Rules) -> Position {
 // Steps count along a route from 0. A waiting piece is at step -1, and a finished one is at the
 // route's size.
 pub fn Place.at_step(route: Route, step: Int) -> Place {
+  claim result.fits(route)
+
   if step < 0 { return :waiting }
   square = route.squares.get(step) else return :finished
   :on_board(Spot { step, square })

@@ -2,7 +2,7 @@
 
 import ./moves { Advance, advances, make_advance }
 import ./position { Position }
-import ./rules { Rules }
+import ./rules { Route, Rules }
 import ./throws { Throws }
 
 // All that a game depends on, apart from the players' choices.
@@ -14,6 +14,11 @@ pub data Setup {
 }
 
 pub type Move = pass | advance(Advance)
+
+pub spec fn Move.fits(self, route: Route) -> Bool {
+  :advance(advance) = self else return true
+  advance.to.fits(route)
+}
 
 // One throw, and what was done with it. A turn's number is its index in the replay.
 pub data Turn {
@@ -39,6 +44,8 @@ pub type Status = playing | won(Size) | stalled(Stall) | unfinished(Cutoff)
 pub data Outlook { status: Status, moves: List<Move> }
 
 pub fn Setup.outlook(self, position: Position) -> Outlook {
+  claim every move in result.moves { move.fits(@rules.routes[position.player]) }
+
   if position.sides.find_where(side => side.is_home()) is some(winner) { return over(:won(winner)) }
   if position.turn >= @turn_limit { return over(:unfinished(:turn_limit)) }
   marks = @throws.marks_at(position.turn) else return over(:unfinished(:out_of_throws))
@@ -76,6 +83,9 @@ pub fn Setup.marks(self, position: Position) -> Size {
 
 // Plays one of the moves that `outlook` lists.
 pub fn Setup.play(self, edit position: Position, move: Move) {
+  proved require position.fits(@rules) and move.fits(@rules.routes[position.player])
+  claim position.fits(@rules) and position.turn == old position.turn + 1
+
   var throws_again = @rules.scores[@marks(position)].throws_again
   if move is :advance(advance) {
     make_advance(@rules, edit position, advance)

@@ -91,6 +91,8 @@ pub type BadSetup =
   | strategies_dont_fit_routes
 
 pub fn Rules.check(self, throws: Throws) fails BadSetup {
+  claim if succeeds { @routes.size > 0 and @pieces > 0 }
+
   if @routes.is_empty() { fail :no_routes }
   if @routes.find_where(route => route.squares.is_empty()) is some(player) {
     fail :empty_route(player)

@@ -74,8 +74,12 @@ export fn survey(
 
 // This keeps no replay, so a game that never ends takes no more memory than a short one.
 fn summarize(setup: Setup, strategies: [Strategy]) -> Summary {
+  proved require setup.rules.routes.size > 0
+
   var position = Position.start(setup.rules), tally = Tally {}
   loop {
+    invariant position.fits(setup.rules)
+
     outlook = setup.outlook(position)
     if outlook.status is not :playing { return Summary { status: outlook.status, tally } }
 
