@@ -15,9 +15,20 @@ pub type Game { setup: Setup, start: Position, turns: List<Turn> }
   // No piece is lost, added or off its route, now or anywhere in the replay.
   claim @start.fits(@setup.rules)
   claim every turn in @turns { turn.after.fits(@setup.rules) }
+  // No game runs past its limit.
+  claim @start.turn == 0 and @turns.size <= @setup.turn_limit
+  claim every number, turn in @turns { turn.after.turn == number + 1 }
+  // Each turn had the throw for its number, whatever the rules and the earlier moves.
+  claim every number, turn in @turns { @setup.throws.marks_at(number) == turn.marks }
+  // Nobody has passed unless the rules allowed it.
+  claim every turn in @turns { turn.options.has(turn.move) }
+  claim every turn in @turns { referee.permits(@setup.rules.passing, turn.options) }
+  claim every method { @setup == old @setup and @start == old @start }
 
 // Begins a game with every piece waiting, and the first route's player to throw.
 export fn Game.new(setup: Setup) -> Game fails BadSetup {
+  claim if succeeds { result.setup == setup and result.turns.is_empty() }
+
   setup.rules.check(setup.throws)
   Game { setup, start: Position.start(setup.rules), turns: [] }
 }
@@ -33,7 +44,16 @@ export fn Game.position(self) -> Position {
   @now()
 }
 
-export fn Game.status(self) -> Status { @setup.outlook(@now()).status }
+// Returns whether the game is still being played, or how it ended.
+export fn Game.status(self) -> Status {
+  spec has_winner = any side in @now().sides { side.has_finished_all() }
+  claim (result is :won(_)) == has_winner
+  claim if result is :won(winner) { @now().sides[winner].has_finished_all() }
+  claim (result == :unfinished(:turn_limit))
+    == (not has_winner and @turns.size == @setup.turn_limit)
+
+  @setup.outlook(@now()).status
+}
 
 // Returns how many marks show on a turn, past or to come, or none if the record of throws has
 // ended.
@@ -45,6 +65,12 @@ export fn Game.legal_moves(self) -> List<Move> { @setup.outlook(@now()).moves }
 
 // Plays one of the legal moves.
 export fn Game.play(edit self, move: Move) fails BadMove {
+  claim succeeds == (old self).legal_moves().has(move)
+  claim if fails { self == old self }
+  claim if succeeds {
+    @turns.size == old @turns.size + 1 and @turns[@turns.size - 1].move == move
+  }
+
   options = @legal_moves()
   if options.is_empty() { fail :game_over }
   if not options.has(move) { fail :not_legal }
@@ -67,7 +93,7 @@ export fn Game.play_out(edit self, strategies: [Strategy]) fails BadSetup {
 }
 
 fn Game.take_turn(edit self, take options: List<Move>, move: Move) {
-  proved require move.fits(@setup.rules.routes[@now().player])
+  proved require options == @legal_moves() and options.has(move)
 
   var after = @position()
   @setup.play(edit after, move)

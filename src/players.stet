@@ -11,7 +11,11 @@ pub type Strategy = foremost | hindmost | hunter | random
 
 // Picks one of a turn's legal moves, which come foremost first.
 pub fn Strategy.choose(self, moves: [Move], throws: Throws, turn: Size) -> Move {
-  claim result is :pass or moves.has(result)
+  require not moves.is_empty()
+  claim moves.has(result)
+  claim if result is :pass {
+    every move in moves { move is :pass }
+  }
 
   advances = moves.filter_map(move => if move is :advance(advance) { advance } else { none })
   if advances.is_empty() { return :pass }

@@ -68,4 +68,8 @@ pub fn Place.square(self) -> Int? {
 
 pub fn Side.count_on(self, square: Int) -> Size { @pieces.count(place => place.square() == square) }
 
+pub spec fn Side.has_finished_all(self) -> Bool {
+  every place in @pieces { place is :finished }
+}
+
 pub fn Side.is_home(self) -> Bool { @pieces.all(place => place is :finished) }

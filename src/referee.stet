@@ -2,7 +2,7 @@
 
 import ./moves { Advance, advances, make_advance }
 import ./position { Position }
-import ./rules { Route, Rules }
+import ./rules { Passing, Route, Rules }
 import ./throws { Throws }
 
 // All that a game depends on, apart from the players' choices.
@@ -18,6 +18,15 @@ pub type Move = pass | advance(Advance)
 pub spec fn Move.fits(self, route: Route) -> Bool {
   :advance(advance) = self else return true
   advance.to.fits(route)
+}
+
+// Whether a turn's legal moves may be these, as far as passing goes.
+pub spec fn permits(passing: Passing, options: [Move]) -> Bool {
+  match passing {
+    :forbidden => not options.has(:pass)
+    :when_stuck => not options.has(:pass) or options.size == 1
+    :at_will => true
+  }
 }
 
 // One throw, and what was done with it. A turn's number is its index in the replay.
@@ -45,6 +54,26 @@ pub data Outlook { status: Status, moves: List<Move> }
 
 pub fn Setup.outlook(self, position: Position) -> Outlook {
   claim every move in result.moves { move.fits(@rules.routes[position.player]) }
+  claim result.moves.is_empty() == (result.status is not :playing)
+
+  // A pass is listed just when the rules allow it.
+  claim permits(@rules.passing, result.moves)
+  claim if result.status is :playing {
+    result.moves.has(:pass) == match @rules.passing {
+      :forbidden => false
+      :when_stuck =>
+        advances(@rules, position, position.player, @rules.scores[@marks(position)]).is_empty()
+      :at_will => true
+    }
+  }
+
+  // Only bringing every piece home wins. Short of that, reaching the limit leaves a game
+  // unfinished.
+  spec has_winner = any side in position.sides { side.has_finished_all() }
+  claim (result.status is :won(_)) == has_winner
+  claim if result.status is :won(winner) { position.sides[winner].has_finished_all() }
+  claim (result.status == :unfinished(:turn_limit))
+    == (not has_winner and position.turn >= @turn_limit)
 
   if position.sides.find_where(side => side.is_home()) is some(winner) { return over(:won(winner)) }
   if position.turn >= @turn_limit { return over(:unfinished(:turn_limit)) }
