@@ -101,7 +101,12 @@ fn Game.take_turn(edit self, take options: List<Move>, move: Move) {
 }
 
 // Takes back the last turn, even if it ended the game. Returns false if there's none.
-export fn Game.undo(edit self) -> Bool { @turns.pop() is not none }
+export fn Game.undo(edit self) -> Bool {
+  claim result == (old @turns.size > 0)
+  claim @turns == (old @turns)[..max(0, old @turns.size - 1)]
+
+  @turns.pop() is not none
+}
 
 // Returns the turns so far, without any that were undone.
 export fn Game.replay(self) -> List<Turn> { @turns }
