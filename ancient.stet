@@ -113,6 +113,11 @@ export fn Game.replay(self) -> List<Turn> { @turns }
 
 // Returns how the game stands, how long it has lasted, and how many of its turns were forced.
 export fn Game.summary(self) -> Summary {
+  claim result.tally.turns == @turns.size and result.tally.adds_up()
+  claim result.tally.choices == @turns.count(turn => turn.options.size > 1)
+  claim result.tally.forced_moves
+    == @turns.count(turn => turn.options.size == 1 and turn.move is not :pass)
+
   var tally = Tally {}
   for turn in @turns { tally.count_turn(turn.options, turn.move) }
   Summary { status: @status(), tally }
@@ -121,5 +126,7 @@ export fn Game.summary(self) -> Summary {
 // Returns the first turn on which two games differ, or none if they agree as far as both have got.
 // To compare two reconstructions, play each with the same throws and strategies.
 export fn first_difference(a: Game, b: Game) -> Difference? {
+  claim difference.is_first(result, a.turns, a.status(), b.turns, b.status())
+
   first_between(a.turns, a.status(), b.turns, b.status())
 }

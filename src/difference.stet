@@ -11,8 +11,41 @@ pub type Aspect = player | marks | options | move | board | ending
 
 pub data Difference { turn: Size, aspect: Aspect }
 
+// Whether `found` is where two games first differ, or is none because they don't.
+pub spec fn is_first(
+  found: Difference?,
+  a: [Turn],
+  a_status: Status,
+  b: [Turn],
+  b_status: Status,
+) -> Bool {
+  shared = min(a.size, b.size)
+  endings_differ = if a.size < b.size {
+    a_status is not :playing
+  } else if b.size < a.size {
+    b_status is not :playing
+  } else {
+    a_status != b_status
+  }
+
+  first = found else return agree_before(a, b, shared) and not endings_differ
+  first.turn <= shared
+    and agree_before(a, b, first.turn)
+    and if first.turn < shared {
+      differing_aspect(a[first.turn], b[first.turn]) == first.aspect
+    } else {
+      first.aspect is :ending and endings_differ
+    }
+}
+
+spec fn agree_before(a: [Turn], b: [Turn], end: Int) -> Bool {
+  every turn in 0..end { differing_aspect(a[turn], b[turn]) is none }
+}
+
 // Compares two games, each given by its turns and how it stands after them.
 pub fn first_between(a: [Turn], a_status: Status, b: [Turn], b_status: Status) -> Difference? {
+  claim is_first(result, a, a_status, b, b_status)
+
   shared = min(a.size, b.size)
   for turn in 0..shared {
     if differing_aspect(a[turn], b[turn]) is some(aspect) { return Difference { turn, aspect } }

@@ -19,6 +19,8 @@ pub data Tally {
   captures: Size = 0,
 }
 
+pub spec fn Tally.adds_up(self) -> Bool { @turns == @forced_moves + @forced_passes + @choices }
+
 pub fn Tally.count_turn(edit self, options: [Move], move: Move) {
   @turns += 1
   if options.size > 1 {
@@ -33,6 +35,15 @@ pub fn Tally.count_turn(edit self, options: [Move], move: Move) {
 }
 
 pub data Summary { status: Status, tally: Tally }
+
+// A surveyed game has ended by the limit, and one that reached it was won or is unfinished.
+spec fn Summary.keeps_to(self, turn_limit: Int) -> Bool {
+  @status is not :playing
+    and @tally.adds_up()
+    and @tally.turns <= turn_limit
+    and (@status == :unfinished(:turn_limit))
+      == (@tally.turns == turn_limit and @status is not :won(_))
+}
 
 pub data Survey {
   // One for each seed, in order. To watch one of them, play a Game with its seed.
@@ -52,6 +63,10 @@ export fn survey(
   strategies: [Strategy],
   turn_limit: Size,
 ) -> Survey fails BadSetup {
+  claim if succeeds {
+    result.games.size == seeds.size and every game in result.games { game.keeps_to(turn_limit) }
+  }
+
   rules.check(Throws.seeded(Seeded { sticks, seed: 0 }))
   if strategies.size != rules.routes.size { fail :strategies_dont_fit_routes }
 
@@ -75,10 +90,12 @@ export fn survey(
 // This keeps no replay, so a game that never ends takes no more memory than a short one.
 fn summarize(setup: Setup, strategies: [Strategy]) -> Summary {
   proved require setup.rules.routes.size > 0
+  claim result.keeps_to(setup.turn_limit)
 
   var position = Position.start(setup.rules), tally = Tally {}
   loop {
     invariant position.fits(setup.rules)
+    invariant tally.adds_up() and tally.turns == position.turn <= setup.turn_limit
 
     outlook = setup.outlook(position)
     if outlook.status is not :playing { return Summary { status: outlook.status, tally } }
