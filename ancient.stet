@@ -1,5 +1,8 @@
 // Plays ancient race games under competing guesses about their rules, for a program in C.
 
+// A panic would end the caller's program, along with any notes that it hasn't saved.
+must only panic explicitly
+
 import ./src/difference { Difference, first_between }
 import ./src/players { Strategy }
 import ./src/position { Position }
@@ -12,6 +15,7 @@ pub type BadMove = game_over | not_legal
 
 // A game under one reconstruction. It keeps its own copy of the setup, and every turn so far.
 pub type Game { setup: Setup, start: Position, turns: List<Turn> }
+  claim @setup.rules.can_play(@setup.throws)
   // No piece is lost, added or off its route, now or anywhere in the replay.
   claim @start.fits(@setup.rules)
   claim every turn in @turns { turn.after.fits(@setup.rules) }

@@ -14,13 +14,20 @@ pub data Advance {
 // Lists the ways that a player can use a throw, from the foremost piece to the hindmost. Pieces at
 // the same place give one move between them, since picking among those is no real choice.
 pub fn advances(rules: Rules, position: Position, player: Size, score: Score) -> List<Advance> {
+  proved require position.fits(rules) and player < rules.routes.size
   claim every advance in result { advance.to.fits(rules.routes[player]) }
 
   route = rules.routes[player]
   var places = List<Place>()
   for place in position.sides[player].pieces { places.push_unique(place) }
   places.sort_by(place => -place.step_on(route))
-  places.filter_map(from => advance_from(rules, position, player, score, from))
+
+  var found = List<Advance>()
+  for from in places {
+    if advance_from(rules, position, player, score, from) is some(advance) { found.push(advance) }
+  }
+
+  found
 }
 
 fn advance_from(
@@ -30,6 +37,7 @@ fn advance_from(
   score: Score,
   from: Place,
 ) -> Advance? {
+  proved require position.fits(rules) and player < rules.routes.size
   claim if result is some(advance) { advance.to.fits(rules.routes[player]) }
 
   steps = try steps_allowed(rules, position.sides[player].pieces, score, from)
@@ -77,6 +85,8 @@ fn is_barred(
   to: Place,
   steps: Size,
 ) -> Bool {
+  proved require player < rules.routes.size
+
   barrier_size = match rules.blocking.barrier {
     :no_barrier => return false
     :any_opponent => 1
@@ -112,7 +122,7 @@ fn captures_by_stopping(
       others = if from.square() == square { count - 1 } else { count }
       if others > 0 and not rules.blocking.can_stack { return none }
     } else if is_exposed(rules, side, square) {
-      captures += count
+      captures = Size.of(captures + count) else panic("the captured pieces all fit in memory")
     } else if count > 0 and not rules.blocking.can_share {
       return none
     }
@@ -155,7 +165,8 @@ fn swap_square(rules: Rules, position: Position, from: Place) -> Int? {
 }
 
 fn drive_back(edit side: Side, route: Route, square: Int, refuge: Int?) {
-  claim if (old side).fits(route, old side.pieces.size) { side.fits(route, old side.pieces.size) }
+  proved require side.fits(route, side.pieces.size)
+  claim side.fits(route, old side.pieces.size)
 
   for edit place in side.pieces {
     if place is :on_board(spot) and spot.square == square { place = retreat(route, spot, refuge) }
@@ -163,6 +174,8 @@ fn drive_back(edit side: Side, route: Route, square: Int, refuge: Int?) {
 }
 
 fn retreat(route: Route, from: Spot, refuge: Int?) -> Place {
+  proved require from.step < route.squares.size
+
   square = refuge else return :waiting
   step = route.squares[..from.step].find_last_where(behind => behind == square) else return :waiting
   :on_board(Spot { step, square })

@@ -53,6 +53,7 @@ pub type Status = playing | won(Size) | stalled(Stall) | unfinished(Cutoff)
 pub data Outlook { status: Status, moves: List<Move> }
 
 pub fn Setup.outlook(self, position: Position) -> Outlook {
+  proved require @rules.can_play(@throws) and position.fits(@rules)
   claim every move in result.moves { move.fits(@rules.routes[position.player]) }
   claim result.moves.is_empty() == (result.status is not :playing)
 
@@ -93,12 +94,14 @@ pub fn Setup.outlook(self, position: Position) -> Outlook {
 fn over(status: Status) -> Outlook { Outlook { status, moves: [] } }
 
 fn is_deadlocked(rules: Rules, position: Position) -> Bool {
+  proved require position.fits(rules)
+
   // If every throw earns another, the other players' moves are no way out.
   can_hand_over = rules.scores.any(score => not score.throws_again)
   for player in 0..position.sides.size {
     if player != position.player and not can_hand_over { continue }
-    if rules.scores.any(score => not advances(rules, position, player, score).is_empty()) {
-      return false
+    for score in rules.scores {
+      if not advances(rules, position, player, score).is_empty() { return false }
     }
   }
 
@@ -112,6 +115,7 @@ pub fn Setup.marks(self, position: Position) -> Size {
 
 // Plays one of the moves that `outlook` lists.
 pub fn Setup.play(self, edit position: Position, move: Move) {
+  proved require @rules.can_play(@throws)
   proved require position.fits(@rules) and move.fits(@rules.routes[position.player])
   claim position.fits(@rules) and position.turn == old position.turn + 1
 

@@ -90,8 +90,16 @@ pub type BadSetup =
   // There has to be one strategy for each route.
   | strategies_dont_fit_routes
 
+// There's somebody to play, something to race, and a score for every throw.
+pub spec fn Rules.can_play(self, throws: Throws) -> Bool {
+  @routes.size > 0 and @pieces > 0 and match throws {
+    :seeded(seeded) => seeded.sticks.count < @scores.size
+    :recorded(record) => every marks in record { marks < @scores.size }
+  }
+}
+
 pub fn Rules.check(self, throws: Throws) fails BadSetup {
-  claim if succeeds { @routes.size > 0 and @pieces > 0 }
+  claim if succeeds { @can_play(throws) }
 
   if @routes.is_empty() { fail :no_routes }
   if @routes.find_where(route => route.squares.is_empty()) is some(player) {

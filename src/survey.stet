@@ -31,7 +31,9 @@ pub fn Tally.count_turn(edit self, options: [Move], move: Move) {
     @forced_moves += 1
   }
 
-  if move is :advance(advance) { @captures += advance.captures }
+  if move is :advance(advance) {
+    @captures = Size.of(@captures + advance.captures) else panic("no game lasts for 2^56 captures")
+  }
 }
 
 pub data Summary { status: Status, tally: Tally }
@@ -89,7 +91,7 @@ export fn survey(
 
 // This keeps no replay, so a game that never ends takes no more memory than a short one.
 fn summarize(setup: Setup, strategies: [Strategy]) -> Summary {
-  proved require setup.rules.routes.size > 0
+  proved require setup.rules.can_play(setup.throws) and strategies.size == setup.rules.routes.size
   claim result.keeps_to(setup.turn_limit)
 
   var position = Position.start(setup.rules), tally = Tally {}
