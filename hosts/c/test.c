@@ -97,8 +97,52 @@ static void bad_setups_are_refused(void) {
   EXPECT(ancient_TRY(NULL, made = ancient_Game_new(&setup)) != ancient_RETURNED);
 }
 
+static const ancient_Strategy runners[] = {ancient_Strategy_foremost, ancient_Strategy_random};
+
+static void a_game_that_never_ends_is_unfinished(void) {
+  enum { LIMIT = 200000 };
+  ancient_Score twos[] = {{.steps = 2, .can_enter = true}, {.steps = 4, .can_enter = true}};
+  ancient_Sticks stick = {.count = 1, .marked_per_thousand = 500};
+  ancient_Setup setup = duel();
+  setup.rules.scores = (ancient_ScoreList){twos, 2, 0};
+  setup.rules.finishing = ancient_Finishing_bounce;
+  setup.throws = (ancient_Throws){.kind = ancient_Throws_seeded, .seeded = {.sticks = stick, .seed = INT64_MIN}};
+  setup.turn_limit = LIMIT;
+
+  ancient_Game game = begin(setup);
+  EXPECT(ancient_Game_play_out(&game, (ancient_StrategySlice){runners, 2}).kind == ancient_NothingOrBadSetup_ok);
+  ancient_Summary summary = ancient_Game_summary(&game);
+  EXPECT(summary.status.kind == ancient_Status_unfinished);
+  EXPECT(summary.status.unfinished == ancient_Cutoff_turn_limit && summary.tally.turns == LIMIT);
+  EXPECT(!ancient_first_difference(&game, &game).is_some);
+
+  int undone = 0;
+  while (ancient_Game_undo(&game)) undone++;
+  EXPECT(undone == LIMIT);
+  ancient_drop_Game(&game);
+}
+
+static void a_board_far_larger_than_any_found_is_played_to_a_win(void) {
+  enum { SQUARES = 500 };
+  int64_t long_way[SQUARES];
+  for (int i = 0; i < SQUARES; i++) long_way[i] = i;
+  ancient_Route both[] = {{.squares = {long_way, SQUARES, 0}}, {.squares = {long_way, SQUARES, 0}}};
+  ancient_Rules rules = duel().rules;
+  rules.routes = (ancient_RouteList){both, 2, 0};
+  rules.pieces = 100;
+
+  ancient_Sticks sticks = {.count = 4, .marked_per_thousand = 500};
+  ancient_SurveyOrBadSetup found = ancient_survey(
+    &rules, &sticks, (ancient_IntSlice){(int64_t[]){1}, 1}, (ancient_StrategySlice){runners, 2}, 1000000);
+  EXPECT(found.kind == ancient_SurveyOrBadSetup_ok);
+  EXPECT(found.ok.games.data[0].status.kind == ancient_Status_won);
+  ancient_drop_Survey(&found.ok);
+}
+
 int main(void) {
   a_game_is_played_replayed_and_undone();
   a_game_keeps_its_own_copy_of_the_rules();
   bad_setups_are_refused();
+  a_game_that_never_ends_is_unfinished();
+  a_board_far_larger_than_any_found_is_played_to_a_win();
 }
