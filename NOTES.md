@@ -21,3 +21,24 @@ SPEC.md is a brief, so these were decided without the owner.
 5. Reconstructions that are given the same throws see the same throw on every turn.
 6. Only a listed move can be played, and a refused one changes nothing.
 7. The turn reported as the first difference is a real difference, and no earlier turn is.
+
+## Other rules
+The header's comments give each choice of rule. These are the cases between them.
+
+- The first route's player begins, and the game ends as soon as one player has finished every piece.
+- A win on the last allowed turn is a win. Any other game that reaches the limit is unfinished, even
+  if it would have stalled on the next turn. So is one whose recorded throws run out.
+- A throw worth no steps moves nothing, so it stalls a game in which passing is forbidden. But if it
+  can enter, and pieces enter on the first square, it brings one on.
+- A deadlock is judged by every throw that has a score, even if the recorded throws don't include it.
+- Pieces at the same step of a route give one move, so choosing among them isn't counted as a choice.
+- A bounce that would end where it began, or off the start of the route, isn't a move.
+- A barrier only stops a piece from passing over it. Capturing and sharing decide whether a piece can
+  stop there. A piece on a safe square can still be a barrier.
+- A throw that earns another and also lands on an extra-throw square earns just one. A piece that's
+  swapped onto such a square earns nothing.
+- A safe or extra-throw square that's on no route has no effect.
+- With recorded throws, a random player always draws the lots of seed 0.
+- Waiting pieces aren't compared, so games with different numbers of pieces differ only once that
+  changes the moves on offer or the ending.
+- A game that's still being played doesn't differ from another just by being behind it.
