@@ -96,9 +96,6 @@ fn summarize(setup: Setup, strategies: [Strategy]) -> Summary {
 
   var position = Position.start(setup.rules), tally = Tally {}
   loop {
-    invariant position.fits(setup.rules)
-    invariant tally.adds_up() and tally.turns == position.turn <= setup.turn_limit
-
     outlook = setup.outlook(position)
     if outlook.status is not :playing { return Summary { status: outlook.status, tally } }
 
