@@ -43,7 +43,7 @@ fn Game.now(self) -> read Position {
 
 // Returns where every piece is, and whose turn it is.
 export fn Game.position(self) -> Position {
-  claim result.fits(@setup.rules)
+  claim result.fits(@setup.rules) and result.turn == @turns.size
 
   @now()
 }
@@ -83,6 +83,8 @@ export fn Game.play(edit self, move: Move) fails BadMove {
 
 // Has an automatic player take this turn. Returns false if the game is over.
 export fn Game.play_auto(edit self, strategy: Strategy) -> Bool {
+  claim result == ((old self).status() is :playing)
+
   options = @legal_moves()
   if options.is_empty() { return false }
   move = strategy.choose(options, @setup.throws, @now().turn)
@@ -113,7 +115,11 @@ export fn Game.undo(edit self) -> Bool {
 }
 
 // Returns the turns so far, without any that were undone.
-export fn Game.replay(self) -> List<Turn> { @turns }
+export fn Game.replay(self) -> List<Turn> {
+  claim result == @turns
+
+  @turns
+}
 
 // Returns how the game stands, how long it has lasted, and how many of its turns were forced.
 export fn Game.summary(self) -> Summary {
