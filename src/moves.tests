@@ -15,12 +15,14 @@ fn moves_alone(rules: Rules, own: List<Int>, marks: Size) -> List<(Int, Int)> {
   moves(rules, [own, [waiting, waiting]], marks)
 }
 
+fn three_pieces() -> Rules { Rules { ..track(), pieces: 3 } }
+
 test "moves are listed from the foremost piece back" {
-  expect moves_alone(track(), [0, waiting, 3], 2) == [(3, 5), (0, 2), (waiting, 1)]
+  expect moves_alone(three_pieces(), [0, waiting, 3], 2) == [(3, 5), (0, 2), (waiting, 1)]
 }
 
 test "pieces at one place give one move, and a finished piece gives none" {
-  expect moves_alone(track(), [waiting, finished, waiting], 1) == [(waiting, 0)]
+  expect moves_alone(three_pieces(), [waiting, finished, waiting], 1) == [(waiting, 0)]
 }
 
 test "a throw worth nothing moves nothing" { expect moves_alone(track(), [waiting, 2], 0) == [] }
@@ -69,12 +71,13 @@ test "a bounce can't end where it began, or off the board" {
   expect moves_alone(rules, [5], 4) == []
 }
 
-// Makes the first player's foremost move, and returns every piece's step.
+// Makes the first player's foremost move, and returns the new step of each piece that was given.
 fn after_first_move(rules: Rules, steps: [List<Int>], marks: Size) -> List<List<Int>> {
   var position = position_of(rules, steps)
   make_advance(rules, edit position, advances(rules, position, 0, rules.scores[marks])[0])
   List.filled_by(steps.size, player => {
-    position.sides[player].pieces.map(place => place.step_on(rules.routes[player]))
+    given = position.sides[player].pieces[..steps[player].size]
+    given.map(place => place.step_on(rules.routes[player]))
   })
 }
 

@@ -26,10 +26,14 @@ pub fn fair_throws(seed: Int) -> Throws {
   :seeded(Seeded { sticks: Sticks { count: 4, marked_per_thousand: 500 }, seed })
 }
 
-// Puts each player's pieces at the given steps of their route, with the first player to throw.
+// Puts each player's pieces at the given steps of their route, with the first player to throw. Any
+// pieces that are left out have finished, so that the position is one that a game could hold.
 pub fn position_of(rules: Rules, steps: [List<Int>]) -> Position {
   sides = List.filled_by(steps.size, player => {
-    Side { pieces: steps[player].map(step => Place.at_step(rules.routes[player], step)) }
+    var pieces = steps[player].map(step => Place.at_step(rules.routes[player], step))
+    pieces.grow_to(rules.pieces, :finished)
+    expect pieces.size == rules.pieces
+    Side { pieces }
   })
 
   Position { sides, player: 0, turn: 0 }
