@@ -39,6 +39,6 @@ The header's comments give each choice of rule. These are the cases between them
   swapped onto such a square earns nothing.
 - A safe or extra-throw square that's on no route has no effect.
 - With recorded throws, a random player always draws the lots of seed 0.
-- Waiting pieces aren't compared, so games with different numbers of pieces differ only once that
-  changes the moves on offer or the ending.
+- Waiting pieces aren't compared, so games with different numbers of pieces or of players differ only
+  once that changes the thrower, the moves on offer or the ending.
 - A game that's still being played doesn't differ from another just by being behind it.

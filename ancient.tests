@@ -187,6 +187,14 @@ test "the number of pieces makes no difference until one game has none to enter"
     == (4, :options)
 }
 
+test "a third player makes no difference until it's their turn" {
+  var three = track()
+  three.routes.push(three.routes[0])
+  var crowded = Game.new(Setup { rules: three, throws: :recorded([1, 2, 3]), turn_limit: 100 })
+  crowded.play_first(3)
+  expect parting(played(track(), [1, 2, 3]), crowded) == (2, :player)
+}
+
 test "a game that has ended differs from one that goes on, but one that's only behind doesn't" {
   game = played(track(), [1, 0, 2])
   expect parting(game, played(Rules { ..track(), passing: :forbidden }, [1, 0, 2])) == (1, :ending)

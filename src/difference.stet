@@ -61,7 +61,7 @@ fn differing_aspect(a: Turn, b: Turn) -> Aspect? {
   if a.marks != b.marks { return :marks }
   if not same_options(a.options, b.options) { return :options }
   if not looks_same(a.move, b.move) { return :move }
-  if occupied_squares(a.after) != occupied_squares(b.after) { return :board }
+  if not same_board(a.after, b.after) { return :board }
   none
 }
 
@@ -80,7 +80,17 @@ fn looks_same(a: Move, b: Move) -> Bool {
     and first.captures == second.captures
 }
 
-// Waiting pieces are left out, so that games with more or fewer pieces differ only once it matters.
-fn occupied_squares(position: Position) -> List<List<Int>> {
-  position.sides.map(side => side.pieces.filter_map(place => place.square()).sorted())
+fn same_board(a: Position, b: Position) -> Bool {
+  for owner in 0..max(a.sides.size, b.sides.size) {
+    if occupied_squares(a, owner) != occupied_squares(b, owner) { return false }
+  }
+
+  true
+}
+
+// Waiting pieces are left out, so that games with more or fewer pieces, or players, differ only
+// once it matters.
+fn occupied_squares(position: Position, owner: Size) -> List<Int> {
+  side = position.sides.get(owner) else return []
+  side.pieces.filter_map(place => place.square()).sorted()
 }
