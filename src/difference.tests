@@ -1,0 +1,107 @@
+import ./moves { Advance }
+import ./position { Place, Side, Spot }
+
+fn on(square: Int, step: Size = 0) -> Place { :on_board(Spot { step, square }) }
+
+fn go(from: Place, to: Place, captures: Size = 0) -> Move {
+  :advance(Advance { from, to, captures })
+}
+
+fn turn_with(options: List<Move>, move: Move, sides: [List<Place>]) -> Turn {
+  after = Position { sides: sides.map(pieces => Side { pieces }), player: 0, turn: 1 }
+  Turn { player: 0, marks: 1, options, move, after }
+}
+
+// Checks that the order of the two turns doesn't matter, too.
+fn compare(a: Turn, b: Turn) -> Aspect? {
+  expect differing_aspect(a, b) == differing_aspect(b, a)
+  differing_aspect(a, b)
+}
+
+fn compare_options(a: List<Move>, b: List<Move>) -> Aspect? {
+  compare(turn_with(a, :pass, []), turn_with(b, :pass, []))
+}
+
+fn compare_boards(a: [List<Place>], b: [List<Place>]) -> Aspect? {
+  compare(turn_with([], :pass, a), turn_with([], :pass, b))
+}
+
+test "moves differ by where they start, where they end and how much they capture" {
+  move = go(on(1), on(2), 1)
+  other = each(
+    go(on(3), on(2), 1),
+    go(:waiting, on(2), 1),
+    go(on(1), on(3), 1),
+    go(on(1), :finished, 1),
+    go(on(1), on(2), 0),
+    go(on(1), on(2), 2),
+    Move.pass,
+  )
+
+  expect compare_options([move], [other]) == :options
+  expect compare(turn_with([move, other], move, []), turn_with([move, other], other, [])) == :move
+}
+
+test "a move that never touches the board isn't a pass" {
+  expect compare_options([go(:waiting, :finished)], [:pass]) == :options
+}
+
+test "the steps of a move and the order of the moves make no difference" {
+  expect compare_options(
+    [go(on(1, 5), on(2, 6)), go(on(3, 0), on(4, 1))],
+    [go(on(3, 7), on(4, 9)), go(on(1, 2), on(2, 4))],
+  ) is none
+}
+
+// A route that loops can offer the same squares at two of its steps.
+test "it matters how many moves look alike" {
+  first = go(on(1), on(2))
+  second = go(on(3), on(4))
+  expect compare_options([first, first, second], [first, second, second]) == :options
+  expect compare_options([first, first], [first, second]) == :options
+  expect compare_options([first], [first, first]) == :options
+}
+
+test "it doesn't matter which of a player's pieces is on which square" {
+  expect compare_boards([[on(1), on(2), :waiting]], [[:finished, on(2, 4), on(1, 5)]]) is none
+}
+
+test "it matters whose pieces are on a square, and how many" {
+  expect compare_boards([[on(1)], [on(2)]], [[on(2)], [on(1)]]) == :board
+  expect compare_boards([[on(1), on(1), on(2)]], [[on(1), on(2), on(2)]]) == :board
+}
+
+test "a player that only one game has counts once they have a piece on the board" {
+  expect compare_boards([[on(1)]], [[on(1)], [:waiting]]) is none
+  expect compare_boards([[on(1)]], [[on(1)], [on(2)]]) == :board
+}
+
+test "of several differences, the one that would be noticed first is reported" {
+  move = go(:waiting, on(1))
+  turn = turn_with([move, :pass], move, [[on(1)]])
+  var other = turn_with([move, :pass], :pass, [[:waiting]])
+  expect compare(turn, other) == :move
+  other.options = [:pass]
+  expect compare(turn, other) == :options
+  other.marks = 2
+  expect compare(turn, other) == :marks
+  other.player = 1
+  expect compare(turn, other) == :player
+}
+
+test "games of the same length differ if they ended in different ways" {
+  endings: List<Status> = [
+    :playing,
+    :won(0),
+    :won(1),
+    :stalled(:deadlock),
+    :stalled(:cannot_pass),
+    :unfinished(:turn_limit),
+    :unfinished(:out_of_throws),
+  ]
+
+  a = each(endings)
+  b = each(endings)
+  expect first_between([], a, [], b)
+    == if a == b { none } else { Difference { turn: 0, aspect: :ending } }
+}
