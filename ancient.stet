@@ -127,6 +127,8 @@ export fn Game.summary(self) -> Summary {
   claim result.tally.choices == @turns.count(turn => turn.options.size > 1)
   claim result.tally.forced_moves
     == @turns.count(turn => turn.options.size == 1 and turn.move is not :pass)
+  claim result.tally.captures == @turns.sum(turn => turn.move.captured())
+  claim result.status == @status()
 
   var tally = Tally {}
   for turn in @turns { tally.count_turn(turn.options, turn.move) }

@@ -112,6 +112,15 @@ test "a summary tells forced moves from forced passes and choices" {
   expect game.summary().tally == Tally { turns: 3, forced_moves: 1, forced_passes: 1, choices: 1 }
 }
 
+test "a move that captures two pieces counts as two captures" {
+  var rules = track()
+  rules.blocking.can_stack = true
+  rules.capturing.effect = :send_back
+  game = played(rules, [2, 0, 2, 2], :hindmost)
+  expect game.position().sides[0].pieces == [Place.waiting, Place.waiting]
+  expect game.summary().tally.captures == 2
+}
+
 test "a surveyed game can be played again from its seed" (
   seed: Int,
   first: Strategy,

@@ -20,6 +20,11 @@ pub spec fn Move.fits(self, route: Route) -> Bool {
   advance.to.fits(route)
 }
 
+pub spec fn Move.captured(self) -> Int {
+  :advance(advance) = self else return 0
+  advance.captures
+}
+
 // Whether a turn's legal moves may be these, as far as passing goes.
 pub spec fn permits(passing: Passing, options: [Move]) -> Bool {
   match passing {

@@ -1,5 +1,7 @@
 // Measures reconstructions: how games end, how long they last, and how much choice they leave.
 
+part proofs/survey
+
 import ./players { Strategy }
 import ./position { Position }
 import ./referee { Move, Setup, Status }
@@ -38,9 +40,11 @@ pub fn Tally.count_turn(edit self, options: [Move], move: Move) {
 
 pub data Summary { status: Status, tally: Tally }
 
-// A surveyed game has ended by the limit, and one that reached it was won or is unfinished.
+// A surveyed game has ended by the limit, and one that reached it was won or is unfinished. Its
+// throws come from a seed, so they can't have run out.
 spec fn Summary.keeps_to(self, turn_limit: Int) -> Bool {
   @status is not :playing
+    and @status != :unfinished(:out_of_throws)
     and @tally.adds_up()
     and @tally.turns <= turn_limit
     and (@status == :unfinished(:turn_limit))
@@ -69,20 +73,41 @@ export fn survey(
     result.games.size == seeds.size and every game in result.games { game.keeps_to(turn_limit) }
   }
 
+  // Each total counts the games that ended its way.
+  claim if succeeds {
+    result.wins.size == rules.routes.size
+      and every player, wins in result.wins {
+        wins == result.games.count(game => game.status == :won(player))
+      }
+      and result.stalled == result.games.count(game => game.status is :stalled(_))
+      and result.unfinished == result.games.count(game => game.status is :unfinished(_))
+  }
+
+  // No game is left out of the totals, or counted twice.
+  claim if succeeds {
+    result.wins.sum() + result.stalled + result.unfinished == seeds.size
+  }
+
   rules.check(Throws.seeded(Seeded { sticks, seed: 0 }))
   if strategies.size != rules.routes.size { fail :strategies_dont_fit_routes }
 
   var setup = Setup { rules, throws: :recorded([]), turn_limit }, games = List<Summary>()
   for seed in seeds {
+    invariant every game in games {
+      if game.status is :won(winner) { winner < rules.routes.size }
+    }
+
     setup.throws = :seeded(Seeded { sticks, seed })
     games.push(summarize(setup, strategies))
   }
 
+  wins: List<Size> =
+    List.filled_by(rules.routes.size, player => games.count(game => game.status == :won(player)))
+
+  proof wins_add_up(games, wins)
+  proof endings_add_up(games, wins.size)
   Survey {
-    wins: List.filled_by(
-      rules.routes.size,
-      player => games.count(game => game.status == :won(player)),
-    ),
+    wins,
     stalled: games.count(game => game.status is :stalled(_)),
     unfinished: games.count(game => game.status is :unfinished(_)),
     games,
@@ -92,7 +117,9 @@ export fn survey(
 // This keeps no replay, so a game that never ends takes no more memory than a short one.
 fn summarize(setup: Setup, strategies: [Strategy]) -> Summary {
   proved require setup.rules.can_play(setup.throws) and strategies.size == setup.rules.routes.size
+  proved require setup.throws is :seeded(_)
   claim result.keeps_to(setup.turn_limit)
+  claim if result.status is :won(winner) { winner < setup.rules.routes.size }
 
   var position = Position.start(setup.rules), tally = Tally {}
   loop {

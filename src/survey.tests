@@ -29,6 +29,21 @@ test "a game that stalls ends there, and one that goes round forever is unfinish
   expect endless.stalled == 0 and endless.unfinished == 1 and endless.games[0].tally.turns == 1000
 }
 
+test "a game that stalls for want of a pass is counted as stalled" {
+  found = survey(Rules { ..steady(2), passing: :forbidden }, sticks, [1, 2], racers, 1000)
+  expect found.games.all(game => game.status == :stalled(:cannot_pass))
+  expect found.wins == [0, 0] and found.stalled == 2 and found.unfinished == 0
+}
+
+test "a win goes to the player who won" {
+  var rules = steady(1)
+  rules.routes.push(rules.routes[0])
+  winner = each(1, 2)
+  rules.routes[winner].squares.truncate(2)
+  found = survey(rules, sticks, [1, 2], [:foremost, :foremost, :foremost], 100)
+  expect found.wins == if winner == 1 { [0, 2, 0] } else { [0, 0, 2] }
+}
+
 test "a survey checks its setup, even with no seeds" {
   expect survey(track(), sticks, [], racers, 9).wins == [0, 0]
   expect survey(track(), sticks, [], [:hunter], 9) fails :strategies_dont_fit_routes
