@@ -1,7 +1,7 @@
 import ./src/moves { Advance }
 import ./src/position { Place, Spot }
 import ./src/rules { Rules }
-import ./src/samples { fair_throws, track }
+import ./src/samples { fair_throws, plain_score, track }
 import ./src/throws { Sticks }
 
 // A game of one piece each, with captures.
@@ -98,6 +98,20 @@ test "a game that's undone is played out the same way again" (seed: Int) {
   for _ in 0..5 { _ = game.undo() }
   game.play_out([:random, :random])
   expect game == first
+}
+
+test "random players move differently from seed to seed, even if every throw is worth the same" {
+  var rules = Rules { ..track(), pieces: 9, scores: List.filled(5, plain_score(1)) }
+  rules.blocking.can_share = true
+
+  var seen = List<List<Move>>()
+  for seed in 0..10 {
+    var game = Game.new(Setup { rules, throws: fair_throws(seed), turn_limit: 100 })
+    game.play_out([:random, :random])
+    moves = game.replay().map(turn => turn.move)
+    expect not seen.has(moves)
+    seen.push(moves)
+  }
 }
 
 test "a summary tells forced moves from forced passes and choices" {

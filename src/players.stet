@@ -1,5 +1,6 @@
 // Simple automatic players.
 
+import ./moves { Advance }
 import ./referee { Move }
 import ./throws { Throws }
 
@@ -9,6 +10,20 @@ import ./throws { Throws }
 // passes if it can move.
 pub type Strategy = foremost | hindmost | hunter | random
 
+spec fn piece_moves(moves: [Move]) -> [Advance] {
+  moves.filter_map(move => if move is :advance(advance) { advance } else { none })
+}
+
+spec fn Strategy.prefers(self, chosen: Advance, among: [Advance]) -> Bool {
+  match self {
+    :foremost => among.first() == chosen
+    :hindmost => among.last() == chosen
+    :hunter => among.all(other => other.captures <= chosen.captures)
+      and among.first_where(other => other.captures == chosen.captures) == chosen
+    :random => among.has(chosen)
+  }
+}
+
 // Picks one of a turn's legal moves, which come foremost first.
 pub fn Strategy.choose(self, moves: [Move], throws: Throws, turn: Size) -> Move {
   require not moves.is_empty()
@@ -16,6 +31,8 @@ pub fn Strategy.choose(self, moves: [Move], throws: Throws, turn: Size) -> Move 
   claim if result is :pass {
     every move in moves { move is :pass }
   }
+
+  claim if result is :advance(advance) { @prefers(advance, piece_moves(moves)) }
 
   advances = moves.filter_map(move => if move is :advance(advance) { advance } else { none })
   if advances.is_empty() { return :pass }

@@ -34,3 +34,8 @@ test "a random player picks evenly, whatever the throw, and never passes by choi
     expect (picks.count(pick => pick == move) - 1000).abs() < 100
   }
 }
+
+test "a random player follows the lot for the game's seed and turn" (seed: Int, turn: Size) {
+  throws = fair_throws(seed)
+  expect Strategy.random.choose(options, throws, turn) == options[throws.lot_at(turn, 4)]
+}

@@ -15,6 +15,11 @@ pub type Throws = seeded(Seeded) | recorded(List<Size>)
 // Returns the throw for a turn, or none if the record ends before it. It depends on nothing but the
 // turn's number, so neither the rules nor an undo can disturb it.
 pub fn Throws.marks_at(self, turn: Size) -> Size? {
+  claim match self {
+    :seeded(seeded) => result is some(marks) and marks <= seeded.sticks.count
+    :recorded(record) => if turn < record.size { result == record[turn] } else { result is none }
+  }
+
   match self {
     :seeded(seeded) => seeded.marks_at(turn)
     :recorded(record) => record.get(turn)
