@@ -1,6 +1,7 @@
 // How a throw can move a piece, and what that does to the board.
 
 import ./position { Place, Position, Side, Spot }
+import ./rulebook { allows, progress }
 import ./rules { Route, Rules, Score }
 
 // A move of one piece. A player's pieces are alike, so it only says where the piece comes from.
@@ -17,13 +18,64 @@ pub fn advances(rules: Rules, position: Position, player: Size, score: Score) ->
   proved require position.fits(rules) and player < rules.routes.size
   claim every advance in result { advance.to.fits(rules.routes[player]) }
 
+  // Every listed move is allowed, and no allowed move is left out.
+  claim every advance in result { allows(rules, position, player, score, advance) }
+  claim every advance: Advance {
+    if allows(rules, position, player, score, advance) { result.has(advance) }
+  }
+
+  // They come foremost first, and no two are from the same place.
+  claim every at in 1..result.size {
+    progress(rules.routes[player], result[at - 1].from)
+      > progress(rules.routes[player], result[at].from)
+  }
+
   route = rules.routes[player]
   var places = List<Place>()
-  for place in position.sides[player].pieces { places.push_unique(place) }
+  for at, place in position.sides[player].pieces {
+    invariant every seen in position.sides[player].pieces[..at] { places.has(seen) }
+    invariant every kept in places { position.sides[player].pieces.has(kept) }
+    invariant every i in 0..places.size {
+      every j in 0..i { places[i] != places[j] }
+    }
+
+    places.push_unique(place)
+  }
+
   places.sort_by(place => -place.step_on(route))
+  prove every place in position.sides[player].pieces { places.has(place) }
+  prove every place in places { position.sides[player].pieces.has(place) }
+  prove every place in places { place.fits(route) }
+  prove every i in 0..places.size {
+    every j in 0..i { places[i] != places[j] }
+  }
+
+  prove every i in 0..places.size {
+    every j in 0..i { progress(route, places[j]) >= progress(route, places[i]) }
+  }
+
+  prove every i in 0..places.size {
+    every j in 0..i { progress(route, places[j]) > progress(route, places[i]) }
+  }
 
   var found = List<Advance>()
-  for from in places {
+  for at, from in places {
+    invariant every advance: Advance {
+      if places[..at].has(advance.from) and allows(rules, position, player, score, advance) {
+        found.has(advance)
+      }
+    }
+
+    invariant every advance in found {
+      every later in at..places.size {
+        progress(route, advance.from) > progress(route, places[later])
+      }
+    }
+
+    invariant every i in 1..found.size {
+      progress(route, found[i - 1].from) > progress(route, found[i].from)
+    }
+
     if advance_from(rules, position, player, score, from) is some(advance) { found.push(advance) }
   }
 
@@ -38,7 +90,16 @@ fn advance_from(
   from: Place,
 ) -> Advance? {
   proved require position.fits(rules) and player < rules.routes.size
-  claim if result is some(advance) { advance.to.fits(rules.routes[player]) }
+  proved require position.sides[player].pieces.has(from)
+  claim if result is some(advance) {
+    advance.from == from and allows(rules, position, player, score, advance)
+  }
+
+  claim every advance: Advance {
+    if advance.from == from and allows(rules, position, player, score, advance) {
+      result == advance
+    }
+  }
 
   steps = try steps_allowed(rules, position.sides[player].pieces, score, from)
   to = try destination(rules, rules.routes[player], from, steps)
@@ -86,6 +147,15 @@ fn is_barred(
   steps: Size,
 ) -> Bool {
   proved require player < rules.routes.size
+  spec way = rules.routes[player]
+  claim result != rulebook.way_is_clear(
+    rules,
+    position,
+    player,
+    way,
+    min(progress(way, from), progress(way, to)) + 1,
+    progress(way, from) + steps,
+  )
 
   barrier_size = match rules.blocking.barrier {
     :no_barrier => return false
@@ -114,8 +184,15 @@ fn captures_by_stopping(
   from: Place,
   square: Int,
 ) -> Size? {
+  claim (result is not none) == rulebook.has_room(rules, position, player, from, square)
+  claim if result is some(captures) {
+    captures == rulebook.victims(rules, position, player, square, position.sides.size)
+  }
+
   var captures: Size = 0
   for owner, side in position.sides {
+    invariant captures == rulebook.victims(rules, position, player, square, owner)
+
     count = side.count_on(square)
     if owner == player {
       // A route that loops can bring a piece back to the square that it's leaving.

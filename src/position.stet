@@ -1,5 +1,6 @@
 // Where the pieces are, and whose turn it is.
 
+import ./rulebook
 import ./rules { Route, Rules }
 
 // A point on a player's route: its index there, and the square that it names.
@@ -66,7 +67,11 @@ pub fn Place.square(self) -> Int? {
   if self is :on_board(spot) { spot.square } else { none }
 }
 
-pub fn Side.count_on(self, square: Int) -> Size { @pieces.count(place => place.square() == square) }
+pub fn Side.count_on(self, square: Int) -> Size {
+  claim result == rulebook.crowd(self, square)
+
+  @pieces.count(place => place.square() == square)
+}
 
 pub spec fn Side.has_finished_all(self) -> Bool {
   every place in @pieces { place is :finished }

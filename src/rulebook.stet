@@ -1,0 +1,142 @@
+// Says which moves the rules allow and what they do, for the claims on moves.stet. It calls none of
+// the code that it judges, so that one slip can't change both.
+
+import ./moves { Advance }
+import ./position { Place, Position, Side }
+import ./rules { Route, Rules, Score }
+
+// Whether a player may use a throw for this move.
+pub spec fn allows(
+  rules: Rules,
+  position: Position,
+  player: Int,
+  score: Score,
+  advance: Advance,
+) -> Bool {
+  opaque
+
+  claim if result {
+    0 <= player < position.sides.size and position.sides[player].pieces.has(advance.from)
+  }
+
+  claim if result {
+    player < rules.routes.size and advance.to.fits(rules.routes[player])
+  }
+
+  route = rules.routes.get(player) else return false
+  side = position.sides.get(player) else return false
+  start = progress(route, advance.from)
+  end = progress(route, advance.to)
+  reach = if advance.from is :waiting and rules.entering.at is :first_square {
+    0
+  } else {
+    start + score.steps
+  }
+
+  side.pieces.has(advance.from)
+    and may_set_off(rules, side, score, advance.from)
+    and advance.to.fits(route)
+    and advance.to is not :waiting
+    and end != start
+    and ends_at(rules, route.squares.size, reach, end)
+    and way_is_clear(rules, position, player, route, min(start, end) + 1, reach)
+    and may_stop(rules, position, player, advance)
+}
+
+// How far along its route a piece is.
+pub spec fn progress(route: Route, place: Place) -> Int {
+  match place {
+    :waiting => -1
+    :on_board(spot) => spot.step
+    :finished => route.squares.size
+  }
+}
+
+pub spec fn may_set_off(rules: Rules, side: Side, score: Score, from: Place) -> Bool {
+  match from {
+    :waiting => score.can_enter
+    :on_board(_) => not (rules.entering.comes_first and side.pieces.has(:waiting))
+    :finished => false
+  }
+}
+
+// `reach` is the step that the throw would carry a piece to, if the route never ended.
+pub spec fn ends_at(rules: Rules, finish: Int, reach: Int, end: Int) -> Bool {
+  if reach <= finish { return end == reach }
+  match rules.finishing {
+    :exact => false
+    :overshoot => end == finish
+    :bounce => finish - end == reach - finish
+  }
+}
+
+// Whether no opponent has a barrier on the steps `first..reach` of a player's route.
+pub spec fn way_is_clear(
+  rules: Rules,
+  position: Position,
+  player: Int,
+  route: Route,
+  first: Int,
+  reach: Int,
+) -> Bool {
+  every step, square in route.squares {
+    if first <= step < reach {
+      every owner, side in position.sides { owner == player or not bars(rules, side, square) }
+    }
+  }
+}
+
+spec fn bars(rules: Rules, side: Side, square: Int) -> Bool {
+  match rules.blocking.barrier {
+    :no_barrier => false
+    :any_opponent => crowd(side, square) > 0
+    :opposing_pair => crowd(side, square) > 1
+  }
+}
+
+// Whether there's room where a move ends, and it says how many pieces it captures there.
+pub spec fn may_stop(rules: Rules, position: Position, player: Int, advance: Advance) -> Bool {
+  :on_board(spot) = advance.to else return advance.captures == 0
+  has_room(rules, position, player, advance.from, spot.square)
+    and advance.captures == victims(rules, position, player, spot.square, position.sides.size)
+}
+
+pub spec fn has_room(
+  rules: Rules,
+  position: Position,
+  player: Int,
+  from: Place,
+  square: Int,
+) -> Bool {
+  every owner, side in position.sides {
+    if owner == player {
+      rules.blocking.can_stack or crowd(side, square) <= Int(is_on(from, square))
+    } else {
+      rules.blocking.can_share or crowd(side, square) == 0 or not is_safe(rules, side, square)
+    }
+  }
+}
+
+// How many pieces the first `sides` players lose if this player stops on a square.
+pub spec fn victims(rules: Rules, position: Position, player: Int, square: Int, sides: Int) -> Int {
+  range_list(0, sides).sum(owner => losses(rules, position, player, square, owner))
+}
+
+pub spec fn losses(rules: Rules, position: Position, player: Int, square: Int, owner: Int) -> Int {
+  side = position.sides.get(owner) else return 0
+  if owner == player or is_safe(rules, side, square) { 0 } else { crowd(side, square) }
+}
+
+pub spec fn is_safe(rules: Rules, side: Side, square: Int) -> Bool {
+  rules.capturing.effect is :no_capture
+    or rules.capturing.safe_squares.has(square)
+    or (rules.capturing.pairs_are_safe and crowd(side, square) > 1)
+}
+
+pub spec fn crowd(side: Side, square: Int) -> Int {
+  side.pieces.count(place => is_on(place, square))
+}
+
+pub spec fn is_on(place: Place, square: Int) -> Bool {
+  place is :on_board(spot) and spot.square == square
+}
