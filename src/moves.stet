@@ -220,14 +220,34 @@ pub fn make_advance(rules: Rules, edit position: Position, advance: Advance) {
   proved require position.fits(rules) and advance.to.fits(rules.routes[position.player])
   claim position.fits(rules)
   claim position.player == old position.player and position.turn == old position.turn
+  claim rulebook.leads_to(rules, old position, advance, position.sides)
 
+  spec before = position
   edit pieces = position.sides[position.player].pieces
   piece = pieces.find(advance.from) else panic("a listed move starts where a piece is")
   pieces[piece] = advance.to
 
   square = advance.to.square() else return
   refuge = swap_square(rules, position, advance.from)
+  prove every owner, side in position.sides {
+    if advance.from is :on_board(left) {
+      rulebook.crowd(side, left.square)
+        == rulebook.crowd(before.sides[owner], left.square)
+          + if owner == before.player { Int(left.square == square) - 1 } else { 0 }
+    }
+  }
+
+  prove refuge == rulebook.refuge(rules, before, advance)
   for owner in 0..position.sides.size {
+    invariant position.sides.size == before.sides.size and position.player == before.player
+    invariant every at, side in position.sides {
+      if at < owner or at == before.player {
+        rulebook.side_follows(rules, before, advance, at, side)
+      } else {
+        side == before.sides[at]
+      }
+    }
+
     if owner != position.player and is_exposed(rules, position.sides[owner], square) {
       drive_back(edit position.sides[owner], rules.routes[owner], square, refuge)
     }
@@ -244,6 +264,7 @@ fn swap_square(rules: Rules, position: Position, from: Place) -> Int? {
 fn drive_back(edit side: Side, route: Route, square: Int, refuge: Int?) {
   proved require side.fits(route, side.pieces.size)
   claim side.fits(route, old side.pieces.size)
+  claim rulebook.is_driven_back(route, old side, square, refuge, side)
 
   for edit place in side.pieces {
     if place is :on_board(spot) and spot.square == square { place = retreat(route, spot, refuge) }
@@ -252,6 +273,7 @@ fn drive_back(edit side: Side, route: Route, square: Int, refuge: Int?) {
 
 fn retreat(route: Route, from: Spot, refuge: Int?) -> Place {
   proved require from.step < route.squares.size
+  claim rulebook.falls_back_to(route, from.step, refuge, result)
 
   square = refuge else return :waiting
   step = route.squares[..from.step].find_last_where(behind => behind == square) else return :waiting

@@ -140,3 +140,65 @@ pub spec fn crowd(side: Side, square: Int) -> Int {
 pub spec fn is_on(place: Place, square: Int) -> Bool {
   place is :on_board(spot) and spot.square == square
 }
+
+// Whether a move by the player whose turn it is leaves the pieces like this. Each keeps its index.
+pub spec fn leads_to(rules: Rules, before: Position, advance: Advance, after: [Side]) -> Bool {
+  after.size == before.sides.size
+    and every owner, side in after { side_follows(rules, before, advance, owner, side) }
+}
+
+pub spec fn side_follows(
+  rules: Rules,
+  before: Position,
+  advance: Advance,
+  owner: Int,
+  after: Side,
+) -> Bool {
+  side = before.sides.get(owner) else return false
+  route = rules.routes.get(owner) else return false
+  if owner == before.player {
+    piece = side.pieces.find(advance.from) else return false
+    return after.pieces == side.pieces.with_item_at(piece, advance.to)
+  }
+
+  :on_board(target) = advance.to else return after == side
+  if is_safe(rules, side, target.square) { return after == side }
+  is_driven_back(route, side, target.square, refuge(rules, before, advance), after)
+}
+
+// Whether the pieces on a square have been captured, and no others have moved.
+pub spec fn is_driven_back(
+  route: Route,
+  side: Side,
+  square: Int,
+  refuge: Int?,
+  after: Side,
+) -> Bool {
+  after.pieces.size == side.pieces.size and every piece, place in side.pieces {
+    if is_on(place, square) {
+      falls_back_to(route, progress(route, place), refuge, after.pieces[piece])
+    } else {
+      after.pieces[piece] == place
+    }
+  }
+}
+
+// A captured piece goes to its route's latest visit to the refuge, or waits if there was none.
+pub spec fn falls_back_to(route: Route, start: Int, refuge: Int?, to: Place) -> Bool {
+  end = progress(route, to)
+  (to is :waiting or (to is :on_board(spot) and spot.square == refuge and to.fits(route)))
+    and end < start
+    and every step, square in route.squares {
+      if end < step < start { square != refuge }
+    }
+}
+
+// The square that a swap leaves empty, if there is one.
+pub spec fn refuge(rules: Rules, before: Position, advance: Advance) -> Int? {
+  :on_board(left) = advance.from else return none
+  is_emptied = not is_on(advance.to, left.square) and every owner, side in before.sides {
+    crowd(side, left.square) == Int(owner == before.player)
+  }
+
+  if rules.capturing.effect is :swap and is_emptied { left.square } else { none }
+}
