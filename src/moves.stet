@@ -24,6 +24,8 @@ pub fn advances(rules: Rules, position: Position, player: Size, score: Score) ->
     if allows(rules, position, player, score, advance) { result.has(advance) }
   }
 
+  claim result.is_empty() != rulebook.can_move(rules, position, player, score)
+
   // They come foremost first, and no two are from the same place.
   claim every at in 1..result.size {
     progress(rules.routes[player], result[at - 1].from)

@@ -2,6 +2,7 @@
 
 import ./moves { Advance, advances, make_advance }
 import ./position { Position }
+import ./rulebook
 import ./rules { Passing, Route, Rules }
 import ./throws { Throws }
 
@@ -61,6 +62,8 @@ pub fn Setup.outlook(self, position: Position) -> Outlook {
   proved require @rules.can_play(@throws) and position.fits(@rules)
   claim every move in result.moves { move.fits(@rules.routes[position.player]) }
   claim result.moves.is_empty() == (result.status is not :playing)
+  claim rulebook.stands(self, position, result.status)
+  claim if result.status is :playing { rulebook.offers(self, position, result.moves) }
 
   // A pass is listed just when the rules allow it.
   claim permits(@rules.passing, result.moves)
@@ -100,6 +103,7 @@ fn over(status: Status) -> Outlook { Outlook { status, moves: [] } }
 
 fn is_deadlocked(rules: Rules, position: Position) -> Bool {
   proved require position.fits(rules)
+  claim result == rulebook.is_frozen(rules, position)
 
   // If every throw earns another, the other players' moves are no way out.
   can_hand_over = rules.scores.any(score => not score.throws_again)
@@ -123,6 +127,7 @@ pub fn Setup.play(self, edit position: Position, move: Move) {
   proved require @rules.can_play(@throws)
   proved require position.fits(@rules) and move.fits(@rules.routes[position.player])
   claim position.fits(@rules) and position.turn == old position.turn + 1
+  claim rulebook.plays(self, old position, move, position)
 
   var throws_again = @rules.scores[@marks(position)].throws_again
   if move is :advance(advance) {

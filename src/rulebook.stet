@@ -1,8 +1,10 @@
-// Says which moves the rules allow and what they do, for the claims on moves.stet. It calls none of
-// the code that it judges, so that one slip can't change both.
+// Says which moves the rules allow, what they do and when a game is over, for the claims on
+// moves.stet, referee.stet and Game. It calls none of the code that it judges, so that one slip
+// can't change both. It takes the throws as given.
 
 import ./moves { Advance }
 import ./position { Place, Position, Side }
+import ./referee { Move, Setup, Status }
 import ./rules { Route, Rules, Score }
 
 // Whether a player may use a throw for this move.
@@ -201,4 +203,81 @@ pub spec fn refuge(rules: Rules, before: Position, advance: Advance) -> Int? {
   }
 
   if rules.capturing.effect is :swap and is_emptied { left.square } else { none }
+}
+
+pub spec fn can_move(rules: Rules, position: Position, player: Int, score: Score) -> Bool {
+  any advance: Advance { allows(rules, position, player, score, advance) }
+}
+
+// Whether nobody who could get the sticks by passing has a move, whatever they threw.
+pub spec fn is_frozen(rules: Rules, position: Position) -> Bool {
+  every player in 0..position.sides.size {
+    if player == position.player or any score in rules.scores { not score.throws_again } {
+      every score in rules.scores { not can_move(rules, position, player, score) }
+    }
+  }
+}
+
+// What the coming throw is worth, or none if there isn't one.
+pub spec fn coming_score(setup: Setup, position: Position) -> Score? {
+  marks = setup.throws.marks_at(position.turn) else return none
+  setup.rules.scores.get(marks)
+}
+
+// Whether this is how a game stands.
+pub spec fn stands(setup: Setup, position: Position, status: Status) -> Bool {
+  if position.sides.find_where(side => side.has_finished_all()) is some(first) {
+    return status is :won(winner) and winner == first
+  }
+
+  if position.turn >= setup.turn_limit { return status == :unfinished(:turn_limit) }
+  score = coming_score(setup, position) else return status == :unfinished(:out_of_throws)
+  if can_move(setup.rules, position, position.player, score) { return status is :playing }
+  if setup.rules.passing is :forbidden { return status == :stalled(:cannot_pass) }
+  if is_frozen(setup.rules, position) { status == :stalled(:deadlock) } else { status is :playing }
+}
+
+// Whether these are all of the moves that the coming throw allows, and no others.
+pub spec fn offers(setup: Setup, position: Position, moves: [Move]) -> Bool {
+  rules = setup.rules
+  score = coming_score(setup, position) else return false
+  route = rules.routes.get(position.player) else return false
+  may_pass = match rules.passing {
+    :forbidden => false
+    :when_stuck => not can_move(rules, position, position.player, score)
+    :at_will => true
+  }
+
+  moves.has(:pass) == may_pass
+    and every advance: Advance {
+      moves.has(:advance(advance)) == allows(rules, position, position.player, score, advance)
+    }
+    and is_in_order(route, moves)
+}
+
+// The foremost piece's move comes first and a pass last, and nothing is listed twice.
+pub spec fn is_in_order(route: Route, moves: [Move]) -> Bool {
+  every at in 1..moves.size {
+    moves[at - 1] is :advance(earlier)
+      and if moves[at] is :advance(later) {
+        progress(route, earlier.from) > progress(route, later.from)
+      }
+  }
+}
+
+// Whether playing a move takes a game from one position to the other.
+pub spec fn plays(setup: Setup, before: Position, move: Move, after: Position) -> Bool {
+  rules = setup.rules
+  score = coming_score(setup, before) else return false
+  is_lucky = move is :advance(made)
+    and made.to is :on_board(spot)
+    and rules.extra_throw_squares.has(spot.square)
+  next = if before.player + 1 == before.sides.size { 0 } else { before.player + 1 }
+
+  after.turn == before.turn + 1
+    and after.player == if score.throws_again or is_lucky { before.player } else { next }
+    and match move {
+      :pass => after.sides == before.sides
+      :advance(advance) => leads_to(rules, before, advance, after.sides)
+    }
 }
