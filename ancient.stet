@@ -7,6 +7,7 @@ import ./src/difference { Difference, first_between }
 import ./src/players { Strategy }
 import ./src/position { Position }
 import ./src/referee { Move, Setup, Status, Turn }
+import ./src/rulebook
 import ./src/rules { BadSetup }
 import ./src/survey { Summary, Tally }
 
@@ -27,7 +28,17 @@ pub type Game { setup: Setup, start: Position, turns: List<Turn> }
   // Nobody has passed unless the rules allowed it.
   claim every turn in @turns { turn.options.has(turn.move) }
   claim every turn in @turns { referee.permits(@setup.rules.passing, turn.options) }
+  // The replay begins with every piece waiting, and each turn follows from the last by the rules.
+  claim @start.is_opening()
+  claim every number, turn in @turns {
+    rulebook.is_by_the_rules(@setup, position_after(@start, @turns, number), turn)
+  }
   claim every method { @setup == old @setup and @start == old @start }
+
+// Where a game stood when it was `count` turns old.
+spec fn position_after(start: Position, turns: [Turn], count: Int) -> Position {
+  if 0 < count <= turns.size { turns[count - 1].after } else { start }
+}
 
 // Begins a game with every piece waiting, and the first route's player to throw.
 export fn Game.new(setup: Setup) -> Game fails BadSetup {
@@ -38,12 +49,15 @@ export fn Game.new(setup: Setup) -> Game fails BadSetup {
 }
 
 fn Game.now(self) -> read Position {
+  claim result == position_after(@start, @turns, @turns.size)
+
   if @turns.is_empty() { @start } else { @turns[@turns.size - 1].after }
 }
 
 // Returns where every piece is, and whose turn it is.
 export fn Game.position(self) -> Position {
   claim result.fits(@setup.rules) and result.turn == @turns.size
+  claim result == position_after(@start, @turns, @turns.size)
 
   @now()
 }
@@ -55,17 +69,28 @@ export fn Game.status(self) -> Status {
   claim if result is :won(winner) { @now().sides[winner].has_finished_all() }
   claim (result == :unfinished(:turn_limit))
     == (not has_winner and @turns.size == @setup.turn_limit)
+  claim rulebook.stands(@setup, @now(), result)
 
   @setup.outlook(@now()).status
 }
 
 // Returns how many marks show on a turn, past or to come, or none if the record of throws has
 // ended.
-export fn Game.throw_at(self, turn: Size) -> Size? { @setup.throws.marks_at(turn) }
+export fn Game.throw_at(self, turn: Size) -> Size? {
+  claim result == @setup.throws.marks_at(turn)
+  claim if turn < @turns.size { result == @turns[turn].marks }
+
+  @setup.throws.marks_at(turn)
+}
 
 // Lists the moves for this turn's throw, from the foremost piece to the hindmost, and then the pass
 // if it's allowed. The list is empty just when the game is over.
-export fn Game.legal_moves(self) -> List<Move> { @setup.outlook(@now()).moves }
+export fn Game.legal_moves(self) -> List<Move> {
+  claim result.is_empty() != rulebook.stands(@setup, @now(), :playing)
+  claim result.is_empty() or rulebook.offers(@setup, @now(), result)
+
+  @setup.outlook(@now()).moves
+}
 
 // Plays one of the legal moves.
 export fn Game.play(edit self, move: Move) fails BadMove {

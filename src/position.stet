@@ -37,9 +37,15 @@ pub spec fn Position.fits(self, rules: Rules) -> Bool {
     and every owner, side in @sides { side.fits(rules.routes[owner], rules.pieces) }
 }
 
+pub spec fn Position.is_opening(self) -> Bool {
+  @turn == 0 and @player == 0 and every side in @sides {
+    every place in side.pieces { place is :waiting }
+  }
+}
+
 pub fn Position.start(rules: Rules) -> Position {
   claim if rules.routes.size > 0 { result.fits(rules) }
-  claim result.turn == 0
+  claim result.is_opening()
 
   side = Side { pieces: List.filled(rules.pieces, Place.waiting) }
   Position { sides: List.filled(rules.routes.size, side), player: 0, turn: 0 }

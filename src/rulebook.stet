@@ -4,7 +4,7 @@
 
 import ./moves { Advance }
 import ./position { Place, Position, Side }
-import ./referee { Move, Setup, Status }
+import ./referee { Move, Setup, Status, Turn }
 import ./rules { Route, Rules, Score }
 
 // Whether a player may use a throw for this move.
@@ -280,4 +280,14 @@ pub spec fn plays(setup: Setup, before: Position, move: Move, after: Position) -
       :pass => after.sides == before.sides
       :advance(advance) => leads_to(rules, before, advance, after.sides)
     }
+}
+
+// Whether a turn was played by the rules, in a game that wasn't yet over.
+pub spec fn is_by_the_rules(setup: Setup, before: Position, turn: Turn) -> Bool {
+  opaque
+
+  stands(setup, before, :playing)
+    and turn.player == before.player
+    and offers(setup, before, turn.options)
+    and plays(setup, before, turn.move, turn.after)
 }
