@@ -100,6 +100,9 @@ export fn Game.play(edit self, move: Move) fails BadMove {
     @turns.size == old @turns.size + 1 and @turns[@turns.size - 1].move == move
   }
 
+  claim (old @turns).is_prefix_of(@turns)
+  claim (fails :game_over) == (old self).legal_moves().is_empty()
+
   options = @legal_moves()
   if options.is_empty() { fail :game_over }
   if not options.has(move) { fail :not_legal }
@@ -109,6 +112,8 @@ export fn Game.play(edit self, move: Move) fails BadMove {
 // Has an automatic player take this turn. Returns false if the game is over.
 export fn Game.play_auto(edit self, strategy: Strategy) -> Bool {
   claim result == ((old self).status() is :playing)
+  claim @turns.size == old @turns.size + Int(result) and (old @turns).is_prefix_of(@turns)
+  claim if result { strategy.made(@turns[old @turns.size]) }
 
   options = @legal_moves()
   if options.is_empty() { return false }
@@ -119,8 +124,26 @@ export fn Game.play_auto(edit self, strategy: Strategy) -> Bool {
 
 // Has automatic players, one for each route, play until the game is over.
 export fn Game.play_out(edit self, strategies: [Strategy]) fails BadSetup {
+  claim terminates
+  claim succeeds == (strategies.size == @setup.rules.routes.size)
+  claim if fails { self == old self }
+
+  // The game is over, the earlier turns are kept, and each player followed their own strategy.
+  claim if succeeds { not rulebook.stands(@setup, @now(), :playing) }
+  claim (old @turns).is_prefix_of(@turns)
+  claim every turn in @turns[old @turns.size..] { strategies[turn.player].made(turn) }
+
   if strategies.size != @setup.rules.routes.size { fail :strategies_dont_fit_routes }
-  while @play_auto(strategies[@now().player]) {}
+  loop {
+    decreases @setup.turn_limit - @turns.size
+    invariant @setup == old @setup and (old @turns).is_prefix_of(@turns)
+    invariant every number in old @turns.size..@turns.size {
+      @turns[number].player < strategies.size
+        and strategies[@turns[number].player].made(@turns[number])
+    }
+
+    if not @play_auto(strategies[@now().player]) { return }
+  }
 }
 
 fn Game.take_turn(edit self, take options: List<Move>, move: Move) {

@@ -1,7 +1,7 @@
 // Simple automatic players.
 
 import ./moves { Advance }
-import ./referee { Move }
+import ./referee { Move, Turn }
 import ./throws { Throws }
 
 // `foremost` and `hindmost` move the piece that's nearest to the finish, or farthest from it.
@@ -21,6 +21,14 @@ spec fn Strategy.prefers(self, chosen: Advance, among: [Advance]) -> Bool {
     :hunter => among.all(other => other.captures <= chosen.captures)
       and among.first_where(other => other.captures == chosen.captures) == chosen
     :random => among.has(chosen)
+  }
+}
+
+// Whether a turn's move is one that this strategy would make. For `random`, that's any piece's.
+pub spec fn Strategy.made(self, turn: Turn) -> Bool {
+  match turn.move {
+    :pass => every option in turn.options { option is :pass }
+    :advance(advance) => @prefers(advance, piece_moves(turn.options))
   }
 }
 
