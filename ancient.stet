@@ -33,7 +33,10 @@ pub type Game { setup: Setup, start: Position, turns: List<Turn> }
   claim every number, turn in @turns {
     rulebook.is_by_the_rules(@setup, position_after(@start, @turns, number), turn)
   }
-  claim every method { @setup == old @setup and @start == old @start }
+
+// Each method that edits a Game claims that it keeps the setup and the start, and test/hosts.sh
+// checks that none leaves that out. One `claim every method` would do, but the C header lists any
+// such claim as not proved.
 
 // Where a game stood when it was `count` turns old.
 spec fn position_after(start: Position, turns: [Turn], count: Int) -> Position {
@@ -94,6 +97,7 @@ export fn Game.legal_moves(self) -> List<Move> {
 
 // Plays one of the legal moves.
 export fn Game.play(edit self, move: Move) fails BadMove {
+  claim @setup == old @setup and @start == old @start
   claim succeeds == (old self).legal_moves().has(move)
   claim if fails { self == old self }
   claim if succeeds {
@@ -111,6 +115,7 @@ export fn Game.play(edit self, move: Move) fails BadMove {
 
 // Has an automatic player take this turn. Returns false if the game is over.
 export fn Game.play_auto(edit self, strategy: Strategy) -> Bool {
+  claim @setup == old @setup and @start == old @start
   claim result == ((old self).status() is :playing)
   claim @turns.size == old @turns.size + Int(result) and (old @turns).is_prefix_of(@turns)
   claim if result { strategy.made(@turns[old @turns.size]) }
@@ -124,6 +129,7 @@ export fn Game.play_auto(edit self, strategy: Strategy) -> Bool {
 
 // Has automatic players, one for each route, play until the game is over.
 export fn Game.play_out(edit self, strategies: [Strategy]) fails BadSetup {
+  claim @setup == old @setup and @start == old @start
   claim terminates
   claim succeeds == (strategies.size == @setup.rules.routes.size)
   claim if fails { self == old self }
@@ -148,6 +154,7 @@ export fn Game.play_out(edit self, strategies: [Strategy]) fails BadSetup {
 
 fn Game.take_turn(edit self, take options: List<Move>, move: Move) {
   proved require options == @legal_moves() and options.has(move)
+  claim @setup == old @setup and @start == old @start
 
   var after = @position()
   @setup.play(edit after, move)
@@ -156,6 +163,7 @@ fn Game.take_turn(edit self, take options: List<Move>, move: Move) {
 
 // Takes back the last turn, even if it ended the game. Returns false if there's none.
 export fn Game.undo(edit self) -> Bool {
+  claim @setup == old @setup and @start == old @start
   claim result == (old @turns.size > 0)
   claim @turns == (old @turns)[..max(0, old @turns.size - 1)]
 

@@ -3,6 +3,15 @@
 set -eu
 
 stet build --lib c ancient.stet -o dist/c
+
+# Each call that can change a game has to claim that it keeps the setup and the start.
+awk '
+  /^$/ { is_claimed = 0 }
+  index($0, "`@setup == old @setup and @start == old @start`") { is_claimed = 1; claims++ }
+  /[(,] ?ancient_Game \*.*;$/ && !/ancient_drop_Game/ && !is_claimed { print "May change the setup: " $0; bad = 1 }
+  END { exit bad || !claims }
+' dist/c/ancient.h
+
 compile() {
   cc -O1 -Wall -Wextra -Werror -fsanitize=address -iquote dist/c \
     "$@" dist/c/ancient_rt.c dist/c/libancient.a -pthread
