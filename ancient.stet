@@ -45,6 +45,7 @@ spec fn position_after(start: Position, turns: [Turn], count: Int) -> Position {
 
 // Begins a game with every piece waiting, and the first route's player to throw.
 export fn Game.new(setup: Setup) -> Game fails BadSetup {
+  claim succeeds == setup.rules.is_sound(setup.throws)
   claim if succeeds { result.setup == setup and result.turns.is_empty() }
 
   setup.rules.check(setup.throws)

@@ -98,8 +98,18 @@ pub spec fn Rules.can_play(self, throws: Throws) -> Bool {
   }
 }
 
+// Whether there's none of the faults that BadSetup names, as far as rules and throws go.
+pub spec fn Rules.is_sound(self, throws: Throws) -> Bool {
+  @can_play(throws)
+    and @scores.size > 0
+    and (every route in @routes { route.squares.size > 0 })
+    and if throws is :seeded(seeded) {
+      seeded.sticks.count == @scores.size - 1 and 1 <= seeded.sticks.marked_per_thousand <= 999
+    }
+}
+
 pub fn Rules.check(self, throws: Throws) fails BadSetup {
-  claim if succeeds { @can_play(throws) }
+  claim succeeds == @is_sound(throws)
 
   if @routes.is_empty() { fail :no_routes }
   if @routes.find_where(route => route.squares.is_empty()) is some(player) {

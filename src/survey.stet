@@ -69,6 +69,10 @@ export fn survey(
   strategies: [Strategy],
   turn_limit: Size,
 ) -> Survey fails BadSetup {
+  claim terminates
+  claim succeeds
+    == (rules.is_sound(:seeded(Seeded { sticks, seed: 0 }))
+      and strategies.size == rules.routes.size)
   claim if succeeds {
     result.games.size == seeds.size and every game in result.games { game.keeps_to(turn_limit) }
   }
@@ -123,6 +127,8 @@ fn summarize(setup: Setup, strategies: [Strategy]) -> Summary {
 
   var position = Position.start(setup.rules), tally = Tally {}
   loop {
+    decreases setup.turn_limit - position.turn
+
     outlook = setup.outlook(position)
     if outlook.status is not :playing { return Summary { status: outlook.status, tally } }
 
