@@ -1,8 +1,12 @@
 // Rules that span several calls.
 
 import ./ancient { Game }
+import ./src/moves { Advance }
 import ./src/players { Strategy }
+import ./src/position { Position, Side }
 import ./src/referee { Move }
+import ./src/rulebook { progress }
+import ./src/rules { Rules, Score }
 
 // Undoing a move gives back the very same game, and so the same position and coming throws.
 pub fn undo_restores_a_move(before: Game, move: Move, turn: Size) -> Bool {
@@ -25,4 +29,49 @@ fn is_restored(game: Game, before: Game, turn: Size) -> Bool {
   game == before
     and game.position() == before.position()
     and game.throw_at(turn) == before.throw_at(turn)
+}
+
+// What the rules are there to prevent, whichever way they're worded in the rulebook.
+pub proof fn a_move_does_no_harm(
+  rules: Rules,
+  before: Position,
+  score: Score,
+  advance: Advance,
+  after: [Side],
+) {
+  require before.fits(rules)
+  require rulebook.allows(rules, before, before.player, score, advance)
+  require rulebook.leads_to(rules, before, advance, after)
+
+  // A move isn't a pass in disguise.
+  claim after[before.player] != before.sides[before.player]
+
+  // A finished piece stays finished.
+  claim every owner, side in before.sides {
+    every piece, place in side.pieces {
+      if place is :finished { after[owner].pieces[piece] is :finished }
+    }
+  }
+
+  // An opposing piece is only ever driven back, and never from a safe square.
+  claim every owner, side in before.sides {
+    every piece, place in side.pieces {
+      if owner != before.player and after[owner].pieces[piece] != place {
+        place is :on_board(spot)
+          and progress(rules.routes[owner], after[owner].pieces[piece]) < spot.step
+          and rules.capturing.effect is not :no_capture
+          and not rules.capturing.safe_squares.has(spot.square)
+      }
+    }
+  }
+
+  // The captures that a move is listed with are the opposing pieces that it moves.
+  claim advance.captures == range_list(0, after.size)
+    .sum(owner => if owner == before.player { 0 } else { displaced(before.sides, after, owner) })
+}
+
+spec fn displaced(before: [Side], after: [Side], owner: Int) -> Int {
+  was = before.get(owner) else return 0
+  now = after.get(owner) else return 0
+  range_list(0, was.pieces.size).count(piece => was.pieces.get(piece) != now.pieces.get(piece))
 }
