@@ -3,11 +3,14 @@
 
 import random
 import ../ancient { Game }
+import ../src/players { Strategy }
 import ../src/position { Place, Position }
 import ../src/referee { Move, Setup, Status }
 import ../src/rules {
   Barrier, Blocking, Capture, Capturing, Entering, Entry, Finishing, Passing, Route, Rules, Score,
 }
+import ../src/survey { Tally, survey }
+import ../src/throws { Seeded, Sticks }
 
 // `walked` is 0 for a waiting piece, and one more than the route's size for a finished one.
 data Piece { owner: Int, walked: Int }
@@ -252,13 +255,16 @@ fn play_both(seed: Int) -> Status {
     walked: 0,
   })
 
-  var model = Model { rules, pieces }, turn = 0
+  var model = Model { rules, pieces }, turn = 0, tally = Tally {}
   loop {
     status = model.status(record, turn, turn_limit)
     expect game.status() == status
     moves = game.legal_moves()
     expect moves.is_empty() == (status != :playing)
-    if status != :playing { return status }
+    if status != :playing {
+      expect game.summary().tally == tally and game.summary().status == status
+      return status
+    }
 
     position = game.position()
     var outcomes = List<Outcome>()
@@ -276,6 +282,11 @@ fn play_both(seed: Int) -> Status {
 
     chosen = rng.below(moves.size)
     game.play(moves[chosen])
+    tally.turns += 1
+    tally.choices += Int(expected.size > 1)
+    tally.forced_moves += Int(expected.size == 1 and expected[0].pieces != model.pieces)
+    tally.forced_passes += Int(expected.size == 1 and expected[0].pieces == model.pieces)
+    tally.captures += outcomes[chosen].captures
     model.pieces = outcomes[chosen].pieces
     model.player = outcomes[chosen].player
     turn += 1
@@ -288,4 +299,33 @@ test "the library agrees with the model, on games that end in every way" {
   expect endings.has(:won(0)) and endings.has(:won(2))
   expect endings.has(:stalled(:deadlock)) and endings.has(:stalled(:cannot_pass))
   expect endings.has(:unfinished(:turn_limit)) and endings.has(:unfinished(:out_of_throws))
+}
+
+// A survey has a loop of its own, which keeps no replay. Returns the games' endings.
+fn survey_both(seed: Int) -> List<Status> {
+  var rng = random.new(seed)
+  rules = random_rules(edit rng)
+  sticks = Sticks { count: rules.scores.size - 1, marked_per_thousand: rng.between(1, 999) }
+  seeds = List.filled_by(3, _ => rng.between(-1000, 1000))
+  strategies = List.filled_by(rules.routes.size, _ => pick(edit rng, Strategy.all))
+  turn_limit = rng.below(60)
+
+  found = survey(rules, sticks, seeds, strategies, turn_limit)
+  for at, summary in found.games {
+    throws = Seeded { sticks, seed: seeds[at] }
+    var game = Game.new(Setup { rules, throws: :seeded(throws), turn_limit })
+    game.play_out(strategies)
+    expect summary == game.summary()
+  }
+
+  expect found.wins.sum() + found.stalled + found.unfinished == seeds.size
+  found.games.map(summary => summary.status)
+}
+
+test "a survey gives the results of its games played one by one, however they end" {
+  set_time_limit(120s)
+  endings = List.filled_by(1000, seed => survey_both(seed)).flat_map(ended => ended)
+  expect endings.has(:won(0)) and endings.has(:won(2))
+  expect endings.has(:stalled(:deadlock)) and endings.has(:stalled(:cannot_pass))
+  expect endings.has(:unfinished(:turn_limit))
 }
