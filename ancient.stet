@@ -143,7 +143,6 @@ export fn Game.play_out(edit self, strategies: [Strategy]) fails BadSetup {
   if strategies.size != @setup.rules.routes.size { fail :strategies_dont_fit_routes }
   loop {
     decreases @setup.turn_limit - @turns.size
-    invariant @setup == old @setup and (old @turns).is_prefix_of(@turns)
     invariant every number in old @turns.size..@turns.size {
       @turns[number].player < strategies.size
         and strategies[@turns[number].player].made(@turns[number])

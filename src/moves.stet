@@ -45,17 +45,8 @@ pub fn advances(rules: Rules, position: Position, player: Size, score: Score) ->
   }
 
   places.sort_by(place => -place.step_on(route))
-  prove every place in position.sides[player].pieces { places.has(place) }
-  prove every place in places { position.sides[player].pieces.has(place) }
-  prove every place in places { place.fits(route) }
-  prove every i in 0..places.size {
-    every j in 0..i { places[i] != places[j] }
-  }
 
-  prove every i in 0..places.size {
-    every j in 0..i { progress(route, places[j]) >= progress(route, places[i]) }
-  }
-
+  // No two places on a route are at the same step, so the order is strict.
   prove every i in 0..places.size {
     every j in 0..i { progress(route, places[j]) > progress(route, places[i]) }
   }
@@ -72,10 +63,6 @@ pub fn advances(rules: Rules, position: Position, player: Size, score: Score) ->
       every later in at..places.size {
         progress(route, advance.from) > progress(route, places[later])
       }
-    }
-
-    invariant every i in 1..found.size {
-      progress(route, found[i - 1].from) > progress(route, found[i].from)
     }
 
     if advance_from(rules, position, player, score, from) is some(advance) { found.push(advance) }
@@ -193,8 +180,6 @@ fn captures_by_stopping(
 
   var captures: Size = 0
   for owner, side in position.sides {
-    invariant captures == rulebook.victims(rules, position, player, square, owner)
-
     count = side.count_on(square)
     if owner == player {
       // A route that loops can bring a piece back to the square that it's leaving.
@@ -231,6 +216,8 @@ pub fn make_advance(rules: Rules, edit position: Position, advance: Advance) {
 
   square = advance.to.square() else return
   refuge = swap_square(rules, position, advance.from)
+
+  // The code looks for an empty square after the move, and the rulebook works it out from before.
   prove every owner, side in position.sides {
     if advance.from is :on_board(left) {
       rulebook.crowd(side, left.square)
@@ -241,7 +228,6 @@ pub fn make_advance(rules: Rules, edit position: Position, advance: Advance) {
 
   prove refuge == rulebook.refuge(rules, before, advance)
   for owner in 0..position.sides.size {
-    invariant position.sides.size == before.sides.size and position.player == before.player
     invariant every at, side in position.sides {
       if at < owner or at == before.player {
         rulebook.side_follows(rules, before, advance, at, side)

@@ -97,10 +97,6 @@ export fn survey(
 
   var setup = Setup { rules, throws: :recorded([]), turn_limit }, games = List<Summary>()
   for seed in seeds {
-    invariant every game in games {
-      if game.status is :won(winner) { winner < rules.routes.size }
-    }
-
     setup.throws = :seeded(Seeded { sticks, seed })
     games.push(summarize(setup, strategies))
   }

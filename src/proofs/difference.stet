@@ -9,16 +9,9 @@ proof fn no_room_for_others(a: [Sight?], b: [Sight?]) {
   if a.size == 0 { return }
   last = a[a.size - 1]
   rest = a[..a.size - 1]
-  count_of_positive(a, last)
-  count_of_positive(b, last)
   if b.find_where(x => x == last) is some(at) {
     others = b.without(at)
-    prove every x in a + b { others.count_of(x) == b.count_of(x) - Int(x == last) }
-    prove every x in a + b { rest.count_of(x) == a.count_of(x) - Int(x == last) }
     no_room_for_others(rest, others)
-    prove every x in a + b { rest.count_of(x) == others.count_of(x) } by {
-      permutation_count_of(rest, others, x)
-    }
   }
 }
 
