@@ -21,6 +21,7 @@ SPEC.md is a brief, so these were decided without the owner.
 5. Reconstructions that are given the same throws see the same throw on every turn.
 6. Only a listed move can be played, and a refused one changes nothing.
 7. The turn reported as the first difference is a real difference, and no earlier turn is.
+8. A survey counts each of its games once, as a win, a stall or unfinished.
 
 ## Other rules
 The header's comments give each choice of rule. These are the cases between them.
