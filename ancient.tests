@@ -227,3 +227,26 @@ test "a game that has ended differs from one that goes on, but one that's only b
   _ = behind.undo()
   expect parting(game, behind) is none
 }
+
+test "games that stall for want of a pass differ if another player or another throw stalled them" {
+  var strict = Rules { ..track(), passing: :forbidden }
+  strict.scores[1].can_enter = false
+  lucky = Rules { ..strict, extra_throw_squares: [11] }
+
+  game = played(strict, [2, 0])
+  expect game.status() == :stalled(:cannot_pass)
+  expect parting(game, played(lucky, [2, 0])) == (1, :player)
+  expect parting(game, played(strict, [2, 1])) == (1, :marks)
+  expect parting(game, played(strict, [2, 0, 4])) is none
+}
+
+test "different moves on offer count before either has been played" {
+  var exact = played(track(), [4, 0, 1, 0, 3])
+  var bouncing = played(Rules { ..track(), finishing: :bounce }, [4, 0, 1, 0, 3])
+  _ = exact.undo()
+  expect parting(exact, bouncing) == (4, :options)
+  _ = bouncing.undo()
+  expect parting(exact, bouncing) == (4, :options)
+  _ = bouncing.undo()
+  expect parting(exact, bouncing) is none
+}
