@@ -196,5 +196,14 @@ export fn Game.summary(self) -> Summary {
 export fn first_difference(a: Game, b: Game) -> Difference? {
   claim difference.is_first(result, a.turns, a.status(), b.turns, b.status())
 
+  // Games that are said to agree can't be told apart by the throw that they're waiting or stuck on.
+  claim if result is none
+      and a.turns.size == b.turns.size
+      and a.status() is :playing | :stalled(:cannot_pass) {
+    a.position().player == b.position().player
+      and a.throw_at(a.turns.size) == b.throw_at(b.turns.size)
+      and a.legal_moves().size == b.legal_moves().size
+  }
+
   first_between(a.turns, a.status(), b.turns, b.status())
 }

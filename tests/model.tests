@@ -2,7 +2,8 @@
 // at a time. The model calls none of the library's code.
 
 import random
-import ../ancient { Game }
+import ../ancient { Game, first_difference }
+import ../src/difference { Aspect, Difference }
 import ../src/players { Strategy }
 import ../src/position { Place, Position }
 import ../src/referee { Move, Setup, Status }
@@ -10,7 +11,7 @@ import ../src/rules {
   Barrier, Blocking, Capture, Capturing, Entering, Entry, Finishing, Passing, Route, Rules, Score,
 }
 import ../src/survey { Tally, survey }
-import ../src/throws { Seeded, Sticks }
+import ../src/throws { Seeded, Sticks, Throws }
 
 // `walked` is 0 for a waiting piece, and one more than the route's size for a finished one.
 data Piece { owner: Int, walked: Int }
@@ -328,4 +329,119 @@ test "a survey gives the results of its games played one by one, however they en
   expect endings.has(:won(0)) and endings.has(:won(2))
   expect endings.has(:stalled(:deadlock)) and endings.has(:stalled(:cannot_pass))
   expect endings.has(:unfinished(:turn_limit))
+}
+
+// What's on the screen of someone who follows a game through the library's other calls.
+data Screen {
+  status: Status,
+  player: Size,
+  marks: Size?,
+  options: List<Text>,
+  // The owner and square of each piece on the board.
+  board: List<(Int, Int)>,
+}
+
+fn describe(move: Move) -> Text {
+  :advance(advance) = move else return "pass"
+  ends =
+    [advance.from, advance.to].map(place => if place is :on_board(spot) { spot.square } else { -1 })
+  "{ends} capturing {advance.captures}"
+}
+
+fn screen_of(game: Game) -> Screen {
+  position = game.position()
+  var board = List<(Int, Int)>()
+  for owner, side in position.sides {
+    for place in side.pieces {
+      if place is :on_board(spot) { board.push((owner, spot.square)) }
+    }
+  }
+
+  Screen {
+    status: game.status(),
+    player: position.player,
+    marks: game.throw_at(position.turn),
+    options: game.legal_moves().map(move => describe(move)).sorted(),
+    board: board.sorted(),
+  }
+}
+
+fn noticed_before_moving(a: Screen, b: Screen) -> Aspect? {
+  if a.status != b.status { return :ending }
+  if a.status is :won(_) | :unfinished(_) | :stalled(:deadlock) { return none }
+  if a.player != b.player { return :player }
+  if a.marks != b.marks { return :marks }
+  if a.options != b.options { :options } else { none }
+}
+
+// Returns a setup with one thing drawn afresh.
+fn varied(edit rng: random.Rng, setup: Setup) -> Setup {
+  other = random_rules(edit rng)
+  var variant = copy setup
+  edit rules = variant.rules
+  match rng.below(10) {
+    0 => rules.routes = other.routes
+    1 => rules.pieces = other.pieces
+    2 => rules.extra_throw_squares = other.extra_throw_squares
+    3 => rules.entering = other.entering
+    4 => rules.blocking = other.blocking
+    5 => rules.capturing = other.capturing
+    6 => rules.finishing = other.finishing
+    7 => rules.passing = other.passing
+    8 => variant.throws = random_record(edit rng, setup.rules)
+    else => variant.turn_limit = rng.below(30)
+  }
+
+  variant
+}
+
+fn random_record(edit rng: random.Rng, rules: Rules) -> Throws {
+  :recorded(List.filled_by(rng.between(20, 30), _ => rng.below(rules.scores.size)))
+}
+
+// Plays two variants side by side, and asks for their first difference whenever either has moved.
+// Returns how the first stood before the turn on which they parted, and what differed.
+fn watch_both(seed: Int) -> (Status, Aspect?) {
+  var rng = random.new(seed)
+  rules = random_rules(edit rng)
+  setup = Setup { rules, throws: random_record(edit rng, rules), turn_limit: rng.below(30) }
+  var a = Game.new(setup), b = Game.new(varied(edit rng, setup))
+  b_strategy = pick(edit rng, Strategy.all)
+  loop {
+    turn = a.position().turn
+    status = a.status()
+    var noticed = noticed_before_moving(screen_of(a), screen_of(b))
+    expect_parting(a, b, turn, noticed)
+    _ = a.play_auto(:foremost)
+    expect_parting(a, b, turn, noticed)
+    _ = b.play_auto(b_strategy)
+
+    if noticed is none and status is :playing {
+      if describe(a.replay()[turn].move) != describe(b.replay()[turn].move) {
+        noticed = :move
+      } else if screen_of(a).board != screen_of(b).board {
+        noticed = :board
+      } else {
+        continue
+      }
+    }
+
+    expect_parting(a, b, turn, noticed)
+    return (status, noticed)
+  }
+}
+
+fn expect_parting(a: Game, b: Game, turn: Size, noticed: Aspect?) {
+  expected = noticed.map(aspect => Difference { turn, aspect })
+  expect first_difference(a, b) == expected and first_difference(b, a) == expected
+}
+
+test "two games are said to differ just when someone who follows both can first tell them apart" {
+  set_time_limit(120s)
+  partings = List.filled_by(3000, seed => watch_both(seed))
+  for aspect in Aspect.all { expect partings.has((:playing, aspect)) }
+
+  stuck = Status.stalled(:cannot_pass)
+  expect partings.has((stuck, :player)) and partings.has((stuck, :marks))
+  expect partings.has((stuck, none)) and partings.has((:stalled(:deadlock), none))
 }
