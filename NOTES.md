@@ -42,4 +42,7 @@ The header's comments give each choice of rule. These are the cases between them
 - With recorded throws, a random player always draws the lots of seed 0.
 - Waiting pieces aren't compared, so games with different numbers of pieces or of players differ only
   once that changes the thrower, the moves on offer or the ending.
-- A game that's still being played doesn't differ from another just by being behind it.
+- A game that's still being played doesn't differ from another just by being behind it. The thrower,
+  throw and moves that it's waiting on are compared, though.
+- Two games that stall for want of a pass differ if another player or another throw stalled them. In
+  any other pair that ends alike, it doesn't matter who would have thrown next, or what.

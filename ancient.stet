@@ -3,7 +3,7 @@
 // A panic would end the caller's program, along with any notes that it hasn't saved.
 must only panic explicitly
 
-import ./src/difference { Difference, first_between }
+import ./src/difference { Difference, History, Offer, first_between }
 import ./src/players { Strategy }
 import ./src/position { Position }
 import ./src/referee { Move, Setup, Status, Turn }
@@ -192,9 +192,11 @@ export fn Game.summary(self) -> Summary {
 }
 
 // Returns the first turn on which two games differ, or none if they agree as far as both have got.
+// That includes the throw on which a game is waiting for a move, or has stalled for want of a pass,
+// though that turn isn't in its replay.
 // To compare two reconstructions, play each with the same throws and strategies.
 export fn first_difference(a: Game, b: Game) -> Difference? {
-  claim difference.is_first(result, a.turns, a.status(), b.turns, b.status())
+  claim difference.is_first(result, a.history(), b.history())
 
   // Games that are said to agree can't be told apart by the throw that they're waiting or stuck on.
   claim if result is none
@@ -205,5 +207,28 @@ export fn first_difference(a: Game, b: Game) -> Difference? {
       and a.legal_moves().size == b.legal_moves().size
   }
 
-  first_between(a.turns, a.status(), b.turns, b.status())
+  first_between(a.history(), b.history())
+}
+
+fn Game.history(self) -> History {
+  claim result.turns == @turns and rulebook.stands(@setup, @now(), result.status)
+  claim (result.unplayed is not none) == (result.status is :playing | :stalled(:cannot_pass))
+  claim if result.unplayed is some(offer) {
+    offer.player == @position().player
+      and offer.marks == @throw_at(@turns.size)
+      and offer.options == @legal_moves()
+  }
+
+  // It takes a throw to leave a player with no move, but a deadlock holds whatever is thrown.
+  outlook = @setup.outlook(@now())
+  unplayed: Offer? = match outlook.status {
+    :playing | :stalled(:cannot_pass) => Offer {
+      player: @now().player,
+      marks: @setup.marks(@now()),
+      options: outlook.moves,
+    }
+    :won(_) | :stalled(:deadlock) | :unfinished(_) => none
+  }
+
+  History { turns: @turns, status: outlook.status, unplayed }
 }

@@ -13,31 +13,24 @@ pub type Aspect = player | marks | options | move | board | ending
 
 pub data Difference { turn: Size, aspect: Aspect }
 
-// Whether `found` is where two games first differ, or is none because they don't.
-pub spec fn is_first(
-  found: Difference?,
-  a: [Turn],
-  a_status: Status,
-  b: [Turn],
-  b_status: Status,
-) -> Bool {
-  shared = min(a.size, b.size)
-  endings_differ = if a.size < b.size {
-    a_status is not :playing
-  } else if b.size < a.size {
-    b_status is not :playing
-  } else {
-    a_status != b_status
-  }
+// How a turn begins: who throws, the marks that show, and the moves that they allow.
+pub data Offer { player: Size, marks: Size, options: List<Move> }
 
-  first = found else return agree_before(a, b, shared) and not endings_differ
+// A game so far. `unplayed` is the turn after the last of `turns`, if it has begun.
+pub data History { turns: [Turn], status: Status, unplayed: Offer? }
+
+// Whether `found` is where two games first differ, or is none because they don't.
+pub spec fn is_first(found: Difference?, a: History, b: History) -> Bool {
+  shared = min(a.turns.size, b.turns.size)
+  first = found else return agree_before(a.turns, b.turns, shared) and last_noticed(a, b) is none
   first.turn <= shared
-    and agree_before(a, b, first.turn)
-    and if first.turn < shared {
-      first_noticed(a[first.turn], b[first.turn]) == first.aspect
-    } else {
-      first.aspect is :ending and endings_differ
-    }
+    and agree_before(a.turns, b.turns, first.turn)
+    and first.aspect
+      == if first.turn < shared {
+        first_noticed(a.turns[first.turn], b.turns[first.turn])
+      } else {
+        last_noticed(a, b)
+      }
 }
 
 spec fn agree_before(a: [Turn], b: [Turn], end: Int) -> Bool {
@@ -47,12 +40,32 @@ spec fn agree_before(a: [Turn], b: [Turn], end: Int) -> Bool {
 // The spec functions from here on say what an onlooker sees. They call none of the code that they
 // judge, so that one slip can't change both.
 spec fn first_noticed(a: Turn, b: Turn) -> Aspect? {
-  if a.player != b.player { return :player }
-  if a.marks != b.marks { return :marks }
-  if not is_permutation(sights(a.options), sights(b.options)) { return :options }
+  if noticed_before_moving(seen_offer(a), seen_offer(b)) is some(aspect) { return aspect }
   if sight(a.move) != sight(b.move) { return :move }
   if not boards_look_alike(a.after, b.after) { return :board }
   none
+}
+
+// What's noticed on the first turn that one of the games, or both, hasn't played.
+spec fn last_noticed(a: History, b: History) -> Aspect? {
+  if b.turns.get(a.turns.size) is some(ahead) { return noticed_behind(a, ahead) }
+  if a.turns.get(b.turns.size) is some(ahead) { return noticed_behind(b, ahead) }
+  if a.status != b.status { :ending } else { noticed_before_moving(try a.unplayed, try b.unplayed) }
+}
+
+spec fn noticed_behind(game: History, ahead: Turn) -> Aspect? {
+  if game.status is not :playing { return :ending }
+  noticed_before_moving(try game.unplayed, seen_offer(ahead))
+}
+
+spec fn noticed_before_moving(a: Offer, b: Offer) -> Aspect? {
+  if a.player != b.player { return :player }
+  if a.marks != b.marks { return :marks }
+  if is_permutation(sights(a.options), sights(b.options)) { none } else { :options }
+}
+
+spec fn seen_offer(turn: Turn) -> Offer {
+  Offer { player: turn.player, marks: turn.marks, options: turn.options }
 }
 
 // What can be seen of a piece's move. A square is none if it's off the board.
@@ -84,28 +97,47 @@ spec fn pieces_seen(position: Position, owner: Int, square: Int) -> Int {
   side.pieces.count(place => seen_on(place) == square)
 }
 
-// Compares two games, each given by its turns and how it stands after them.
-pub fn first_between(a: [Turn], a_status: Status, b: [Turn], b_status: Status) -> Difference? {
-  claim is_first(result, a, a_status, b, b_status)
+pub fn first_between(a: History, b: History) -> Difference? {
+  claim is_first(result, a, b)
 
-  shared = min(a.size, b.size)
+  shared = min(a.turns.size, b.turns.size)
   for turn in 0..shared {
-    if differing_aspect(a[turn], b[turn]) is some(aspect) { return Difference { turn, aspect } }
+    if differing_aspect(a.turns[turn], b.turns[turn]) is some(aspect) {
+      return Difference { turn, aspect }
+    }
   }
 
-  a_then: Status = if a.size > shared { :playing } else { a_status }
-  b_then: Status = if b.size > shared { :playing } else { b_status }
-  if a_then == b_then { none } else { Difference { turn: shared, aspect: :ending } }
+  (a_status, a_offer) = a.before_move(shared)
+  (b_status, b_offer) = b.before_move(shared)
+  if a_status != b_status { return Difference { turn: shared, aspect: :ending } }
+  Difference { turn: shared, aspect: try differing_offer(try a_offer, try b_offer) }
+}
+
+// Returns how a game stood on a turn that it has reached, and what was on offer.
+fn History.before_move(self, turn: Size) -> (Status, Offer?) {
+  played = @turns.get(turn) else return (@status, @unplayed)
+  (:playing, Offer.of(played))
+}
+
+fn Offer.of(turn: Turn) -> Offer {
+  Offer { player: turn.player, marks: turn.marks, options: turn.options }
 }
 
 fn differing_aspect(a: Turn, b: Turn) -> Aspect? {
   claim result == first_noticed(a, b)
 
+  if differing_offer(Offer.of(a), Offer.of(b)) is some(aspect) { return aspect }
+  if not looks_same(a.move, b.move) { return :move }
+  if not same_board(a.after, b.after) { return :board }
+  none
+}
+
+fn differing_offer(a: Offer, b: Offer) -> Aspect? {
+  claim result == noticed_before_moving(a, b)
+
   if a.player != b.player { return :player }
   if a.marks != b.marks { return :marks }
   if not same_options(a.options, b.options) { return :options }
-  if not looks_same(a.move, b.move) { return :move }
-  if not same_board(a.after, b.after) { return :board }
   none
 }
 
@@ -163,7 +195,7 @@ fn occupied_squares(position: Position, owner: Size) -> List<Int> {
 }
 
 // No game is said to part from itself, and it doesn't matter which of two is given first.
-pub proof fn comparing_is_fair(a: [Turn], a_status: Status, b: [Turn], b_status: Status) {
-  claim first_between(a, a_status, a, a_status) is none
-  claim first_between(a, a_status, b, b_status) == first_between(b, b_status, a, a_status)
+pub proof fn comparing_is_fair(a: History, b: History) {
+  claim first_between(a, a) is none
+  claim first_between(a, b) == first_between(b, a)
 }

@@ -102,6 +102,7 @@ test "games of the same length differ if they ended in different ways" {
 
   a = each(endings)
   b = each(endings)
-  expect first_between([], a, [], b)
+  game = History { turns: [], status: a, unplayed: none }
+  expect first_between(game, History { ..game, status: b })
     == if a == b { none } else { Difference { turn: 0, aspect: :ending } }
 }
