@@ -29,3 +29,11 @@ diff test/expected/replay.txt dist/replay.txt
 
 echo 1 9 2 u q | dist/ur play usual 1 > dist/play.txt
 diff test/expected/play.txt dist/play.txt
+
+# Output that's open only for reading stands in for a full disk.
+for arguments in "" "replay backlog 1" "play usual 1"; do
+  status=0
+  dist/ur $arguments < /dev/null 1< /dev/null 2> dist/error.txt || status=$?
+  echo "$status $(cat dist/error.txt)" > dist/unwritten.txt
+  echo "1 The output couldn't be written." | diff - dist/unwritten.txt
+done
