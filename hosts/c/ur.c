@@ -280,7 +280,7 @@ static int usage(void) {
   return 2;
 }
 
-int main(int argc, char **argv) {
+static int run(int argc, char **argv) {
   if (argc == 1) {
     compare();
     return 0;
@@ -297,4 +297,12 @@ int main(int argc, char **argv) {
   if (strcmp(argv[1], "replay") == 0) replay(guess, seed);
   else if (strcmp(argv[1], "play") == 0) play(guess, seed);
   else return usage();
+  return 0;
+}
+
+int main(int argc, char **argv) {
+  int status = run(argc, argv);
+  if (fflush(stdout) == 0 && !ferror(stdout)) return status;
+  fprintf(stderr, "The output couldn't be written.\n");
+  return 1;
 }
