@@ -12,6 +12,16 @@ SPEC.md is a brief, so these were decided without the owner.
   on offer, the move made, the board or the ending. Different moves on offer count even if the same
   one is then played.
 - **Do pieces ever begin on the board,** as in some accounts of senet? Not here. All begin waiting.
+- **Is a game that deadlocks on its last throw stalled?** Here it's unfinished, since the record or
+  the limit ran out. So a real game whose record stops at its deadlock is never called stalled.
+- **Is being cut off a difference?** Here it is. The same rules and throws, with limits of 50 and
+  1,000 turns, differ in the ending on turn 50. The alternative is to treat that game as just behind.
+- **Is a turn with one move forced, if passing at will is allowed?** Here the pass makes it a choice,
+  so such rules show no forced moves, though the automatic players never take that pass.
+- **Does a throw worth no steps need a right to pass?** Here it does, so with passing forbidden
+  nearly every game of Ur stalls on its first blank throw.
+- **Should a safe or extra-throw square that's on no route be refused?** Here it has no effect, so
+  variants can share a list, but a mistyped square goes unnoticed.
 
 ## Rules that must always hold
 1. Every piece is waiting, on a square of its owner's route, or finished. None is lost or added.
@@ -38,8 +48,10 @@ The header's comments give each choice of rule. These are the cases between them
   stop there. A piece on a safe square can still be a barrier.
 - A throw that earns another and also lands on an extra-throw square earns just one. A piece that's
   swapped onto such a square earns nothing.
-- A safe or extra-throw square that's on no route has no effect.
-- With recorded throws, a random player always draws the lots of seed 0.
+- With recorded throws, a random player always draws the lots of seed 0. So it plays a seed's game
+  differently from a record of the same throws.
+- Seeds that are 0x78DDE6E5FD29F054 apart give the same throws, shifted by a turn. Every fourth
+  multiple of the hashing constant 0x9E3779B97F4A7C15 is, so number seeds plainly, as 1, 2, 3.
 - Waiting pieces aren't compared, so games with different numbers of pieces or of players differ only
   once that changes the thrower, the moves on offer or the ending.
 - A game that's still being played doesn't differ from another just by being behind it. The thrower,
