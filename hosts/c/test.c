@@ -99,6 +99,18 @@ static void bad_setups_are_refused(void) {
 
 static const ancient_Strategy runners[] = {ancient_Strategy_foremost, ancient_Strategy_random};
 
+static void a_turn_limit_of_int64_max_or_minus_one_doesnt_abort(void) {
+  ancient_Setup setup = duel();
+  setup.turn_limit = INT64_MAX;
+  ancient_Game game = begin(setup);
+  for (int turn = 0; turn < 4; turn++) play_only_move(&game);
+  EXPECT(ancient_Game_status(&game).kind == ancient_Status_won);
+  ancient_drop_Game(&game);
+
+  setup.turn_limit = -1;
+  EXPECT(ancient_Game_new(&setup).kind == ancient_GameOrBadSetup_failed);
+}
+
 static void a_game_that_never_ends_is_unfinished(void) {
   enum { LIMIT = 200000 };
   ancient_Score twos[] = {{.steps = 2, .can_enter = true}, {.steps = 4, .can_enter = true}};
@@ -143,6 +155,7 @@ int main(void) {
   a_game_is_played_replayed_and_undone();
   a_game_keeps_its_own_copy_of_the_rules();
   bad_setups_are_refused();
+  a_turn_limit_of_int64_max_or_minus_one_doesnt_abort();
   a_game_that_never_ends_is_unfinished();
   a_board_far_larger_than_any_found_is_played_to_a_win();
 }
