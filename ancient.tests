@@ -1,8 +1,11 @@
 import ./src/moves { Advance }
 import ./src/position { Place, Spot }
 import ./src/rules { Rules }
-import ./src/samples { fair_throws, plain_score, track }
+import ./src/samples { fair_throws, plain_score, track, usual_ur }
 import ./src/throws { Sticks }
+
+const sticks = Sticks { count: 4, marked_per_thousand: 500 }
+const hunters: List<Strategy> = [:hunter, :hunter]
 
 // A game of one piece each, with captures.
 fn duel(record: List<Size>) -> Game {
@@ -149,9 +152,34 @@ test "a surveyed game can be played again from its seed" (
 
   game.play_out([first, second])
 
-  sticks = Sticks { count: 4, marked_per_thousand: 500 }
   found = survey.survey(game.setup.rules, sticks, [7, seed], [first, second], 60)
   expect found.games[1] == game.summary()
+}
+
+// With seed 1, O wins the usual game of Ur after 111 turns.
+fn expect_limit_is_kept(turn_limit: Int) {
+  setup = Setup { rules: usual_ur(), throws: fair_throws(1), turn_limit }
+  if turn_limit < 0 {
+    expect Game.new(setup) fails :negative_turn_limit
+    expect survey.survey(setup.rules, sticks, [1], hunters, turn_limit) fails :negative_turn_limit
+    return
+  }
+
+  var game = Game.new(setup)
+  game.play_out(hunters)
+  expect game.status() == if turn_limit < 111 { :unfinished(:turn_limit) } else { :won(1) }
+  expect game.summary().tally.turns == min(turn_limit, 111)
+  expect survey.survey(setup.rules, sticks, [1], hunters, turn_limit).games == [game.summary()]
+}
+
+test "any turn limit is kept to, or refused if it's negative" (turn_limit: Int) {
+  expect_limit_is_kept(turn_limit)
+}
+
+test "the turn limits at the ends of each range are kept to or refused" {
+  expect_limit_is_kept(
+    each(Int.min_value(), -1, 0, 110, 111, 1 << 56, (1 << 56) + 1, Int.max_value())
+  )
 }
 
 fn played(rules: Rules, record: List<Size>, strategy: Strategy = :foremost) -> Game {

@@ -89,6 +89,8 @@ pub type BadSetup =
   | unscored_throw(Size)
   // There has to be one strategy for each route.
   | strategies_dont_fit_routes
+  // This is only reported if there's no other fault.
+  | negative_turn_limit
 
 // There's somebody to play, something to race, and a score for every throw.
 pub spec fn Rules.can_play(self, throws: Throws) -> Bool {

@@ -22,6 +22,21 @@ pub fn track() -> Rules {
   }
 }
 
+// The guess that hosts/c/ur.c calls "usual".
+pub fn usual_ur() -> Rules {
+  rosettes: List<Int> = [0, 6, 11, 16, 22]
+  Rules {
+    ..track(),
+    routes: [
+      Route { squares: [3, 2, 1, 0, 8, 9, 10, 11, 12, 13, 14, 15, 7, 6] },
+      Route { squares: [19, 18, 17, 16, 8, 9, 10, 11, 12, 13, 14, 15, 23, 22] },
+    ],
+    pieces: 7,
+    extra_throw_squares: rosettes,
+    capturing: Capturing { effect: :send_back, safe_squares: rosettes, pairs_are_safe: false },
+  }
+}
+
 pub fn fair_throws(seed: Int) -> Throws {
   :seeded(Seeded { sticks: Sticks { count: 4, marked_per_thousand: 500 }, seed })
 }

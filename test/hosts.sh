@@ -12,6 +12,9 @@ awk '
   END { exit bad || !claims }
 ' dist/c/ancient.h
 
+# A value outside its range aborts the caller, so no field or parameter may give a turn limit one.
+if grep 'turn_limit[;:] .* where ' dist/c/ancient.h; then exit 1; fi
+
 compile() {
   cc -O1 -Wall -Wextra -Werror -fsanitize=address -iquote dist/c \
     "$@" dist/c/ancient_rt.c dist/c/libancient.a -pthread

@@ -99,16 +99,32 @@ static void bad_setups_are_refused(void) {
 
 static const ancient_Strategy runners[] = {ancient_Strategy_foremost, ancient_Strategy_random};
 
-static void a_turn_limit_of_int64_max_or_minus_one_doesnt_abort(void) {
+static void a_turn_limit_is_taken_or_refused(int64_t limit) {
   ancient_Setup setup = duel();
-  setup.turn_limit = INT64_MAX;
-  ancient_Game game = begin(setup);
-  for (int turn = 0; turn < 4; turn++) play_only_move(&game);
-  EXPECT(ancient_Game_status(&game).kind == ancient_Status_won);
-  ancient_drop_Game(&game);
+  setup.turn_limit = limit;
+  ancient_Sticks sticks = {.count = 4, .marked_per_thousand = 500};
+  ancient_GameOrBadSetup made = ancient_Game_new(&setup);
+  ancient_SurveyOrBadSetup found = ancient_survey(
+    &setup.rules, &sticks, (ancient_IntSlice){(int64_t[]){1}, 1}, (ancient_StrategySlice){runners, 2}, limit);
+  if (limit < 0) {
+    EXPECT(made.kind == ancient_GameOrBadSetup_failed && made.failed.kind == ancient_BadSetup_negative_turn_limit);
+    EXPECT(found.kind == ancient_SurveyOrBadSetup_failed && found.failed.kind == ancient_BadSetup_negative_turn_limit);
+    return;
+  }
 
-  setup.turn_limit = -1;
-  EXPECT(ancient_Game_new(&setup).kind == ancient_GameOrBadSetup_failed);
+  EXPECT(made.kind == ancient_GameOrBadSetup_ok && found.kind == ancient_SurveyOrBadSetup_ok);
+  while (ancient_Game_play_auto(&made.ok, ancient_Strategy_foremost)) {}
+  EXPECT(ancient_Game_summary(&made.ok).tally.turns == (limit < 4 ? limit : 4));
+  ancient_drop_Game(&made.ok);
+  ancient_drop_Survey(&found.ok);
+}
+
+// These run from INT64_MAX and INT64_MIN to 0 and -1.
+static void no_turn_limit_aborts(void) {
+  for (int shift = 0; shift < 64; shift++) {
+    a_turn_limit_is_taken_or_refused(INT64_MAX >> shift);
+    a_turn_limit_is_taken_or_refused(-(INT64_MAX >> shift) - 1);
+  }
 }
 
 static void a_game_that_never_ends_is_unfinished(void) {
@@ -155,7 +171,7 @@ int main(void) {
   a_game_is_played_replayed_and_undone();
   a_game_keeps_its_own_copy_of_the_rules();
   bad_setups_are_refused();
-  a_turn_limit_of_int64_max_or_minus_one_doesnt_abort();
+  no_turn_limit_aborts();
   a_game_that_never_ends_is_unfinished();
   a_board_far_larger_than_any_found_is_played_to_a_win();
 }
