@@ -32,6 +32,8 @@ SPEC.md is a brief, so these were decided without the owner.
 6. Only a listed move can be played, and a refused one changes nothing.
 7. The turn reported as the first difference is a real difference, and no earlier turn is.
 8. A survey counts each of its games once, as a win, a stall or unfinished.
+9. No turn limit aborts the caller. One over 2^56 is taken as 2^56, and a negative one is refused,
+   with a reason of its own that's only given if there's no other fault.
 
 ## Other rules
 The header's comments give each choice of rule. These are the cases between them.

@@ -8,7 +8,7 @@ import ./src/players { Strategy }
 import ./src/position { Position }
 import ./src/referee { Move, Setup, Status, Turn }
 import ./src/rulebook
-import ./src/rules { BadSetup }
+import ./src/rules { BadSetup, checked_turn_limit }
 import ./src/survey { Summary, Tally }
 
 // `not_legal` means that the move isn't among the legal moves of this turn.
@@ -21,7 +21,7 @@ pub type Game { setup: Setup, start: Position, turns: List<Turn> }
   claim @start.fits(@setup.rules)
   claim every turn in @turns { turn.after.fits(@setup.rules) }
   // No game runs past its limit.
-  claim @start.turn == 0 and @turns.size <= @setup.turn_limit
+  claim @start.turn == 0 and @turns.size <= @setup.turn_limit <= 1 << 56
   claim every number, turn in @turns { turn.after.turn == number + 1 }
   // Each turn had the throw for its number, whatever the rules and the earlier moves.
   claim every number, turn in @turns { @setup.throws.marks_at(number) == turn.marks }
@@ -45,11 +45,17 @@ spec fn position_after(start: Position, turns: [Turn], count: Int) -> Position {
 
 // Begins a game with every piece waiting, and the first route's player to throw.
 export fn Game.new(setup: Setup) -> Game fails BadSetup {
-  claim succeeds == setup.rules.is_sound(setup.throws)
-  claim if succeeds { result.setup == setup and result.turns.is_empty() }
+  claim succeeds == (setup.rules.is_sound(setup.throws) and setup.turn_limit >= 0)
+  claim (fails :negative_turn_limit)
+    == (setup.rules.is_sound(setup.throws) and setup.turn_limit < 0)
+  claim if succeeds {
+    result.setup == Setup { ..setup, turn_limit: min(setup.turn_limit, 1 << 56) }
+      and result.turns.is_empty()
+  }
 
   setup.rules.check(setup.throws)
-  Game { setup, start: Position.start(setup.rules), turns: [] }
+  turn_limit = checked_turn_limit(setup.turn_limit)
+  Game { setup: Setup { ..setup, turn_limit }, start: Position.start(setup.rules), turns: [] }
 }
 
 fn Game.now(self) -> read Position {

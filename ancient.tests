@@ -182,6 +182,18 @@ test "the turn limits at the ends of each range are kept to or refused" {
   )
 }
 
+test "a negative turn limit is only reported if there's no other fault" {
+  expect Game.new(Setup {
+    rules: track(),
+    throws: :recorded([5]),
+    turn_limit: -1,
+  }) fails :unscored_throw(0)
+
+  expect survey.survey(Rules { ..track(), pieces: 0 }, sticks, [], hunters, -1) fails :no_pieces
+  expect survey.survey(track(), sticks, [], [:hunter], -1) fails :strategies_dont_fit_routes
+  expect survey.survey(track(), sticks, [], hunters, -1) fails :negative_turn_limit
+}
+
 fn played(rules: Rules, record: List<Size>, strategy: Strategy = :foremost) -> Game {
   var game = Game.new(Setup { rules, throws: :recorded(record), turn_limit: 100 })
   game.play_out([strategy, strategy])

@@ -10,8 +10,9 @@ import ./throws { Throws }
 pub data Setup {
   rules: Rules,
   throws: Throws,
-  // The most turns that are played.
-  turn_limit: Size,
+  // The most turns that are played. One over 2^56, such as INT64_MAX, is taken as 2^56. A negative
+  // one is refused.
+  turn_limit: Int,
 }
 
 pub type Move = pass | advance(Advance)

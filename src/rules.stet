@@ -74,7 +74,7 @@ pub data Rules {
   passing: Passing,
 }
 
-// Why rules, or the throws or players given with them, can't be played.
+// Why rules, or the throws, players or turn limit given with them, can't be played.
 pub type BadSetup =
   | no_routes
   // This player's route has no squares.
@@ -132,4 +132,10 @@ pub fn Rules.check(self, throws: Throws) fails BadSetup {
       }
     }
   }
+}
+
+// Returns the limit that play keeps to, given the caller's. Call it after every other check.
+pub fn checked_turn_limit(turn_limit: Int) -> Size fails BadSetup {
+  if turn_limit < 0 { fail :negative_turn_limit }
+  min(turn_limit, 1 << 56)  // No more turns than this can be counted.
 }

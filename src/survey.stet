@@ -5,7 +5,7 @@ part proofs/survey
 import ./players { Strategy }
 import ./position { Position }
 import ./referee { Move, Setup, Status }
-import ./rules { BadSetup, Rules }
+import ./rules { BadSetup, Rules, checked_turn_limit }
 import ./throws { Seeded, Sticks, Throws }
 
 // Every turn is a forced move, a forced pass or a choice.
@@ -61,20 +61,22 @@ pub data Survey {
 }
 
 // Has automatic players, one for each route, play a game for each seed. Survey each variant with
-// the same sticks and seeds, and they all get the same throws.
+// the same sticks and seeds, and they all get the same throws. The turn limit is as in a Setup.
 export fn survey(
   rules: Rules,
   sticks: Sticks,
   seeds: [Int],
   strategies: [Strategy],
-  turn_limit: Size,
+  turn_limit: Int,
 ) -> Survey fails BadSetup {
   claim terminates
-  claim succeeds
-    == (rules.is_sound(:seeded(Seeded { sticks, seed: 0 }))
-      and strategies.size == rules.routes.size)
+  spec is_playable =
+    rules.is_sound(:seeded(Seeded { sticks, seed: 0 })) and strategies.size == rules.routes.size
+  claim succeeds == (is_playable and turn_limit >= 0)
+  claim (fails :negative_turn_limit) == (is_playable and turn_limit < 0)
   claim if succeeds {
-    result.games.size == seeds.size and every game in result.games { game.keeps_to(turn_limit) }
+    result.games.size == seeds.size
+      and every game in result.games { game.keeps_to(min(turn_limit, 1 << 56)) }
   }
 
   // Each total counts the games that ended its way.
@@ -95,7 +97,8 @@ export fn survey(
   rules.check(Throws.seeded(Seeded { sticks, seed: 0 }))
   if strategies.size != rules.routes.size { fail :strategies_dont_fit_routes }
 
-  var setup = Setup { rules, throws: :recorded([]), turn_limit }, games = List<Summary>()
+  var setup = Setup { rules, throws: :recorded([]), turn_limit: checked_turn_limit(turn_limit) }
+  var games = List<Summary>()
   for seed in seeds {
     setup.throws = :seeded(Seeded { sticks, seed })
     games.push(summarize(setup, strategies))
@@ -117,7 +120,7 @@ export fn survey(
 // This keeps no replay, so a game that never ends takes no more memory than a short one.
 fn summarize(setup: Setup, strategies: [Strategy]) -> Summary {
   proved require setup.rules.can_play(setup.throws) and strategies.size == setup.rules.routes.size
-  proved require setup.throws is :seeded(_)
+  proved require setup.throws is :seeded(_) and 0 <= setup.turn_limit <= 1 << 56
   claim result.keeps_to(setup.turn_limit)
   claim if result.status is :won(winner) { winner < setup.rules.routes.size }
 

@@ -90,7 +90,7 @@ static void bad_setups_are_refused(void) {
 
   // A value outside its type stops the call before it begins.
   ancient_Setup setup = duel();
-  setup.turn_limit = -1;
+  setup.rules.pieces = -1;
   EXPECT(ancient_TRY(NULL, made = ancient_Game_new(&setup)) != ancient_RETURNED);
   setup = duel();
   setup.rules.finishing = 7;
