@@ -1,27 +1,14 @@
 # Notes
 
 ## Open questions
-SPEC.md is a brief, so these were decided without the owner.
+These were decided without the owner.
 
-- **What is a stall?** Here, either nobody could move again whatever was thrown, or a player has no
-  move and the rules forbid passing. A game in which pieces keep moving but nobody gets home isn't
-  called stalled. It runs to the turn limit, and is unfinished.
-- **What are "the same throws"?** The same number of marks showing on the same turn, whoever throws.
-  Each reconstruction scores the marks in its own way. The sticks are all alike.
-- **When do two reconstructions differ?** As soon as an onlooker could tell: the thrower, the moves
-  on offer, the move made, the board or the ending. Different moves on offer count even if the same
-  one is then played.
-- **Do pieces ever begin on the board,** as in some accounts of senet? Not here. All begin waiting.
-- **Is a game that deadlocks on its last throw stalled?** Here it's unfinished, since the record or
-  the limit ran out. So a real game whose record stops at its deadlock is never called stalled.
-- **Is being cut off a difference?** Here it is. The same rules and throws, with limits of 50 and
-  1,000 turns, differ in the ending on turn 50. The alternative is to treat that game as just behind.
-- **Is a turn with one move forced, if passing at will is allowed?** Here the pass makes it a choice,
-  so such rules show no forced moves, though the automatic players never take that pass.
-- **Does a throw worth no steps need a right to pass?** Here it does, so with passing forbidden
-  nearly every game of Ur stalls on its first blank throw.
-- **Should a safe or extra-throw square that's on no route be refused?** Here it has no effect, so
-  variants can share a list, but a mistyped square goes unnoticed.
+- **With passing forbidden, is a record that stops with just the next thrower stuck a deadlock?**
+  Here it is, if none of that player's throws gives a move. The others might have moves, but they'd
+  never get the sticks, so no throw could ever move a piece again. The alternative is to call it
+  unfinished unless every player is stuck.
+- **Should the other counts be refused as a bad turn limit is?** Here a number of pieces, steps,
+  sticks or marks, or a turn's number, still aborts the caller if it's negative or over 2^56.
 
 ## Rules that must always hold
 1. Every piece is waiting, on a square of its owner's route, or finished. None is lost or added.
@@ -34,15 +21,25 @@ SPEC.md is a brief, so these were decided without the owner.
 8. A survey counts each of its games once, as a win, a stall or unfinished.
 9. No turn limit aborts the caller. One over 2^56 is taken as 2^56, and a negative one is refused,
    with a reason of its own that's only given if there's no other fault.
+10. Some run of throws brings a lone piece home just when the report says so, and its dead ends are
+    exactly the places on its route that it can reach and can't finish from.
+11. Every turn is counted once: as a forced move, a forced pass, a move or pass, or a choice. A choice
+    has two or more moves of pieces.
 
 ## Other rules
 The header's comments give each choice of rule. These are the cases between them.
 
+- Every piece begins waiting, for now.
 - The first route's player begins, and the game ends as soon as one player has finished every piece.
 - A win on the last allowed turn is a win. Any other game that reaches the limit is unfinished, even
-  if it would have stalled on the next turn. So is one whose recorded throws run out.
-- A throw worth no steps moves nothing, so it stalls a game in which passing is forbidden. But if it
-  can enter, and pieces enter on the first square, it brings one on.
+  if it would have stalled on the next turn.
+- A game stalls if nobody could move again whatever was thrown, or if a player has no move and the
+  rules forbid passing. One in which pieces keep moving isn't stalled, even if none can ever finish.
+  It runs to the turn limit, and is unfinished.
+- A game whose record runs out before the turn limit is stalled by deadlock if no throw could ever
+  move a piece again, whatever the rule on passing. Otherwise it's unfinished.
+- A throw worth no steps moves nothing, so it needs a right to pass, and stalls a game in which
+  passing is forbidden. But if it can enter, and pieces enter on the first square, it brings one on.
 - A deadlock is judged by every throw that has a score, even if the recorded throws don't include it.
 - Pieces at the same step of a route give one move, so choosing among them isn't counted as a choice.
 - A bounce that would end where it began, or off the start of the route, isn't a move.
@@ -50,10 +47,21 @@ The header's comments give each choice of rule. These are the cases between them
   stop there. A piece on a safe square can still be a barrier.
 - A throw that earns another and also lands on an extra-throw square earns just one. A piece that's
   swapped onto such a square earns nothing.
+- A safe or extra-throw square that's on no route is allowed and has no effect, since a board's marks
+  stay put while other routes are tried.
+- A lone piece that can't enter can't finish, and has no dead ends, since waiting isn't a place on its
+  route.
+- "The same throws" are the same number of marks showing on the same turn, whoever throws. Each
+  reconstruction scores the marks in its own way. The sticks are all alike.
 - With recorded throws, a random player always draws the lots of seed 0. So it plays a seed's game
   differently from a record of the same throws.
 - Seeds that are 0x78DDE6E5FD29F054 apart give the same throws, shifted by a turn. Every fourth
   multiple of the hashing constant 0x9E3779B97F4A7C15 is, so number seeds plainly, as 1, 2, 3.
+- Two reconstructions differ as soon as an onlooker could tell: by the thrower, the throw, the moves
+  on offer, the move made, the board or the ending. Different moves on offer count even if the same
+  one is then played.
+- Being cut off is a difference. The same rules and throws, with limits of 50 and 1,000 turns, differ
+  in the ending on turn 50.
 - Waiting pieces aren't compared, so games with different numbers of pieces or of players differ only
   once that changes the thrower, the moves on offer or the ending.
 - A game that's still being played doesn't differ from another just by being behind it. The thrower,
