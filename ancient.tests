@@ -2,7 +2,7 @@ import ./src/moves { Advance }
 import ./src/position { Place, Spot }
 import ./src/rules { Rules }
 import ./src/samples { fair_throws, plain_score, track, usual_ur }
-import ./src/throws { Sticks }
+import ./src/throws { Sticks, Throws }
 
 const sticks = Sticks { count: 4, marked_per_thousand: 500 }
 const hunters: List<Strategy> = [:hunter, :hunter]
@@ -289,4 +289,25 @@ test "different moves on offer count before either has been played" {
   expect parting(exact, bouncing) == (4, :options)
   _ = bouncing.undo()
   expect parting(exact, bouncing) is none
+}
+
+fn backlog(throws: Throws, turn_limit: Int) -> Game {
+  var rules = usual_ur()
+  rules.entering.comes_first = true
+  var game = Game.new(Setup { rules, throws, turn_limit })
+  game.play_out(hunters)
+  game
+}
+
+test "a record that stops at its deadlock has stalled, unless it has reached the turn limit" {
+  record: List<Size> = [
+    1, 2, 2, 2, 3, 3, 1, 2, 0, 1, 2, 0, 2, 3, 1, 2, 2, 2, 0, 4, 2, 2, 3, 0, 2, 3, 2, 4,
+  ]
+  jammed = backlog(:recorded(record), 1000)
+  expect jammed.status() == :stalled(:deadlock) and jammed.replay().size == 28
+  expect parting(jammed, backlog(fair_throws(1), 1000)) is none
+
+  short = backlog(:recorded(record[..27]), 1000)
+  expect short.status() == :unfinished(:out_of_throws) and short.replay().size == 27
+  expect backlog(:recorded(record), 28).status() == :unfinished(:turn_limit)
 }

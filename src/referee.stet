@@ -47,8 +47,9 @@ pub data Turn {
   after: Position,
 }
 
-// `deadlock` means that no throw could ever move a piece again. `cannot_pass` means that a player
-// has no move, and the rules forbid passing.
+// `deadlock` means that no throw could ever move a piece again, even if the record of throws ends
+// there. `cannot_pass` means that a player has thrown and has no move, and the rules forbid
+// passing.
 pub type Stall = deadlock | cannot_pass
 
 pub type Cutoff = turn_limit | out_of_throws
@@ -87,7 +88,10 @@ pub fn Setup.outlook(self, position: Position) -> Outlook {
 
   if position.sides.find_where(side => side.is_home()) is some(winner) { return over(:won(winner)) }
   if position.turn >= @turn_limit { return over(:unfinished(:turn_limit)) }
-  marks = @throws.marks_at(position.turn) else return over(:unfinished(:out_of_throws))
+  marks = @throws.marks_at(position.turn) else {
+    is_stuck = is_deadlocked(@rules, position)
+    return over(if is_stuck { :stalled(:deadlock) } else { :unfinished(:out_of_throws) })
+  }
 
   var moves = advances(@rules, position, position.player, @rules.scores[marks])
     .map(advance => Move.advance(advance))
@@ -106,8 +110,9 @@ fn is_deadlocked(rules: Rules, position: Position) -> Bool {
   proved require position.fits(rules)
   claim result == rulebook.is_frozen(rules, position)
 
-  // If every throw earns another, the other players' moves are no way out.
-  can_hand_over = rules.scores.any(score => not score.throws_again)
+  // If nobody may pass, or every throw earns another, the other players' moves are no way out.
+  can_hand_over =
+    rules.passing is not :forbidden and rules.scores.any(score => not score.throws_again)
   for player in 0..position.sides.size {
     if player != position.player and not can_hand_over { continue }
     for score in rules.scores {

@@ -56,6 +56,22 @@ test "a game is unfinished when its recorded throws run out" {
   expect one_throw(track(), 1).outlook(position) == over(:unfinished(:out_of_throws))
 }
 
+fn status_without_throws(rules: Rules, steps: [List<Int>]) -> Status {
+  Setup { rules, throws: :recorded([]), turn_limit: 100 }.outlook(position_of(rules, steps)).status
+}
+
+test "a record that stops at a deadlock has stalled, whatever the rule on passing" {
+  rules = Rules { ..twos(), passing: each(Passing.all) }
+  expect status_without_throws(rules, [[5], [3]]) == :stalled(:deadlock)
+  expect status_without_throws(rules, [[2], [5]]) == :unfinished(:out_of_throws)
+}
+
+test "when a record stops, an opponent's move is only a way out if the thrower may pass" {
+  rules = Rules { ..twos(), passing: each(Passing.all) }
+  expect status_without_throws(rules, [[5], [2]])
+    == if rules.passing is :forbidden { :stalled(:deadlock) } else { :unfinished(:out_of_throws) }
+}
+
 // Plays the first listed move from the start, and returns who throws next.
 fn next_player(rules: Rules, player: Size, marks: Size) -> Size {
   setup = one_throw(rules, marks)

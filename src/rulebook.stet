@@ -211,8 +211,10 @@ pub spec fn can_move(rules: Rules, position: Position, player: Int, score: Score
 
 // Whether nobody who could get the sticks by passing has a move, whatever they threw.
 pub spec fn is_frozen(rules: Rules, position: Position) -> Bool {
+  sticks_go_round = rules.passing is not :forbidden
+    and any score in rules.scores { not score.throws_again }
   every player in 0..position.sides.size {
-    if player == position.player or any score in rules.scores { not score.throws_again } {
+    if player == position.player or sticks_go_round {
       every score in rules.scores { not can_move(rules, position, player, score) }
     }
   }
@@ -231,7 +233,11 @@ pub spec fn stands(setup: Setup, position: Position, status: Status) -> Bool {
   }
 
   if position.turn >= setup.turn_limit { return status == :unfinished(:turn_limit) }
-  score = coming_score(setup, position) else return status == :unfinished(:out_of_throws)
+  score = coming_score(setup, position) else {
+    if is_frozen(setup.rules, position) { return status == :stalled(:deadlock) }
+    return status == :unfinished(:out_of_throws)
+  }
+
   if can_move(setup.rules, position, position.player, score) { return status is :playing }
   if setup.rules.passing is :forbidden { return status == :stalled(:cannot_pass) }
   if is_frozen(setup.rules, position) { status == :stalled(:deadlock) } else { status is :playing }

@@ -139,13 +139,14 @@ fn Model.outcomes(self, score: Score) -> List<Outcome> {
   outcomes
 }
 
-// Follows every run of passes, to see whether any of them leads to a move.
+// Follows every run of passes that the rules allow, to see whether any of them leads to a move.
 fn Model.can_ever_move(self) -> Bool {
   var throwers: List<Int> = [@player], tried = 0
   while tried < throwers.size {
     player = throwers[tried]
     for score in @rules.scores {
       if not @piece_moves(player, score).is_empty() { return true }
+      if @rules.passing == :forbidden { continue }
       throwers.push_unique(@thrower_after(player, score.throws_again))
     }
 
@@ -163,7 +164,10 @@ fn Model.status(self, record: [Size], turn: Int, turn_limit: Int) -> Status {
   }
 
   if turn == turn_limit { return :unfinished(:turn_limit) }
-  if turn == record.size { return :unfinished(:out_of_throws) }
+  if turn == record.size {
+    return if @can_ever_move() { :unfinished(:out_of_throws) } else { :stalled(:deadlock) }
+  }
+
   if @outcomes(@rules.scores[record[turn]]).is_empty() { return :stalled(:cannot_pass) }
   if @can_ever_move() { :playing } else { :stalled(:deadlock) }
 }
@@ -300,6 +304,52 @@ test "the library agrees with the model, on games that end in every way" {
   expect endings.has(:won(0)) and endings.has(:won(2))
   expect endings.has(:stalled(:deadlock)) and endings.has(:stalled(:cannot_pass))
   expect endings.has(:unfinished(:turn_limit)) and endings.has(:unfinished(:out_of_throws))
+}
+
+// Whether more throws would move a piece. It tries each throw for each player, after passes by the
+// players before.
+fn could_go_on(rules: Rules, record: List<Size>) -> Bool {
+  for waits in 0..rules.routes.size {
+    for passed in 0..rules.scores.size {
+      for marks in 0..rules.scores.size {
+        more: List<Size> = List.filled_by(waits + 1, at => if at < waits { passed } else { marks })
+        turns = played_out(rules, record + more).replay()
+        if turns[record.size..].any(turn => turn.move != :pass) { return true }
+      }
+    }
+  }
+
+  false
+}
+
+fn played_out(rules: Rules, record: List<Size>) -> Game {
+  var game = Game.new(Setup { rules, throws: :recorded(record), turn_limit: Int.max_value() })
+  game.play_out(List.filled(rules.routes.size, Strategy.foremost))
+  game
+}
+
+// Plays a game, and then again with its record cut to the throws that were played.
+fn stop_at_last_turn(seed: Int) -> (Passing, Status) {
+  var rng = random.new(seed)
+  rules = random_rules(edit rng)
+  record: List<Size> = List.filled_by(rng.below(30), _ => rng.below(rules.scores.size))
+  used = played_out(rules, record).replay().map(turn => turn.marks)
+  status = played_out(rules, used).status()
+  if status is not :won(_) {
+    expect status
+      == if could_go_on(rules, used) { :unfinished(:out_of_throws) } else { :stalled(:deadlock) }
+  }
+
+  (rules.passing, status)
+}
+
+test "a game is out of throws just when more throws could move a piece" {
+  set_time_limit(120s)
+  endings = List.filled_by(1000, seed => stop_at_last_turn(seed))
+  for passing in Passing.all {
+    expect endings.has((passing, :stalled(:deadlock)))
+    expect endings.has((passing, :unfinished(:out_of_throws)))
+  }
 }
 
 // A survey has a loop of its own, which keeps no replay. Returns the games' endings.
