@@ -186,9 +186,13 @@ export fn Game.replay(self) -> List<Turn> {
 // Returns how the game stands, how long it has lasted, and how many of its turns were forced.
 export fn Game.summary(self) -> Summary {
   claim result.tally.turns == @turns.size and result.tally.adds_up()
-  claim result.tally.choices == @turns.count(turn => turn.options.size > 1)
+  claim result.tally.choices == @turns.count(turn => turn.piece_moves() > 1)
   claim result.tally.forced_moves
     == @turns.count(turn => turn.options.size == 1 and turn.move is not :pass)
+  claim result.tally.forced_passes
+    == @turns.count(turn => turn.options.size == 1 and turn.move is :pass)
+  claim result.tally.moves_or_passes
+    == @turns.count(turn => turn.piece_moves() == 1 and turn.options.has(:pass))
   claim result.tally.captures == @turns.sum(turn => turn.move.captured())
   claim result.status == @status()
 

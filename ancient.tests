@@ -1,6 +1,6 @@
 import ./src/moves { Advance }
 import ./src/position { Place, Spot }
-import ./src/rules { Rules }
+import ./src/rules { Route, Rules }
 import ./src/samples { fair_throws, plain_score, track, usual_ur }
 import ./src/throws { Sticks, Throws }
 
@@ -127,6 +127,24 @@ test "a summary tells forced moves from forced passes and choices" {
   game = Game.new(Setup { rules: track(), throws: :recorded([1, 0, 2]), turn_limit: 100 })
   game.play_first(3)
   expect game.summary().tally == Tally { turns: 3, forced_moves: 1, forced_passes: 1, choices: 1 }
+}
+
+test "one piece's move and a pass isn't a choice, whichever is played" {
+  var rules = Rules {
+    ..track(),
+    routes: [Route { squares: [1, 2, 3, 4, 5, 6] }],
+    passing: :at_will,
+  }
+
+  rules.scores.truncate(3)
+  var game = Game.new(Setup { rules, throws: :recorded([1, 0, 2]), turn_limit: 100 })
+  game.play_out([:foremost])
+  expect game.summary().tally
+    == Tally { turns: 3, moves_or_passes: 1, forced_passes: 1, choices: 1 }
+
+  while game.undo() {}
+  for _ in 0..3 { game.play(:pass) }
+  expect game.summary().tally == Tally { turns: 3, moves_or_passes: 2, forced_passes: 1 }
 }
 
 test "a move that captures two pieces counts as two captures" {

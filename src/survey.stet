@@ -8,27 +8,34 @@ import ./referee { Move, Setup, Status }
 import ./rules { BadSetup, Rules, checked_turn_limit }
 import ./throws { Seeded, Sticks, Throws }
 
-// Every turn is a forced move, a forced pass or a choice.
+// Every turn is a forced move, a forced pass, a move or pass, or a choice.
 pub data Tally {
   turns: Size = 0,
   // Turns on which the only legal move was to move a piece.
   forced_moves: Size = 0,
   // Turns on which the only legal move was to pass.
   forced_passes: Size = 0,
-  // Turns with two or more legal moves. A pass that's allowed counts as one of them.
+  // Turns with two or more moves of pieces, whether or not a pass was allowed too.
   choices: Size = 0,
   // How many pieces were captured.
   captures: Size = 0,
+  // Turns that offered just one piece's move and a pass. Only passing at will gives any.
+  moves_or_passes: Size = 0,
 }
 
-pub spec fn Tally.adds_up(self) -> Bool { @turns == @forced_moves + @forced_passes + @choices }
+pub spec fn Tally.adds_up(self) -> Bool {
+  @turns == @forced_moves + @forced_passes + @moves_or_passes + @choices
+}
 
 pub fn Tally.count_turn(edit self, options: [Move], move: Move) {
   @turns += 1
-  if options.size > 1 {
+  piece_moves = options.count(option => option is not :pass)
+  if piece_moves > 1 {
     @choices += 1
-  } else if move is :pass {
+  } else if piece_moves == 0 {
     @forced_passes += 1
+  } else if options.has(:pass) {
+    @moves_or_passes += 1
   } else {
     @forced_moves += 1
   }

@@ -1,4 +1,4 @@
-import ./samples { plain_score, track }
+import ./samples { plain_score, track, usual_ur }
 
 const sticks = Sticks { count: 4, marked_per_thousand: 500 }
 const racers: List<Strategy> = [:foremost, :foremost]
@@ -48,4 +48,16 @@ test "a survey checks its setup, even with no seeds" {
   expect survey(track(), sticks, [], racers, 9).wins == [0, 0]
   expect survey(track(), sticks, [], [:hunter], 9) fails :strategies_dont_fit_routes
   expect survey(track(), Sticks { ..sticks, count: 3 }, [], racers, 9) fails :scores_dont_fit_sticks
+}
+
+test "passing at will turns forced moves into moves or passes, and adds no choices" {
+  set_time_limit(120s)
+  rules = Rules { ..usual_ur(), passing: each(:when_stuck, :at_will) }
+  found = survey(rules, sticks, List.filled_by(1000, at => at + 1), [:hunter, :hunter], 1000)
+  tallies = found.games.map(game => game.tally)
+  expect tallies.sum(tally => tally.turns) == 114_458
+  expect tallies.sum(tally => tally.forced_passes) == 9_112
+  expect tallies.sum(tally => tally.choices) == 73_180
+  expect (tallies.sum(tally => tally.forced_moves), tallies.sum(tally => tally.moves_or_passes))
+    == if rules.passing is :at_will { (0, 32_166) } else { (32_166, 0) }
 }

@@ -288,7 +288,9 @@ fn play_both(seed: Int) -> Status {
     chosen = rng.below(moves.size)
     game.play(moves[chosen])
     tally.turns += 1
-    tally.choices += Int(expected.size > 1)
+    piece_moves = model.piece_moves(model.player, rules.scores[record[turn]]).size
+    tally.choices += Int(piece_moves > 1)
+    tally.moves_or_passes += Int(piece_moves == 1 and expected.size == 2)
     tally.forced_moves += Int(expected.size == 1 and expected[0].pieces != model.pieces)
     tally.forced_passes += Int(expected.size == 1 and expected[0].pieces == model.pieces)
     tally.captures += outcomes[chosen].captures
