@@ -4,6 +4,7 @@
 must only panic explicitly
 
 import ./src/difference { Difference, History, Offer, first_between }
+import ./src/lone  // This puts its export in the header.
 import ./src/players { Strategy }
 import ./src/position { Position }
 import ./src/referee { Move, Setup, Status, Turn }

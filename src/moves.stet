@@ -97,6 +97,11 @@ fn advance_from(
   Advance { from, to, captures: try captures_by_stopping(rules, position, player, from, square) }
 }
 
+// Returns where a throw takes a piece that's alone in the game, or none if it can't use the throw.
+pub fn move_alone(rules: Rules, route: Route, score: Score, from: Place) -> Place? {
+  destination(rules, route, from, try steps_allowed(rules, [from], score, from))
+}
+
 // Returns how far a throw carries the piece at `from`, or none if that piece can't use it.
 fn steps_allowed(rules: Rules, pieces: [Place], score: Score, from: Place) -> Size? {
   match from {

@@ -4,8 +4,9 @@
 import random
 import ../ancient { Game, first_difference }
 import ../src/difference { Aspect, Difference }
+import ../src/lone { LonePiece, lone_pieces }
 import ../src/players { Strategy }
-import ../src/position { Place, Position }
+import ../src/position { Place, Position, Spot }
 import ../src/referee { Move, Setup, Status }
 import ../src/rules {
   Barrier, Blocking, Capture, Capturing, Entering, Entry, Finishing, Passing, Route, Rules, Score,
@@ -351,6 +352,54 @@ test "a game is out of throws just when more throws could move a piece" {
   for passing in Passing.all {
     expect endings.has((passing, :stalled(:deadlock)))
     expect endings.has((passing, :unfinished(:out_of_throws)))
+  }
+}
+
+// Returns everywhere that a piece can be walked to, with no others in the game.
+fn wanderings(rules: Rules, start: Piece) -> List<Piece> {
+  var seen: List<Piece> = [start], tried = 0
+  while tried < seen.size {
+    for score in rules.scores {
+      alone = Model { rules, pieces: [seen[tried]] }
+      if alone.moved(0, score) is some(after) { seen.push_unique(after[0]) }
+    }
+
+    tried += 1
+  }
+
+  seen
+}
+
+fn explore_both(seed: Int) -> List<LonePiece> {
+  var rng = random.new(seed)
+  rules = random_rules(edit rng)
+  expected = List.filled_by(rules.routes.size, owner => {
+    squares = rules.routes[owner].squares
+    home = Piece { owner, walked: squares.size + 1 }
+    reached = wanderings(rules, Piece { owner, walked: 0 })
+
+    var dead_ends = List<Spot>()
+    for step, square in squares {
+      piece = Piece { owner, walked: step + 1 }
+      if reached.has(piece) and not wanderings(rules, piece).has(home) {
+        dead_ends.push(Spot { step, square })
+      }
+    }
+
+    LonePiece { can_finish: reached.has(home), dead_ends }
+  })
+
+  expect lone_pieces(rules) == expected
+  expected
+}
+
+test "the library agrees with the model on what can become of a lone piece" {
+  set_time_limit(120s)
+  kinds = List
+    .filled_by(3000, seed => explore_both(seed))
+    .flat_map(pieces => pieces.map(piece => (piece.can_finish, piece.dead_ends.is_empty())))
+  for can_finish in [false, true] {
+    expect kinds.has((can_finish, false)) and kinds.has((can_finish, true))
   }
 }
 

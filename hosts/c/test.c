@@ -167,6 +167,30 @@ static void a_board_far_larger_than_any_found_is_played_to_a_win(void) {
   ancient_drop_Survey(&found.ok);
 }
 
+// With throws of 2 and 4 steps, a piece reaches every other square, and never a finish that's an odd
+// number of steps away.
+static void a_lone_piece_is_followed_along_a_million_squares(void) {
+  enum { SQUARES = 1000000 };
+  static int64_t long_way[SQUARES];
+  for (int i = 0; i < SQUARES; i++) long_way[i] = -i;
+  ancient_Route both[] = {{.squares = {long_way, SQUARES, 0}}, {.squares = {long_way, SQUARES - 1, 0}}};
+  ancient_Score twos[] = {{.steps = 2, .can_enter = true}, {.steps = 4, .can_enter = true}};
+  ancient_Rules rules = duel().rules;
+  rules.routes = (ancient_RouteList){both, 2, 0};
+  rules.scores = (ancient_ScoreList){twos, 2, 0};
+  rules.finishing = ancient_Finishing_bounce;
+
+  ancient_LonePieceListOrBadSetup found = ancient_lone_pieces(&rules);
+  EXPECT(found.kind == ancient_LonePieceListOrBadSetup_ok && found.ok.size == 2);
+  ancient_LonePiece first = found.ok.data[0], second = found.ok.data[1];
+  EXPECT(!first.can_finish && first.dead_ends.size == SQUARES / 2);
+  for (int i = 0; i < SQUARES / 2; i++) {
+    EXPECT(first.dead_ends.data[i].step == 2 * i + 1 && first.dead_ends.data[i].square == -(2 * i + 1));
+  }
+  EXPECT(second.can_finish && second.dead_ends.size == 0);
+  ancient_drop_LonePieceList(&found.ok);
+}
+
 int main(void) {
   a_game_is_played_replayed_and_undone();
   a_game_keeps_its_own_copy_of_the_rules();
@@ -174,4 +198,5 @@ int main(void) {
   no_turn_limit_aborts();
   a_game_that_never_ends_is_unfinished();
   a_board_far_larger_than_any_found_is_played_to_a_win();
+  a_lone_piece_is_followed_along_a_million_squares();
 }

@@ -1,0 +1,67 @@
+import ./samples { plain_score, track, usual_ur }
+
+fn piece(can_finish: Bool, dead_ends: [(Size, Int)] = []) -> LonePiece {
+  LonePiece { can_finish, dead_ends: dead_ends.map(((step, square)) => Spot { step, square }) }
+}
+
+test "the usual game of Ur has no dead ends, and with doubled throws it can't be won" {
+  var rules = usual_ur()
+  expect lone_pieces(rules) == [piece(true), piece(true)]
+
+  for edit score in rules.scores { score.steps *= 2 }
+  rules.finishing = :bounce
+  expect lone_pieces(rules) == [
+    piece(false, [(1, 2), (3, 0), (5, 9), (7, 11), (9, 13), (11, 15), (13, 6)]),
+    piece(false, [(1, 18), (3, 16), (5, 9), (7, 11), (9, 13), (11, 15), (13, 22)]),
+  ]
+}
+
+fn twos_and_threes() -> Rules {
+  Rules {
+    ..track(),
+    routes: [Route { squares: [1, 2, 3, 4, 5, 6] }],
+    scores: [plain_score(2), plain_score(3)],
+  }
+}
+
+test "a piece that can finish may still have a dead end, if it has to finish exactly" {
+  expect lone_pieces(twos_and_threes()) == [piece(true, [(5, 6)])]
+  expect lone_pieces(Rules { ..twos_and_threes(), finishing: each(:overshoot, :bounce) })
+    == [piece(true)]
+}
+
+test "a piece that can't enter can't finish, and has no dead ends" {
+  var rules = twos_and_threes()
+  for edit score in rules.scores { score.can_enter = false }
+  expect lone_pieces(rules) == [piece(false)]
+}
+
+test "each player has their own route, and a place that can't be reached isn't a dead end" {
+  var rules = twos_and_threes()
+  rules.routes.push(Route { squares: [11, 12] })
+  expect lone_pieces(rules) == [piece(true, [(5, 6)]), piece(true, [(1, 12)])]
+  rules.entering.at = :first_square
+  expect lone_pieces(rules)[1] == piece(true)
+}
+
+test "the player's other pieces and the right to pass play no part" {
+  var rules = Rules { ..twos_and_threes(), pieces: 1 << 56, passing: :forbidden }
+  rules.entering.comes_first = true
+  expect lone_pieces(rules) == [piece(true, [(5, 6)])]
+}
+
+test "the longest throw there can be only finishes a piece that may overshoot" {
+  rules = Rules { ..twos_and_threes(), scores: [plain_score(1 << 56)] }
+  expect lone_pieces(Rules { ..rules, finishing: each(:exact, :bounce) }) == [piece(false)]
+  expect lone_pieces(Rules { ..rules, finishing: :overshoot }) == [piece(true)]
+}
+
+test "rules with a fault are refused, as for a game" {
+  expect lone_pieces(Rules { ..track(), routes: [] }) fails :no_routes
+  expect lone_pieces(Rules { ..track(), pieces: 0 }) fails :no_pieces
+  expect lone_pieces(Rules { ..track(), scores: [] }) fails :no_scores
+
+  var rules = track()
+  rules.routes[1].squares.clear()
+  expect lone_pieces(rules) fails :empty_route(1)
+}
