@@ -75,3 +75,30 @@ spec fn displaced(before: [Side], after: [Side], owner: Int) -> Int {
   now = after.get(owner) else return 0
   range_list(0, was.pieces.size).count(piece => was.pieces.get(piece) != now.pieces.get(piece))
 }
+
+// The report on a lone piece is about the moves that a game would allow it, with no other piece of
+// its owner's and every opposing one off the board.
+pub proof fn a_lone_piece_moves_as_in_a_game(
+  rules: Rules,
+  position: Position,
+  player: Size,
+  score: Score,
+  advance: Advance,
+) {
+  require position.fits(rules) and player < rules.routes.size
+  require position.sides[player].pieces == [advance.from] and advance.to.fits(rules.routes[player])
+  require every owner, side in position.sides {
+    every place in side.pieces { owner == player or place is not :on_board(_) }
+  }
+
+  spec route = rules.routes[player]
+  claim rulebook.allows(rules, position, player, score, advance)
+    == (advance.captures == 0
+      and rulebook.carries(
+        rules,
+        route,
+        score,
+        progress(route, advance.from),
+        progress(route, advance.to),
+      ))
+}

@@ -99,6 +99,12 @@ fn advance_from(
 
 // Returns where a throw takes a piece that's alone in the game, or none if it can't use the throw.
 pub fn move_alone(rules: Rules, route: Route, score: Score, from: Place) -> Place? {
+  proved require from.fits(route)
+  claim every end: Int {
+    rulebook.carries(rules, route, score, progress(route, from), end)
+      == (result is some(to) and progress(route, to) == end)
+  }
+
   destination(rules, route, from, try steps_allowed(rules, [from], score, from))
 }
 

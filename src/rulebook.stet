@@ -1,6 +1,6 @@
 // Says which moves the rules allow, what they do and when a game is over, for the claims on
-// moves.stet, referee.stet and Game. It calls none of the code that it judges, so that one slip
-// can't change both. It takes the throws as given.
+// moves.stet, referee.stet, lone.stet and Game. It calls none of the code that it judges, so that
+// one slip can't change both. It takes the throws as given.
 
 import ./moves { Advance }
 import ./position { Place, Position, Side }
@@ -296,4 +296,36 @@ pub spec fn is_by_the_rules(setup: Setup, before: Position, turn: Turn) -> Bool 
     and turn.player == before.player
     and offers(setup, before, turn.options)
     and plays(setup, before, turn.move, turn.after)
+}
+
+// Whether a throw can take a piece that's alone in the game from one step of its route to another.
+// It waits at step -1, and has finished at the route's size.
+pub spec fn carries(rules: Rules, route: Route, score: Score, start: Int, end: Int) -> Bool {
+  reach = if start == -1 and rules.entering.at is :first_square { 0 } else { start + score.steps }
+  -1 <= start < route.squares.size
+    and (start >= 0 or score.can_enter)
+    and end >= 0
+    and end != start
+    and ends_at(rules, route.squares.size, reach, end)
+}
+
+pub spec fn is_one_throw(rules: Rules, route: Route, start: Int, end: Int) -> Bool {
+  any score in rules.scores { carries(rules, route, score, start, end) }
+}
+
+// The steps that a lone piece stops on, however many there are.
+pub spec data Run { stops: List<Int> }
+
+pub spec fn is_run(rules: Rules, route: Route, run: Run, start: Int, end: Int) -> Bool {
+  run.stops.size > 0
+    and run.stops[0] == start
+    and run.stops[run.stops.size - 1] == end
+    and every at in 1..run.stops.size {
+      is_one_throw(rules, route, run.stops[at - 1], run.stops[at])
+    }
+}
+
+// Whether some run of throws takes a lone piece from one step to another.
+pub spec fn can_get(rules: Rules, route: Route, start: Int, end: Int) -> Bool {
+  any run: Run { is_run(rules, route, run, start, end) }
 }

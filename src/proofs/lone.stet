@@ -1,0 +1,147 @@
+part of lone
+
+proof fn stays(rules: Rules, route: Route, step: Int) {
+  claim can_get(rules, route, step, step)
+
+  prove is_run(rules, route, Run { stops: [step] }, step, step)
+}
+
+proof fn goes_on(rules: Rules, route: Route, start: Int, last: Int, end: Int) {
+  require can_get(rules, route, start, last), is_one_throw(rules, route, last, end)
+  claim can_get(rules, route, start, end)
+
+  prove every run: Run {
+    if is_run(rules, route, run, start, last) {
+      is_run(rules, route, Run { stops: run.stops + [end] }, start, end)
+    }
+  }
+}
+
+proof fn starts_earlier(rules: Rules, route: Route, start: Int, next: Int, end: Int) {
+  require is_one_throw(rules, route, start, next), can_get(rules, route, next, end)
+  claim can_get(rules, route, start, end)
+
+  prove every run: Run {
+    if is_run(rules, route, run, next, end) {
+      is_run(rules, route, Run { stops: [start] + run.stops }, start, end)
+    }
+  }
+}
+
+proof fn search_finds_all_ahead(rules: Rules, route: Route, found: [Int]) {
+  require found.has(-1)
+  require every from in found {
+    every to in 0..=route.squares.size {
+      if is_one_throw(rules, route, from, to) { found.has(to) }
+    }
+  }
+
+  require every at, to in found {
+    to == -1 or any earlier in 0..at { is_one_throw(rules, route, found[earlier], to) }
+  }
+
+  claim every step in 0..=route.squares.size { found.has(step) == can_get(rules, route, -1, step) }
+
+  prove every at in 0..found.size { can_get(rules, route, -1, found[at]) } by {
+    is_ahead(rules, route, found, at)
+  }
+
+  prove every step in 0..=route.squares.size {
+    every run: Run {
+      if is_run(rules, route, run, -1, step) { found.has(step) }
+    }
+  } by {
+    run_stays_ahead(rules, route, found, run, step, run.stops.size - 1)
+  }
+}
+
+proof fn is_ahead(rules: Rules, route: Route, found: [Int], at: Int) {
+  decreases at
+  require 0 <= at < found.size
+  require every i, to in found {
+    to == -1 or any earlier in 0..i { is_one_throw(rules, route, found[earlier], to) }
+  }
+
+  claim can_get(rules, route, -1, found[at])
+
+  stays(rules, route, -1)
+  if found[..at].find_where(from => is_one_throw(rules, route, from, found[at])) is some(earlier) {
+    is_ahead(rules, route, found, earlier)
+    goes_on(rules, route, -1, found[earlier], found[at])
+  }
+}
+
+proof fn run_stays_ahead(rules: Rules, route: Route, found: [Int], run: Run, end: Int, at: Int) {
+  decreases at
+  require 0 <= at < run.stops.size, is_run(rules, route, run, -1, end), found.has(-1)
+  require every from in found {
+    every to in 0..=route.squares.size {
+      if is_one_throw(rules, route, from, to) { found.has(to) }
+    }
+  }
+
+  claim found.has(run.stops[at])
+
+  if at > 0 { run_stays_ahead(rules, route, found, run, end, at - 1) }
+}
+
+proof fn search_finds_all_behind(rules: Rules, route: Route, found: [Int]) {
+  require found.has(route.squares.size)
+  require every to in found {
+    every from in 0..route.squares.size {
+      if is_one_throw(rules, route, from, to) { found.has(from) }
+    }
+  }
+
+  require every at, from in found {
+    from == route.squares.size
+      or any earlier in 0..at { is_one_throw(rules, route, from, found[earlier]) }
+  }
+
+  spec finish = route.squares.size
+  claim every step in 0..finish { found.has(step) == can_get(rules, route, step, finish) }
+
+  prove every at in 0..found.size { can_get(rules, route, found[at], finish) } by {
+    is_behind(rules, route, found, at)
+  }
+
+  prove every step in 0..finish {
+    every run: Run {
+      if is_run(rules, route, run, step, finish) { found.has(step) }
+    }
+  } by {
+    run_stays_behind(rules, route, found, run, step, 0)
+  }
+}
+
+proof fn is_behind(rules: Rules, route: Route, found: [Int], at: Int) {
+  decreases at
+  require 0 <= at < found.size
+  require every i, from in found {
+    from == route.squares.size
+      or any earlier in 0..i { is_one_throw(rules, route, from, found[earlier]) }
+  }
+
+  claim can_get(rules, route, found[at], route.squares.size)
+
+  stays(rules, route, route.squares.size)
+  if found[..at].find_where(to => is_one_throw(rules, route, found[at], to)) is some(earlier) {
+    is_behind(rules, route, found, earlier)
+    starts_earlier(rules, route, found[at], found[earlier], route.squares.size)
+  }
+}
+
+proof fn run_stays_behind(rules: Rules, route: Route, found: [Int], run: Run, start: Int, at: Int) {
+  decreases run.stops.size - at
+  require 0 <= at < run.stops.size, start >= 0, is_run(rules, route, run, start, route.squares.size)
+  require found.has(route.squares.size)
+  require every to in found {
+    every from in 0..route.squares.size {
+      if is_one_throw(rules, route, from, to) { found.has(from) }
+    }
+  }
+
+  claim found.has(run.stops[at])
+
+  if at + 1 < run.stops.size { run_stays_behind(rules, route, found, run, start, at + 1) }
+}
