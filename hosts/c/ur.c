@@ -39,6 +39,8 @@ static const ancient_StrategySlice players = {hunters, COUNT(hunters)};
 enum { USUAL, LONG, SWAP, BACKLOG, WALLS, NO_PASS, DOUBLED, GUESSES };
 static const char *const names[GUESSES] = {"usual", "long", "swap", "backlog", "walls", "no-pass", "doubled"};
 
+static const char symbols[] = "XO";
+
 static ancient_Rules rules_for(int guess) {
   ancient_Rules rules = {
     .routes = LIST(short_routes),
@@ -141,6 +143,29 @@ static void print_difference(int guess, const ancient_Game *usual) {
   ancient_drop_Game(&game);
 }
 
+static void print_square(int64_t square) {
+  printf("%c%d", 'a' + (int)(square % 8), 1 + (int)(square / 8));
+}
+
+static void print_dead_ends(int guess) {
+  ancient_Rules rules = rules_for(guess);
+  ancient_LonePieceListOrBadSetup found = ancient_lone_pieces(&rules);
+  if (found.kind == ancient_LonePieceListOrBadSetup_failed) refuse(guess, found.failed);
+
+  for (size_t player = 0; player < found.ok.size; player++) {
+    ancient_LonePiece piece = found.ok.data[player];
+    if (piece.can_finish && piece.dead_ends.size == 0) continue;
+    printf("%-8s %c %s finish", names[guess], symbols[player], piece.can_finish ? "can" : "can't");
+    for (size_t i = 0; i < piece.dead_ends.size; i++) {
+      printf("%s%" PRId64 " (", i == 0 ? ", with dead ends on squares " : ", ", piece.dead_ends.data[i].square);
+      print_square(piece.dead_ends.data[i].square);
+      printf(")");
+    }
+    printf("\n");
+  }
+  ancient_drop_LonePieceList(&found.ok);
+}
+
 static void compare(void) {
   printf("guess     X won  O won  stalled  unfinished   turns  forced  passes  choices\n");
   for (int guess = 0; guess < GUESSES; guess++) print_survey(guess);
@@ -149,9 +174,10 @@ static void compare(void) {
   ancient_Game usual = played_out(USUAL, 1);
   for (int guess = USUAL + 1; guess < GUESSES; guess++) print_difference(guess, &usual);
   ancient_drop_Game(&usual);
-}
 
-static const char symbols[] = "XO";
+  printf("\nWhere a lone piece can't finish, or has dead ends:\n");
+  for (int guess = 0; guess < GUESSES; guess++) print_dead_ends(guess);
+}
 
 static void print_position(const ancient_Position *position) {
   char board[] = "....  .." "........" "....  ..";
@@ -178,7 +204,7 @@ static void print_position(const ancient_Position *position) {
 static void print_place(ancient_Place place) {
   if (place.kind == ancient_Place_waiting) printf("start");
   else if (place.kind == ancient_Place_finished) printf("finish");
-  else printf("%c%d", 'a' + (int)(place.on_board.square % 8), 1 + (int)(place.on_board.square / 8));
+  else print_square(place.on_board.square);
 }
 
 static void print_move(ancient_Move move) {

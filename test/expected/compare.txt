@@ -14,3 +14,7 @@ backlog  turn 2, in the legal moves
 walls    turn 14, in the legal moves
 no-pass  turn 8, in the legal moves
 doubled  turn 0, in the legal moves
+
+Where a lone piece can't finish, or has dead ends:
+doubled  X can't finish, with dead ends on squares 2 (c1), 0 (a1), 9 (b2), 11 (d2), 13 (f2), 15 (h2), 6 (g1)
+doubled  O can't finish, with dead ends on squares 18 (c3), 16 (a3), 9 (b2), 11 (d2), 13 (f2), 15 (h2), 22 (g3)
