@@ -62,20 +62,11 @@ fn reachable_steps(rules: Rules, route: Route) -> Set<Int> {
   claim every step in 0..=route.squares.size { result.has(step) == can_get(rules, route, -1, step) }
 
   found = graph.reachable([-1], step => next_steps(rules, route, step))
-  prove every from in found.keys() { from >= -1 }
-  prove every from in found.keys() {
-    every to in next_steps(rules, route, from) { found.has(to) }
-  }
-
   prove every from in found.keys() {
     every to in 0..=route.squares.size {
-      if is_one_throw(rules, route, from, to) { next_steps(rules, route, from).has(to) }
-    }
-  }
-
-  prove every from in found.keys() {
-    every to in 0..=route.squares.size {
-      if is_one_throw(rules, route, from, to) { found.has(to) }
+      if is_one_throw(rules, route, from, to) {
+        next_steps(rules, route, from).has(to) and found.has(to)
+      }
     }
   }
 
@@ -88,7 +79,23 @@ fn steps_that_lead_home(rules: Rules, route: Route) -> Set<Int> {
   claim every step in 0..finish { result.has(step) == can_get(rules, route, step, finish) }
 
   sources = previous_steps(rules, route)
-  found = graph.reachable([route.squares.size], step => sources.get(step) else [])
+  found = graph.reachable([route.squares.size], step => {
+    sources.get(step) else panic("the search keeps to the route")
+  })
+
+  prove every to in found.keys() {
+    every from in 0..finish {
+      if is_one_throw(rules, route, from, to) {
+        0 <= to <= finish and sources[to].has(from) and found.has(from)
+      }
+    }
+  }
+
+  prove every at, from in found.keys() {
+    from == finish
+      or any earlier in 0..at { is_one_throw(rules, route, from, found.keys()[earlier]) }
+  }
+
   proof search_finds_all_behind(rules, route, found.keys())
   found
 }

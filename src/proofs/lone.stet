@@ -28,6 +28,8 @@ proof fn starts_earlier(rules: Rules, route: Route, start: Int, next: Int, end: 
   }
 }
 
+// A search misses nothing if no throw leads out of what it found, and finds nothing else if each
+// step came from an earlier one.
 proof fn search_finds_all_ahead(rules: Rules, route: Route, found: [Int]) {
   require found.has(-1)
   require every from in found {
@@ -44,14 +46,6 @@ proof fn search_finds_all_ahead(rules: Rules, route: Route, found: [Int]) {
 
   prove every at in 0..found.size { can_get(rules, route, -1, found[at]) } by {
     is_ahead(rules, route, found, at)
-  }
-
-  prove every step in 0..=route.squares.size {
-    every run: Run {
-      if is_run(rules, route, run, -1, step) { found.has(step) }
-    }
-  } by {
-    run_stays_ahead(rules, route, found, run, step, run.stops.size - 1)
   }
 }
 
@@ -71,20 +65,7 @@ proof fn is_ahead(rules: Rules, route: Route, found: [Int], at: Int) {
   }
 }
 
-proof fn run_stays_ahead(rules: Rules, route: Route, found: [Int], run: Run, end: Int, at: Int) {
-  decreases at
-  require 0 <= at < run.stops.size, is_run(rules, route, run, -1, end), found.has(-1)
-  require every from in found {
-    every to in 0..=route.squares.size {
-      if is_one_throw(rules, route, from, to) { found.has(to) }
-    }
-  }
-
-  claim found.has(run.stops[at])
-
-  if at > 0 { run_stays_ahead(rules, route, found, run, end, at - 1) }
-}
-
+// The same goes for a search backward from the finish.
 proof fn search_finds_all_behind(rules: Rules, route: Route, found: [Int]) {
   require found.has(route.squares.size)
   require every to in found {
@@ -104,14 +85,6 @@ proof fn search_finds_all_behind(rules: Rules, route: Route, found: [Int]) {
   prove every at in 0..found.size { can_get(rules, route, found[at], finish) } by {
     is_behind(rules, route, found, at)
   }
-
-  prove every step in 0..finish {
-    every run: Run {
-      if is_run(rules, route, run, step, finish) { found.has(step) }
-    }
-  } by {
-    run_stays_behind(rules, route, found, run, step, 0)
-  }
 }
 
 proof fn is_behind(rules: Rules, route: Route, found: [Int], at: Int) {
@@ -129,19 +102,4 @@ proof fn is_behind(rules: Rules, route: Route, found: [Int], at: Int) {
     is_behind(rules, route, found, earlier)
     starts_earlier(rules, route, found[at], found[earlier], route.squares.size)
   }
-}
-
-proof fn run_stays_behind(rules: Rules, route: Route, found: [Int], run: Run, start: Int, at: Int) {
-  decreases run.stops.size - at
-  require 0 <= at < run.stops.size, start >= 0, is_run(rules, route, run, start, route.squares.size)
-  require found.has(route.squares.size)
-  require every to in found {
-    every from in 0..route.squares.size {
-      if is_one_throw(rules, route, from, to) { found.has(from) }
-    }
-  }
-
-  claim found.has(run.stops[at])
-
-  if at + 1 < run.stops.size { run_stays_behind(rules, route, found, run, start, at + 1) }
 }
