@@ -3,16 +3,19 @@
 ## Open questions
 These were decided without the owner.
 
-- **With passing forbidden, is a record that stops with just the next thrower stuck a deadlock?**
-  Here it is, if none of that player's throws gives a move. The others might have moves, but they'd
-  never get the sticks, so no throw could ever move a piece again. The alternative is to call it
-  unfinished unless every player is stuck.
-- **Should the other counts be refused as a bad turn limit is?** Here a number of pieces, steps,
-  sticks or marks, or a turn's number, still aborts the caller if it's negative or over 2^56.
+- **Should the report on a lone piece say when a jump can strand it off the board?** A piece that
+  opens on the board may jump off to wait, and be unable to enter or to finish from there. Here
+  waiting still isn't a dead end, since it isn't on the route. So if another way leads home, the
+  report can be "can finish, no dead ends". Saying more would take a new field.
+- **Does a caller "still compile" if it gets a warning?** Here it does. The opening and the jumps
+  are a Route's last fields, so C that fills a Route by position gets none of either, and the same
+  answers. But `-Wextra` warns of the fields left out, which stops a build that has `-Werror` too.
+  Naming the field, as in `{.squares = …}`, ends the warning.
 
 ## Rules that must always hold
 1. Every piece is waiting, on a square of its owner's route, or finished. None is lost or added.
-2. Undo restores the position and the coming throws exactly.
+2. Undo restores the position and the coming throws exactly, even after a jump and its captures. It
+   goes back to the opening, and no further.
 3. A player passes only when the chosen rules allow it.
 4. A game cut off at the turn limit is unfinished, never a draw, and nobody wins with a piece left.
 5. Reconstructions that are given the same throws see the same throw on every turn.
@@ -21,15 +24,30 @@ These were decided without the owner.
 8. A survey counts each of its games once, as a win, a stall or unfinished.
 9. No turn limit aborts the caller. One over 2^56 is taken as 2^56, and a negative one is refused,
    with a reason of its own that's only given if there's no other fault.
-10. Some run of throws brings a lone piece home just when the report says so, and its dead ends are
-    exactly the places on its route that it can reach and can't finish from.
+10. The report says that a lone piece can finish just when some run of throws brings it home from
+    each place where one of its player's pieces begins. Its dead ends are exactly the places on its
+    route that it can reach from any of those, themselves included, and can't finish from.
 11. Every turn is counted once: as a forced move, a forced pass, a move or pass, or a choice. A choice
     has two or more moves of pieces.
+12. Pieces never stack or share a square against the rules, in the opening or after any move.
+13. No step in an opening or a jump aborts the caller. A bad opening and a bad jump are refused, each
+    with a reason of its own that names the player. For a shared square, that's the later player.
 
 ## Other rules
 The header's comments give each choice of rule. These are the cases between them.
 
-- Every piece begins waiting, for now.
+- Beginning on a square captures nothing, earns no throw and takes no jump.
+- An opening stacks or shares by square, so two steps that name one square count as the same.
+- A move takes one jump at most, even if it comes by entering or bouncing. A piece that's swapped onto
+  a jump's start stays there.
+- A jump's start counts as passed over, so a barrier there blocks the move, and nothing is captured or
+  earned there. The jump itself passes over nothing.
+- Stacking, sharing, safety, capture and extra throws are judged at a jump's end. For a swap, the
+  square that the attacker left is the one that it set off from.
+- It isn't a move if the throw alone, or the throw and its jump, would leave the piece where it was.
+  That goes by step, so a jump to another visit to the same square is a move.
+- A jump can't lead to the finish, which is off the route. Nor does step -1 mean waiting.
+- Automatic players take no account of jumps. The foremost piece is the one that sets off foremost.
 - The first route's player begins, and the game ends as soon as one player has finished every piece.
 - A win on the last allowed turn is a win. Any other game that reaches the limit is unfinished, even
   if it would have stalled on the next turn.
@@ -37,7 +55,10 @@ The header's comments give each choice of rule. These are the cases between them
   rules forbid passing. One in which pieces keep moving isn't stalled, even if none can ever finish.
   It runs to the turn limit, and is unfinished.
 - A game whose record runs out before the turn limit is stalled by deadlock if no throw could ever
-  move a piece again, whatever the rule on passing. Otherwise it's unfinished.
+  move a piece again, whatever the rule on passing. Otherwise it's unfinished. With passing forbidden,
+  it's enough that the next thrower is stuck on every throw, since nobody else would get the sticks.
+- A number of pieces, sticks or marks, a score's steps or a turn's number aborts the caller if it's
+  negative or over 2^56.
 - A throw worth no steps moves nothing, so it needs a right to pass, and stalls a game in which
   passing is forbidden. But if it can enter, and pieces enter on the first square, it brings one on.
 - A deadlock is judged by every throw that has a score, even if the recorded throws don't include it.
@@ -49,17 +70,22 @@ The header's comments give each choice of rule. These are the cases between them
   swapped onto such a square earns nothing.
 - A safe or extra-throw square that's on no route is allowed and has no effect, since a board's marks
   stay put while other routes are tried.
-- A lone piece that can't enter can't finish, and has no dead ends, since waiting isn't a place on its
-  route.
+- A lone piece takes jumps. It's tried from waiting only if one of its player's pieces begins there,
+  though it may come to wait by a jump, and go on from there.
+- Waiting is never a dead end, since it isn't a place on the route. So with no opening, a lone piece
+  that can't enter can't finish, and has no dead ends.
 - "The same throws" are the same number of marks showing on the same turn, whoever throws. Each
   reconstruction scores the marks in its own way. The sticks are all alike.
 - With recorded throws, a random player always draws the lots of seed 0. So it plays a seed's game
   differently from a record of the same throws.
 - Seeds that are 0x78DDE6E5FD29F054 apart give the same throws, shifted by a turn. Every fourth
   multiple of the hashing constant 0x9E3779B97F4A7C15 is, so number seeds plainly, as 1, 2, 3.
-- Two reconstructions differ as soon as an onlooker could tell: by the thrower, the throw, the moves
-  on offer, the move made, the board or the ending. Different moves on offer count even if the same
-  one is then played.
+- Two reconstructions differ as soon as an onlooker could tell: by the opening, the thrower, the
+  throw, the moves on offer, the move made, the board or the ending. Different moves on offer count
+  even if the same one is then played.
+- Openings are compared by their squares, as boards are. If they differ, that's on turn 0 and before
+  anything else, even if neither game has a turn.
+- Moves that jump from different squares, or of which only one jumps, are different moves.
 - Being cut off is a difference. The same rules and throws, with limits of 50 and 1,000 turns, differ
   in the ending on turn 50.
 - Waiting pieces aren't compared, so games with different numbers of pieces or of players differ only
