@@ -29,8 +29,8 @@ pub type Game { setup: Setup, start: Position, turns: List<Turn> }
   // Nobody has passed unless the rules allowed it.
   claim every turn in @turns { turn.options.has(turn.move) }
   claim every turn in @turns { referee.permits(@setup.rules.passing, turn.options) }
-  // The replay begins with every piece waiting, and each turn follows from the last by the rules.
-  claim @start.is_opening()
+  // The replay begins with the opening, and each turn follows from the last by the rules.
+  claim @start.is_opening(@setup.rules)
   claim every number, turn in @turns {
     rulebook.is_by_the_rules(@setup, position_after(@start, @turns, number), turn)
   }
@@ -44,7 +44,7 @@ spec fn position_after(start: Position, turns: [Turn], count: Int) -> Position {
   if 0 < count <= turns.size { turns[count - 1].after } else { start }
 }
 
-// Begins a game with every piece waiting, and the first route's player to throw.
+// Begins a game with the pieces as each route opens, and the first route's player to throw.
 export fn Game.new(setup: Setup) -> Game fails BadSetup {
   claim succeeds == (setup.rules.is_sound(setup.throws) and setup.turn_limit >= 0)
   claim (fails :negative_turn_limit)

@@ -1,7 +1,7 @@
 import ./src/moves { Advance }
 import ./src/position { Place, Spot }
 import ./src/rules { Route, Rules }
-import ./src/samples { fair_throws, plain_score, track, usual_ur }
+import ./src/samples { dry_senet, fair_throws, plain_score, track, usual_ur }
 import ./src/throws { Sticks, Throws }
 
 const sticks = Sticks { count: 4, marked_per_thousand: 500 }
@@ -328,4 +328,68 @@ test "a record that stops at its deadlock has stalled, unless it has reached the
   short = backlog(:recorded(record[..27]), 1000)
   expect short.status() == :unfinished(:out_of_throws) and short.replay().size == 27
   expect backlog(:recorded(record), 28).status() == :unfinished(:turn_limit)
+}
+
+// Returns each piece's step, with -1 for one that's waiting.
+fn Game.steps(self) -> List<List<Int>> {
+  sides = @position().sides
+  List.filled_by(sides.size, player => {
+    sides[player].pieces.map(place => place.step_on(@setup.rules.routes[player]))
+  })
+}
+
+test "pieces begin as the opening lists them and the rest wait, and undo goes no further back" {
+  var rules = Rules { ..track(), pieces: 3 }
+  rules.routes[0].opening = [4, 1]
+  var game = played(rules, [1, 2, 1])
+  expect game.steps() == [[6, 1, -1], [-1, -1, -1]]
+
+  for _ in 0..3 { expect game.undo() }
+  expect not game.undo() and game.steps() == [[4, 1, -1], [-1, -1, -1]]
+}
+
+test "beginning on a square captures nothing and earns no throw" {
+  var rules = Rules { ..track(), extra_throw_squares: [12] }
+  rules.capturing.effect = :send_back
+  rules.blocking.can_share = true
+  for edit route in rules.routes { route.opening = [2] }
+
+  game = played(rules, [0])
+  expect game.steps() == [[2, -1], [2, -1]]
+  expect game.position().player == 1 and game.summary().tally.captures == 0
+}
+
+// Returns why rules for two players and four sticks are refused. Every call has to say the same.
+fn refusal(rules: Rules) -> BadSetup? {
+  _ = Game.new(Setup { rules, throws: fair_throws(1), turn_limit: 9 }) catch why {
+    expect survey.survey(rules, sticks, [1], hunters, 9) fails BadSetup(other) and other == why
+    expect lone.lone_pieces(rules) fails BadSetup(other) and other == why
+    return why
+  }
+
+  _ = survey.survey(rules, sticks, [1], hunters, 9)
+  _ = lone.lone_pieces(rules)
+  none
+}
+
+test "an opening with too many steps, or one that's off the route, is refused" {
+  var rules = dry_senet()
+  rules.routes[1].opening.push(10)
+  expect refusal(rules) == :bad_opening(1)
+
+  rules = dry_senet()
+  rules.routes[1].opening[each(0, 4)] = each(30, -1, Int.max_value(), Int.min_value())
+  expect refusal(rules) == :bad_opening(1)
+  expect Game.new(Setup { rules, throws: fair_throws(1), turn_limit: -1 }) fails :bad_opening(1)
+}
+
+test "an opening may stack or share only as the rules allow" {
+  var rules = dry_senet()
+  rules.blocking.can_stack = each(false, true)
+  rules.blocking.can_share = each(false, true)
+
+  rules.routes[1].opening = [1, 1, 5, 7, 9]
+  expect refusal(rules) == if rules.blocking.can_stack { none } else { BadSetup.bad_opening(1) }
+  rules.routes[1].opening = [0, 3, 5, 7, 9]
+  expect refusal(rules) == if rules.blocking.can_share { none } else { BadSetup.bad_opening(1) }
 }

@@ -37,18 +37,31 @@ pub spec fn Position.fits(self, rules: Rules) -> Bool {
     and every owner, side in @sides { side.fits(rules.routes[owner], rules.pieces) }
 }
 
-pub spec fn Position.is_opening(self) -> Bool {
-  @turn == 0 and @player == 0 and every side in @sides {
-    every place in side.pieces { place is :waiting }
+// Each piece is on the step that its route's opening gives it, or waits if that gives it none.
+pub spec fn Position.is_opening(self, rules: Rules) -> Bool {
+  @turn == 0 and @player == 0 and every owner, side in @sides {
+    rules.routes.get(owner) is some(route) and every piece, place in side.pieces {
+      if piece < route.opening.size {
+        place is :on_board(spot) and spot.step == route.opening[piece]
+      } else {
+        place is :waiting
+      }
+    }
   }
 }
 
 pub fn Position.start(rules: Rules) -> Position {
+  proved require rules.has_sound_openings()
   claim if rules.routes.size > 0 { result.fits(rules) }
-  claim result.is_opening()
+  claim result.is_opening(rules)
 
-  side = Side { pieces: List.filled(rules.pieces, Place.waiting) }
-  Position { sides: List.filled(rules.routes.size, side), player: 0, turn: 0 }
+  sides = rules.routes.map(route => {
+    var pieces = route.opening.map(step => Place.at_step(route, step))
+    pieces.grow_to(rules.pieces, :waiting)
+    Side { pieces }
+  })
+
+  Position { sides, player: 0, turn: 0 }
 }
 
 // Steps count along a route from 0. A waiting piece is at step -1, and a finished one is at the

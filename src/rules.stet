@@ -5,7 +5,12 @@ import ./throws { Throws }
 // The squares that one player's pieces travel, in order. Number the board as you like. A square
 // that's on two routes is shared, and a route may come to a square more than once. The finish is
 // one step beyond the last square.
-pub data Route { squares: List<Int> }
+pub data Route {
+  squares: List<Int>,
+  // The steps on which this player's pieces begin, first piece first. The rest begin waiting. A
+  // step is an index in `squares`. Beginning somewhere captures nothing and earns no throw.
+  opening: List<Int> = [],
+}
 
 // What a throw is worth.
 pub data Score {
@@ -91,12 +96,41 @@ pub type BadSetup =
   | strategies_dont_fit_routes
   // This is only reported if there's no other fault.
   | negative_turn_limit
+  // This player's opening has more steps than there are pieces, or a step that's off the route. Or
+  // it stacks pieces, or shares a square with an earlier player's, and the rules don't allow that.
+  | bad_opening(Size)
 
-// There's somebody to play, something to race, and a score for every throw.
+// There's somebody to play, something to race, a way to begin, and a score for every throw.
 pub spec fn Rules.can_play(self, throws: Throws) -> Bool {
-  @routes.size > 0 and @pieces > 0 and match throws {
+  @routes.size > 0 and @pieces > 0 and @has_sound_openings() and match throws {
     :seeded(seeded) => seeded.sticks.count < @scores.size
     :recorded(record) => every marks in record { marks < @scores.size }
+  }
+}
+
+pub spec fn Rules.has_sound_openings(self) -> Bool {
+  every player in 0..@routes.size { @has_sound_opening(player) }
+}
+
+// Whether a player's pieces can begin as listed, once the earlier players' are on the board.
+pub spec fn Rules.has_sound_opening(self, player: Int) -> Bool {
+  route = @routes.get(player) else return false
+  route.opening.size <= @pieces and every piece, step in route.opening {
+    route.squares.get(step) is some(square)
+      and (@blocking.can_stack or not route.opens_on(square, piece))
+      and (@blocking.can_share or not @is_taken(square, player))
+  }
+}
+
+// Whether one of the first few pieces begins on a square.
+spec fn Route.opens_on(self, square: Int, pieces: Int) -> Bool {
+  any piece, step in @opening { piece < pieces and @squares.get(step) == square }
+}
+
+// Whether one of the first few players begins on a square.
+spec fn Rules.is_taken(self, square: Int, players: Int) -> Bool {
+  any player, route in @routes {
+    player < players and route.opens_on(square, route.opening.size)
   }
 }
 
@@ -132,6 +166,31 @@ pub fn Rules.check(self, throws: Throws) fails BadSetup {
       }
     }
   }
+
+  if @first_bad_opening() is some(player) { fail :bad_opening(player) }
+}
+
+// Returns the first player whose pieces can't begin as listed.
+fn Rules.first_bad_opening(self) -> Size? {
+  claim (result is none) == @has_sound_openings()
+  claim if result is some(player) { player < @routes.size and not @has_sound_opening(player) }
+
+  var taken = Set<Int>()
+  for player, route in @routes {
+    if route.opening.size > @pieces { return player }
+
+    var own = Set<Int>()
+    for step in route.opening {
+      square = route.squares.get(step) else return player
+      if own.has(square) and not @blocking.can_stack { return player }
+      if taken.has(square) and not @blocking.can_share { return player }
+      own.add(square)
+    }
+
+    taken.add_all(own)
+  }
+
+  none
 }
 
 // Returns the limit that play keeps to, given the caller's. Call it after every other check.

@@ -37,6 +37,25 @@ pub fn usual_ur() -> Rules {
   }
 }
 
+// Senet, without the water.
+pub fn dry_senet() -> Rules {
+  squares = List.filled_by(30, step => step + 1)
+  scores = [5, 1, 2, 3, 4].map(steps => {
+    Score { ..plain_score(steps), throws_again: steps is 5 | 1 | 4 }
+  })
+
+  Rules {
+    ..track(),
+    routes: [
+      Route { squares, opening: [0, 2, 4, 6, 8] },
+      Route { squares, opening: [1, 3, 5, 7, 9] },
+    ],
+    pieces: 5,
+    scores,
+    capturing: Capturing { effect: :swap, safe_squares: [26, 28, 29, 30], pairs_are_safe: false },
+  }
+}
+
 pub fn fair_throws(seed: Int) -> Throws {
   :seeded(Seeded { sticks: Sticks { count: 4, marked_per_thousand: 500 }, seed })
 }

@@ -202,16 +202,46 @@ fn Model.expect_no_harm(self, after: [Piece]) {
       expect piece.walked <= before.walked
       if is_sheltered or @rules.capturing.effect == :no_capture { expect piece == before }
     }
+  }
 
-    for other in after[..at] {
+  expect @first_to_crowd(after) is none
+}
+
+// Returns the owner of the first piece that stacks or shares a square against the rules.
+fn Model.first_to_crowd(self, pieces: [Piece]) -> Int? {
+  blocking = @rules.blocking
+  for at, piece in pieces {
+    for other in pieces[..at] {
       if @square(piece) is none or @square(piece) != @square(other) { continue }
-      expect if other.owner == piece.owner {
-        @rules.blocking.can_stack
-      } else {
-        @rules.blocking.can_share
-      }
+      is_allowed = if other.owner == piece.owner { blocking.can_stack } else { blocking.can_share }
+      if not is_allowed { return piece.owner }
     }
   }
+
+  none
+}
+
+fn Model.opened(rules: Rules) -> Model {
+  var pieces = List<Piece>()
+  for owner, route in rules.routes {
+    for step in route.opening { pieces.push(Piece { owner, walked: step + 1 }) }
+    for _ in route.opening.size..rules.pieces { pieces.push(Piece { owner, walked: 0 }) }
+  }
+
+  Model { rules, pieces }
+}
+
+// Returns the first player whose opening has to be refused.
+fn Model.bad_opener(self) -> Int? {
+  for owner, route in @rules.routes {
+    if route.opening.size > @rules.pieces
+        or route.opening.any(step => step < 0 or step >= route.squares.size)
+        or @first_to_crowd(@pieces) == owner {
+      return owner
+    }
+  }
+
+  none
 }
 
 fn pick<T: Copy>(edit rng: random.Rng, items: [T]) -> T { items[rng.below(items.size)] }
@@ -248,20 +278,51 @@ fn random_rules(edit rng: random.Rng) -> Rules {
   }
 }
 
+// Gives half of all rules some openings, with each step that's drawn and can be kept.
+fn with_openings(edit rng: random.Rng, take rules: Rules) -> Rules {
+  if rng.chance(0.5) { return rules }
+  for player in 0..rules.routes.size {
+    for _ in 0..rng.below(6) {
+      rules.routes[player].opening.push(rng.below(rules.routes[player].squares.size))
+      if Model.opened(rules).bad_opener() is not none { _ = rules.routes[player].opening.pop() }
+    }
+  }
+
+  rules
+}
+
+// Returns whose opening was refused.
+fn open_both(seed: Int) -> Int? {
+  var rng = random.new(seed)
+  var rules = random_rules(edit rng)
+  for edit route in rules.routes {
+    route.opening = List.filled_by(rng.below(4), _ => rng.between(-1, route.squares.size))
+  }
+
+  model = Model.opened(rules)
+  game = Game.new(Setup { rules, throws: :recorded([]), turn_limit: 0 }) catch why {
+    expect why is :bad_opening(player) and model.bad_opener() == player
+    return model.bad_opener()
+  }
+
+  expect model.bad_opener() is none and model.pieces_of(game.position()) == model.pieces
+  none
+}
+
+test "the library agrees with the model on which openings are refused, and whose" {
+  refused = List.filled_by(3000, seed => open_both(seed))
+  expect refused.has(none) and refused.has(0) and refused.has(2)
+}
+
 // Plays a game at random. On each turn it tries every legal move and undoes it.
 fn play_both(seed: Int) -> Status {
   var rng = random.new(seed)
-  rules = random_rules(edit rng)
+  rules = with_openings(edit rng, random_rules(edit rng))
   record: List<Size> = List.filled_by(rng.between(20, 60), _ => rng.below(rules.scores.size))
   turn_limit = rng.between(20, 60)
 
   var game = Game.new(Setup { rules, throws: :recorded(record), turn_limit })
-  pieces = List.filled_by(rules.routes.size * rules.pieces, at => Piece {
-    owner: at / rules.pieces,
-    walked: 0,
-  })
-
-  var model = Model { rules, pieces }, turn = 0, tally = Tally {}
+  var model = Model.opened(rules), turn = 0, tally = Tally {}
   loop {
     status = model.status(record, turn, turn_limit)
     expect game.status() == status

@@ -23,8 +23,8 @@ static int64_t short_o[] = {19, 18, 17, 16, 8, 9, 10, 11, 12, 13, 14, 15, 23, 22
 static int64_t long_x[] = {3, 2, 1, 0, 8, 9, 10, 11, 12, 13, 14, 6, 7, 15, 23, 22};
 static int64_t long_o[] = {19, 18, 17, 16, 8, 9, 10, 11, 12, 13, 14, 22, 23, 15, 7, 6};
 static int64_t rosettes[] = {0, 6, 11, 16, 22};
-static ancient_Route short_routes[] = {{LIST(short_x)}, {LIST(short_o)}};
-static ancient_Route long_routes[] = {{LIST(long_x)}, {LIST(long_o)}};
+static ancient_Route short_routes[] = {{.squares = LIST(short_x)}, {.squares = LIST(short_o)}};
+static ancient_Route long_routes[] = {{.squares = LIST(long_x)}, {.squares = LIST(long_o)}};
 
 // What 0 to 4 marks are worth.
 #define STEPS(n) {.steps = n, .can_enter = true}
