@@ -222,7 +222,8 @@ export fn first_difference(a: Game, b: Game) -> Difference? {
 }
 
 fn Game.history(self) -> History {
-  claim result.turns == @turns and rulebook.stands(@setup, @now(), result.status)
+  claim result.start == @start and result.turns == @turns
+  claim rulebook.stands(@setup, @now(), result.status)
   claim (result.unplayed is not none) == (result.status is :playing | :stalled(:cannot_pass))
   claim if result.unplayed is some(offer) {
     offer.player == @position().player
@@ -241,5 +242,5 @@ fn Game.history(self) -> History {
     :won(_) | :stalled(:deadlock) | :unfinished(_) => none
   }
 
-  History { turns: @turns, status: outlook.status, unplayed }
+  History { start: @start, turns: @turns, status: outlook.status, unplayed }
 }

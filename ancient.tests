@@ -393,3 +393,15 @@ test "an opening may stack or share only as the rules allow" {
   rules.routes[1].opening = [0, 3, 5, 7, 9]
   expect refusal(rules) == if rules.blocking.can_share { none } else { BadSetup.bad_opening(1) }
 }
+
+test "openings are compared by their squares, before anything else" {
+  var opened = track(), turned = track()
+  opened.routes[0].opening = [0, 2]
+  turned.routes[0] = Route { squares: [12, 99, 10], opening: [0, 2] }
+  expect parting(played(opened, []), played(turned, [])) is none
+
+  turned.routes[0].opening = [0, 1]
+  other = each(turned, track())
+  expect parting(played(opened, [1]), played(other, each([], [1], [2]))) == (0, :opening)
+  expect parting(played(opened, []), played(other, [])) == (0, :opening)
+}

@@ -6,10 +6,11 @@ part proofs/difference
 import ./position { Place, Position }
 import ./referee { Move, Status, Turn }
 
-// What differs on a turn, in the order that it would be noticed. `board` is the pieces on the board
-// after the move. `ending` means that a game was over before this turn, and the other went on or
-// ended another way.
-pub type Aspect = player | marks | options | move | board | ending
+// What differs on a turn. `opening` is the pieces on the board before turn 0, and is noticed before
+// anything else. The rest are in the order that they would be noticed. `board` is the pieces on the
+// board after the move. `ending` means that a game was over before this turn, and the other went on
+// or ended another way.
+pub type Aspect = player | marks | options | move | board | ending | opening
 
 pub data Difference { turn: Size, aspect: Aspect }
 
@@ -17,10 +18,14 @@ pub data Difference { turn: Size, aspect: Aspect }
 pub data Offer { player: Size, marks: Size, options: List<Move> }
 
 // A game so far. `unplayed` is the turn after the last of `turns`, if it has begun.
-pub data History { turns: [Turn], status: Status, unplayed: Offer? }
+pub data History { start: Position, turns: [Turn], status: Status, unplayed: Offer? }
 
 // Whether `found` is where two games first differ, or is none because they don't.
 pub spec fn is_first(found: Difference?, a: History, b: History) -> Bool {
+  if not boards_look_alike(a.start, b.start) {
+    return found == Difference { turn: 0, aspect: :opening }
+  }
+
   shared = min(a.turns.size, b.turns.size)
   first = found else return agree_before(a.turns, b.turns, shared) and last_noticed(a, b) is none
   first.turn <= shared
@@ -99,6 +104,8 @@ spec fn pieces_seen(position: Position, owner: Int, square: Int) -> Int {
 
 pub fn first_between(a: History, b: History) -> Difference? {
   claim is_first(result, a, b)
+
+  if not same_board(a.start, b.start) { return Difference { turn: 0, aspect: :opening } }
 
   shared = min(a.turns.size, b.turns.size)
   for turn in 0..shared {

@@ -102,7 +102,8 @@ test "games of the same length differ if they ended in different ways" {
 
   a = each(endings)
   b = each(endings)
-  game = History { turns: [], status: a, unplayed: none }
+  start = Position { sides: [], player: 0, turn: 0 }
+  game = History { start, turns: [], status: a, unplayed: none }
   expect first_between(game, History { ..game, status: b })
     == if a == b { none } else { Difference { turn: 0, aspect: :ending } }
 }

@@ -536,12 +536,17 @@ fn noticed_before_moving(a: Screen, b: Screen) -> Aspect? {
   if a.options != b.options { :options } else { none }
 }
 
-// Returns a setup with one thing drawn afresh.
+fn without_openings(take rules: Rules) -> Rules {
+  for edit route in rules.routes { route.opening.clear() }
+  rules
+}
+
+// Returns a setup with one thing drawn afresh, and without its openings if they no longer fit.
 fn varied(edit rng: random.Rng, setup: Setup) -> Setup {
   other = random_rules(edit rng)
   var variant = copy setup
   edit rules = variant.rules
-  match rng.below(10) {
+  match rng.below(11) {
     0 => rules.routes = other.routes
     1 => rules.pieces = other.pieces
     2 => rules.extra_throw_squares = other.extra_throw_squares
@@ -551,7 +556,12 @@ fn varied(edit rng: random.Rng, setup: Setup) -> Setup {
     6 => rules.finishing = other.finishing
     7 => rules.passing = other.passing
     8 => variant.throws = random_record(edit rng, setup.rules)
-    else => variant.turn_limit = rng.below(30)
+    9 => variant.turn_limit = rng.below(30)
+    else => rules.routes = with_openings(edit rng, without_openings(rules)).routes
+  }
+
+  if Model.opened(variant.rules).bad_opener() is not none {
+    variant.rules = without_openings(variant.rules)
   }
 
   variant
@@ -565,7 +575,7 @@ fn random_record(edit rng: random.Rng, rules: Rules) -> Throws {
 // Returns how the first stood before the turn on which they parted, and what differed.
 fn watch_both(seed: Int) -> (Status, Aspect?) {
   var rng = random.new(seed)
-  rules = random_rules(edit rng)
+  rules = with_openings(edit rng, random_rules(edit rng))
   setup = Setup { rules, throws: random_record(edit rng, rules), turn_limit: rng.below(30) }
   var a = Game.new(setup), b = Game.new(varied(edit rng, setup))
   b_strategy = pick(edit rng, Strategy.all)
@@ -573,6 +583,7 @@ fn watch_both(seed: Int) -> (Status, Aspect?) {
     turn = a.position().turn
     status = a.status()
     var noticed = noticed_before_moving(screen_of(a), screen_of(b))
+    if turn == 0 and screen_of(a).board != screen_of(b).board { noticed = :opening }
     expect_parting(a, b, turn, noticed)
     _ = a.play_auto(:foremost)
     expect_parting(a, b, turn, noticed)

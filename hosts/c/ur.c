@@ -132,6 +132,7 @@ static void print_difference(int guess, const ancient_Game *usual) {
     [ancient_Aspect_player] = "who throws", [ancient_Aspect_marks] = "the throw",
     [ancient_Aspect_options] = "the legal moves", [ancient_Aspect_move] = "the move chosen",
     [ancient_Aspect_board] = "the board", [ancient_Aspect_ending] = "whether the game is over",
+    [ancient_Aspect_opening] = "the opening",
   };
   ancient_Game game = played_out(guess, 1);
   ancient_DifferenceOrNone found = ancient_first_difference(usual, &game);
