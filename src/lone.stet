@@ -1,36 +1,41 @@
-// Says what can become of a lone piece, from the rules alone. That's one piece, waiting beside an
-// empty board, and moved by any throws that have a score, in any order.
+// Says what can become of a lone piece, from the rules alone. That's one piece on an empty board,
+// tried from each place where one of its owner's begins, and moved by any throws that have a score,
+// in any order.
 
 part proofs/lone
 
 import graph
 import ./moves { move_alone }
 import ./position { Place, Spot }
-import ./rulebook { Run, can_get, is_one_throw, is_run }
+import ./rulebook { Run, begins_at, can_get, can_reach, is_one_throw, is_run }
 import ./rules { BadSetup, Route, Rules }
 
 pub data LonePiece {
-  // Whether some run of throws brings it home.
+  // Whether some run of throws brings it home, from each place where one of the player's begins.
   can_finish: Bool,
-  // The places on its route that it can reach and can never finish from, in route order.
+  // The places on its route that it can begin on or reach, and can never finish from, in route
+  // order.
   dead_ends: List<Spot>,
 }
 
 // Whether this is what can become of a lone piece on a route.
 spec fn LonePiece.is_true_of(self, rules: Rules, route: Route) -> Bool {
   finish = route.squares.size
-  @can_finish == can_get(rules, route, -1, finish)
+  @can_finish == (every start in -1..finish {
+    if begins_at(rules, route, start) { can_get(rules, route, start, finish) }
+  })
     and (every spot in @dead_ends { route.squares.get(spot.step) == spot.square })
     and (every at in 1..@dead_ends.size { @dead_ends[at - 1].step < @dead_ends[at].step })
     and every step in 0..finish {
       @dead_ends.any(spot => spot.step == step)
-        == (can_get(rules, route, -1, step) and not can_get(rules, route, step, finish))
+        == (can_reach(rules, route, step) and not can_get(rules, route, step, finish))
     }
 }
 
 // Says for each player, in order, what can become of one piece that's alone on the board and is
-// moved by any throws that have a score. Passing and whose turn it is play no part. Nor do other
-// pieces, though in a game they can block a way home, and a capture can rescue one from a dead end.
+// moved by any throws that have a score. It's tried from each step of the opening, and from waiting
+// if a piece begins there. Passing and whose turn it is play no part. Nor do other pieces, though
+// in a game they can block a way home, and a capture can rescue one from a dead end.
 export fn lone_pieces(rules: Rules) -> List<LonePiece> fails BadSetup {
   claim succeeds == rules.is_sound(:recorded([]))
   claim if succeeds {
@@ -44,10 +49,11 @@ export fn lone_pieces(rules: Rules) -> List<LonePiece> fails BadSetup {
 
 // A bounce can carry a piece backward, so one sweep along the route wouldn't do.
 fn explore(rules: Rules, route: Route) -> LonePiece {
+  proved require route.opens_on_route()
   claim result.is_true_of(rules, route)
 
-  finish = route.squares.size
-  reached = reachable_steps(rules, route)
+  starts = starting_steps(rules, route)
+  reached = reachable_steps(rules, route, starts)
   leads_home = steps_that_lead_home(rules, route)
 
   var dead_ends = List<Spot>()
@@ -55,13 +61,22 @@ fn explore(rules: Rules, route: Route) -> LonePiece {
     if reached.has(step) and not leads_home.has(step) { dead_ends.push(Spot { step, square }) }
   }
 
-  LonePiece { can_finish: reached.has(finish), dead_ends }
+  LonePiece { can_finish: starts.all(start => leads_home.has(start)), dead_ends }
 }
 
-fn reachable_steps(rules: Rules, route: Route) -> Set<Int> {
-  claim every step in 0..=route.squares.size { result.has(step) == can_get(rules, route, -1, step) }
+// Lists the steps where a player's pieces begin, with -1 for waiting.
+fn starting_steps(rules: Rules, route: Route) -> List<Int> {
+  claim every step: Int { result.has(step) == begins_at(rules, route, step) }
 
-  found = graph.reachable([-1], step => next_steps(rules, route, step))
+  if route.opening.size < rules.pieces { route.opening + [-1] } else { route.opening }
+}
+
+fn reachable_steps(rules: Rules, route: Route, starts: [Int]) -> Set<Int> {
+  proved require route.opens_on_route()
+  proved require every step: Int { starts.has(step) == begins_at(rules, route, step) }
+  claim every step in 0..route.squares.size { result.has(step) == can_reach(rules, route, step) }
+
+  found = graph.reachable(starts, step => next_steps(rules, route, step))
   prove every from in found.keys() {
     every to in 0..=route.squares.size {
       if is_one_throw(rules, route, from, to) {
@@ -76,17 +91,17 @@ fn reachable_steps(rules: Rules, route: Route) -> Set<Int> {
 
 fn steps_that_lead_home(rules: Rules, route: Route) -> Set<Int> {
   spec finish = route.squares.size
-  claim every step in 0..finish { result.has(step) == can_get(rules, route, step, finish) }
+  claim every step in -1..finish { result.has(step) == can_get(rules, route, step, finish) }
 
   sources = previous_steps(rules, route)
   found = graph.reachable([route.squares.size], step => {
-    sources.get(step) else panic("the search keeps to the route")
+    sources.get(step + 1) else panic("the search keeps to the route")
   })
 
   prove every to in found.keys() {
-    every from in 0..finish {
+    every from in -1..finish {
       if is_one_throw(rules, route, from, to) {
-        0 <= to <= finish and sources[to].has(from) and found.has(from)
+        -1 <= to <= finish and sources[to + 1].has(from) and found.has(from)
       }
     }
   }
@@ -111,34 +126,35 @@ fn next_steps(rules: Rules, route: Route, step: Int) -> List<Int> {
   rules.scores.filter_map(score => move_alone(rules, route, score, from)?.step_on(route))
 }
 
-// Lists, for each step and then for the finish, the steps on the route that are one throw before
-// it.
+// Lists the steps that are one throw before waiting, before each step, and before the finish. So a
+// step's list is at the next index up.
 fn previous_steps(rules: Rules, route: Route) -> List<List<Int>> {
-  claim result.size == route.squares.size + 1
-  claim every to, sources in result {
+  claim result.size == route.squares.size + 2
+  claim every index, sources in result {
     every from: Int {
-      sources.has(from) == (from >= 0 and is_one_throw(rules, route, from, to))
+      sources.has(from) == is_one_throw(rules, route, from, index - 1)
     }
   }
 
-  var sources = List.filled(route.squares.size + 1, List<Int>())
-  for from in 0..route.squares.size {
-    invariant every to, steps in sources {
+  var sources = List.filled(route.squares.size + 2, List<Int>())
+  for from in -1..route.squares.size {
+    invariant every index, steps in sources {
       every step: Int {
-        steps.has(step) == (0 <= step < from and is_one_throw(rules, route, step, to))
+        steps.has(step) == (step < from and is_one_throw(rules, route, step, index - 1))
       }
     }
 
     spec before = sources
     targets = next_steps(rules, route, from)
     for at, target in targets {
-      invariant every to, steps in sources {
+      invariant every index, steps in sources {
         every step: Int {
-          steps.has(step) == (before[to].has(step) or (step == from and targets[..at].has(to)))
+          steps.has(step)
+            == (before[index].has(step) or (step == from and targets[..at].has(index - 1)))
         }
       }
 
-      sources[target].push(from)
+      sources[target + 1].push(from)
     }
   }
 

@@ -65,3 +65,27 @@ test "rules with a fault are refused, as for a game" {
   rules.routes[1].squares.clear()
   expect lone_pieces(rules) fails :empty_route(1)
 }
+
+fn twos() -> Rules { Rules { ..twos_and_threes(), scores: [plain_score(2)] } }
+
+fn opened_on(opening: List<Int>) -> List<LonePiece> {
+  var rules = twos()
+  rules.routes[0].opening = opening
+  lone_pieces(rules)
+}
+
+test "a piece is tried from each place where one begins, and from waiting only if one does" {
+  odd_steps = piece(false, [(1, 2), (3, 4), (5, 6)])
+  expect opened_on([]) == [odd_steps]
+  expect opened_on([0, 2]) == [piece(true)]
+  expect opened_on([0]) == [odd_steps]
+  expect opened_on([0, 3]) == [piece(false, [(3, 4), (5, 6)])]
+}
+
+test "a piece that can't enter keeps the others from finishing, though it's no dead end" {
+  var rules = twos()
+  rules.scores[0].can_enter = false
+  rules.routes[0].opening = [0]
+  expect lone_pieces(rules) == [piece(false)]
+  expect lone_pieces(Rules { ..rules, pieces: 1 }) == [piece(true)]
+}

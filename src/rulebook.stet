@@ -329,3 +329,15 @@ pub spec fn is_run(rules: Rules, route: Route, run: Run, start: Int, end: Int) -
 pub spec fn can_get(rules: Rules, route: Route, start: Int, end: Int) -> Bool {
   any run: Run { is_run(rules, route, run, start, end) }
 }
+
+// Whether one of a player's pieces begins at a step, which is -1 for waiting.
+pub spec fn begins_at(rules: Rules, route: Route, step: Int) -> Bool {
+  route.opening.has(step) or (step == -1 and route.opening.size < rules.pieces)
+}
+
+// Whether a lone piece can get to a step from somewhere that one of its owner's pieces begins.
+pub spec fn can_reach(rules: Rules, route: Route, step: Int) -> Bool {
+  any start in -1..route.squares.size {
+    begins_at(rules, route, start) and can_get(rules, route, start, step)
+  }
+}

@@ -122,6 +122,10 @@ pub spec fn Rules.has_sound_opening(self, player: Int) -> Bool {
   }
 }
 
+pub spec fn Route.opens_on_route(self) -> Bool {
+  every step in @opening { 0 <= step < @squares.size }
+}
+
 // Whether one of the first few pieces begins on a square.
 spec fn Route.opens_on(self, square: Int, pieces: Int) -> Bool {
   any piece, step in @opening { piece < pieces and @squares.get(step) == square }

@@ -251,7 +251,19 @@ fn some_squares(edit rng: random.Rng, fewest: Int, most: Int) -> List<Int> {
   List.filled_by(rng.between(fewest, most), _ => rng.below(7))
 }
 
-fn random_rules(edit rng: random.Rng) -> Rules {
+// Plain rules have no openings. They're tried as often as the others, since games that begin with
+// an empty board meet some rare cases more often.
+fn random_rules(edit rng: random.Rng, is_plain: Bool) -> Rules {
+  rules = plain_rules(edit rng)
+  if is_plain { rules } else { with_openings(edit rng, rules) }
+}
+
+// Tries each seed on plain rules, and then on the others.
+fn on_both_kinds<T: Owned, E>(seeds: Size, attempt: fn(Int, Bool) -> T fails E) -> List<T> fails E {
+  List.filled_by(2 * seeds, at => attempt(at % seeds, at < seeds))
+}
+
+fn plain_rules(edit rng: random.Rng) -> Rules {
   common = Route { squares: some_squares(edit rng, 1, 9) }
   Rules {
     routes: List.filled_by(rng.between(1, 3), _ => {
@@ -278,9 +290,9 @@ fn random_rules(edit rng: random.Rng) -> Rules {
   }
 }
 
-// Gives half of all rules some openings, with each step that's drawn and can be kept.
+// Gives most rules some openings, with each step that's drawn and can be kept.
 fn with_openings(edit rng: random.Rng, take rules: Rules) -> Rules {
-  if rng.chance(0.5) { return rules }
+  if rng.chance(0.25) { return rules }
   for player in 0..rules.routes.size {
     for _ in 0..rng.below(6) {
       rules.routes[player].opening.push(rng.below(rules.routes[player].squares.size))
@@ -294,7 +306,7 @@ fn with_openings(edit rng: random.Rng, take rules: Rules) -> Rules {
 // Returns whose opening was refused.
 fn open_both(seed: Int) -> Int? {
   var rng = random.new(seed)
-  var rules = random_rules(edit rng)
+  var rules = plain_rules(edit rng)
   for edit route in rules.routes {
     route.opening = List.filled_by(rng.below(4), _ => rng.between(-1, route.squares.size))
   }
@@ -315,9 +327,9 @@ test "the library agrees with the model on which openings are refused, and whose
 }
 
 // Plays a game at random. On each turn it tries every legal move and undoes it.
-fn play_both(seed: Int) -> Status {
+fn play_both(seed: Int, is_plain: Bool) -> Status {
   var rng = random.new(seed)
-  rules = with_openings(edit rng, random_rules(edit rng))
+  rules = random_rules(edit rng, is_plain)
   record: List<Size> = List.filled_by(rng.between(20, 60), _ => rng.below(rules.scores.size))
   turn_limit = rng.between(20, 60)
 
@@ -364,7 +376,7 @@ fn play_both(seed: Int) -> Status {
 
 test "the library agrees with the model, on games that end in every way" {
   set_time_limit(120s)
-  endings = List.filled_by(3000, seed => play_both(seed))
+  endings = on_both_kinds(3000, play_both)
   expect endings.has(:won(0)) and endings.has(:won(2))
   expect endings.has(:stalled(:deadlock)) and endings.has(:stalled(:cannot_pass))
   expect endings.has(:unfinished(:turn_limit)) and endings.has(:unfinished(:out_of_throws))
@@ -393,9 +405,9 @@ fn played_out(rules: Rules, record: List<Size>) -> Game {
 }
 
 // Plays a game, and then again with its record cut to the throws that were played.
-fn stop_at_last_turn(seed: Int) -> (Passing, Status) {
+fn stop_at_last_turn(seed: Int, is_plain: Bool) -> (Passing, Status) {
   var rng = random.new(seed)
-  rules = random_rules(edit rng)
+  rules = random_rules(edit rng, is_plain)
   record: List<Size> = List.filled_by(rng.below(30), _ => rng.below(rules.scores.size))
   used = played_out(rules, record).replay().map(turn => turn.marks)
   status = played_out(rules, used).status()
@@ -409,7 +421,7 @@ fn stop_at_last_turn(seed: Int) -> (Passing, Status) {
 
 test "a game is out of throws just when more throws could move a piece" {
   set_time_limit(120s)
-  endings = List.filled_by(1000, seed => stop_at_last_turn(seed))
+  endings = on_both_kinds(1000, stop_at_last_turn)
   for passing in Passing.all {
     expect endings.has((passing, :stalled(:deadlock)))
     expect endings.has((passing, :unfinished(:out_of_throws)))
@@ -431,13 +443,14 @@ fn wanderings(rules: Rules, start: Piece) -> List<Piece> {
   seen
 }
 
-fn explore_both(seed: Int) -> List<LonePiece> {
+fn explore_both(seed: Int, is_plain: Bool) -> List<LonePiece> {
   var rng = random.new(seed)
-  rules = random_rules(edit rng)
+  rules = random_rules(edit rng, is_plain)
   expected = List.filled_by(rules.routes.size, owner => {
     squares = rules.routes[owner].squares
     home = Piece { owner, walked: squares.size + 1 }
-    reached = wanderings(rules, Piece { owner, walked: 0 })
+    starts = Model.opened(rules).pieces.filter(piece => piece.owner == owner)
+    reached = starts.flat_map(start => wanderings(rules, start))
 
     var dead_ends = List<Spot>()
     for step, square in squares {
@@ -447,7 +460,7 @@ fn explore_both(seed: Int) -> List<LonePiece> {
       }
     }
 
-    LonePiece { can_finish: reached.has(home), dead_ends }
+    LonePiece { can_finish: starts.all(start => wanderings(rules, start).has(home)), dead_ends }
   })
 
   expect lone_pieces(rules) == expected
@@ -456,8 +469,7 @@ fn explore_both(seed: Int) -> List<LonePiece> {
 
 test "the library agrees with the model on what can become of a lone piece" {
   set_time_limit(120s)
-  kinds = List
-    .filled_by(3000, seed => explore_both(seed))
+  kinds = on_both_kinds(3000, explore_both)
     .flat_map(pieces => pieces.map(piece => (piece.can_finish, piece.dead_ends.is_empty())))
   for can_finish in [false, true] {
     expect kinds.has((can_finish, false)) and kinds.has((can_finish, true))
@@ -465,9 +477,9 @@ test "the library agrees with the model on what can become of a lone piece" {
 }
 
 // A survey has a loop of its own, which keeps no replay. Returns the games' endings.
-fn survey_both(seed: Int) -> List<Status> {
+fn survey_both(seed: Int, is_plain: Bool) -> List<Status> {
   var rng = random.new(seed)
-  rules = random_rules(edit rng)
+  rules = random_rules(edit rng, is_plain)
   sticks = Sticks { count: rules.scores.size - 1, marked_per_thousand: rng.between(1, 999) }
   seeds = List.filled_by(3, _ => rng.between(-1000, 1000))
   strategies = List.filled_by(rules.routes.size, _ => pick(edit rng, Strategy.all))
@@ -487,7 +499,7 @@ fn survey_both(seed: Int) -> List<Status> {
 
 test "a survey gives the results of its games played one by one, however they end" {
   set_time_limit(120s)
-  endings = List.filled_by(1000, seed => survey_both(seed)).flat_map(ended => ended)
+  endings = on_both_kinds(1000, survey_both).flat_map(ended => ended)
   expect endings.has(:won(0)) and endings.has(:won(2))
   expect endings.has(:stalled(:deadlock)) and endings.has(:stalled(:cannot_pass))
   expect endings.has(:unfinished(:turn_limit))
@@ -542,11 +554,11 @@ fn without_openings(take rules: Rules) -> Rules {
 }
 
 // Returns a setup with one thing drawn afresh, and without its openings if they no longer fit.
-fn varied(edit rng: random.Rng, setup: Setup) -> Setup {
-  other = random_rules(edit rng)
+fn varied(edit rng: random.Rng, setup: Setup, is_plain: Bool) -> Setup {
+  other = random_rules(edit rng, is_plain)
   var variant = copy setup
   edit rules = variant.rules
-  match rng.below(11) {
+  match rng.below(if is_plain { 10 } else { 11 }) {
     0 => rules.routes = other.routes
     1 => rules.pieces = other.pieces
     2 => rules.extra_throw_squares = other.extra_throw_squares
@@ -573,11 +585,11 @@ fn random_record(edit rng: random.Rng, rules: Rules) -> Throws {
 
 // Plays two variants side by side, and asks for their first difference whenever either has moved.
 // Returns how the first stood before the turn on which they parted, and what differed.
-fn watch_both(seed: Int) -> (Status, Aspect?) {
+fn watch_both(seed: Int, is_plain: Bool) -> (Status, Aspect?) {
   var rng = random.new(seed)
-  rules = with_openings(edit rng, random_rules(edit rng))
+  rules = random_rules(edit rng, is_plain)
   setup = Setup { rules, throws: random_record(edit rng, rules), turn_limit: rng.below(30) }
-  var a = Game.new(setup), b = Game.new(varied(edit rng, setup))
+  var a = Game.new(setup), b = Game.new(varied(edit rng, setup, is_plain))
   b_strategy = pick(edit rng, Strategy.all)
   loop {
     turn = a.position().turn
@@ -611,7 +623,7 @@ fn expect_parting(a: Game, b: Game, turn: Size, noticed: Aspect?) {
 
 test "two games are said to differ just when someone who follows both can first tell them apart" {
   set_time_limit(120s)
-  partings = List.filled_by(3000, seed => watch_both(seed))
+  partings = on_both_kinds(3000, watch_both)
   for aspect in Aspect.all { expect partings.has((:playing, aspect)) }
 
   stuck = Status.stalled(:cannot_pass)
