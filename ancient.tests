@@ -1,7 +1,7 @@
 import ./src/moves { Advance }
 import ./src/position { Place, Spot }
 import ./src/rules { Route, Rules }
-import ./src/samples { dry_senet, fair_throws, plain_score, track, usual_ur }
+import ./src/samples { fair_throws, jump, jump_off, plain_score, senet, track, usual_ur }
 import ./src/throws { Sticks, Throws }
 
 const sticks = Sticks { count: 4, marked_per_thousand: 500 }
@@ -373,18 +373,18 @@ fn refusal(rules: Rules) -> BadSetup? {
 }
 
 test "an opening with too many steps, or one that's off the route, is refused" {
-  var rules = dry_senet()
+  var rules = senet()
   rules.routes[1].opening.push(10)
   expect refusal(rules) == :bad_opening(1)
 
-  rules = dry_senet()
+  rules = senet()
   rules.routes[1].opening[each(0, 4)] = each(30, -1, Int.max_value(), Int.min_value())
   expect refusal(rules) == :bad_opening(1)
   expect Game.new(Setup { rules, throws: fair_throws(1), turn_limit: -1 }) fails :bad_opening(1)
 }
 
 test "an opening may stack or share only as the rules allow" {
-  var rules = dry_senet()
+  var rules = senet()
   rules.blocking.can_stack = each(false, true)
   rules.blocking.can_share = each(false, true)
 
@@ -404,4 +404,37 @@ test "openings are compared by their squares, before anything else" {
   other = each(turned, track())
   expect parting(played(opened, [1]), played(other, each([], [1], [2]))) == (0, :opening)
   expect parting(played(opened, []), played(other, [])) == (0, :opening)
+}
+
+test "a jump that's off the route, leads to its own start or shares a start is refused" {
+  var rules = senet()
+  player: Size = each(0, 1)
+  off_route = each(30, -1, Int.min_value(), Int.max_value())
+  rules.routes[player].jumps = each(
+    [jump(off_route, 14)],
+    [jump_off(off_route)],
+    [jump(26, off_route)],
+    [jump(26, 26)],
+    [jump(26, 14), jump(26, 14)],
+    [jump(26, 14), jump(3, 4), jump_off(26)],
+  )
+
+  expect refusal(rules) == :bad_jump(player)
+  expect Game.new(Setup { rules, throws: fair_throws(1), turn_limit: -1 }) fails :bad_jump(_)
+}
+
+test "jumps may use both ends of a route, share an end, and lead to each other" {
+  var rules = senet()
+  rules.routes[0].jumps = [jump(0, 29), jump(29, 0), jump(5, 0), jump_off(6), jump_off(7)]
+  expect refusal(rules) is none
+}
+
+test "any step is taken or refused" (opening: Int, from: Int, to: Int) {
+  var opened = senet(), jumping = senet()
+  opened.routes[1].opening = [opening]
+  jumping.routes[0].jumps = [jump(from, to)]
+  is_free = 0 <= opening < 30 and not opened.routes[0].opening.has(opening)
+  expect refusal(opened) == if is_free { none } else { BadSetup.bad_opening(1) }
+  is_sound = 0 <= from < 30 and 0 <= to < 30 and from != to
+  expect refusal(jumping) == if is_sound { none } else { BadSetup.bad_jump(0) }
 }

@@ -2,14 +2,25 @@
 
 import ./throws { Throws }
 
+// A jump leads to a step of the same route, forward or back, or off the board to wait.
+pub type JumpEnd = step(Int) | waiting
+
+// A piece whose move would end on the step `from` is carried to `to` in the same move, and takes no
+// second jump. The start counts as passed over, so a barrier there blocks the move, and nothing is
+// captured or earned there. The jump itself passes over nothing. All else is judged at its end.
+pub data Jump { from: Int, to: JumpEnd }
+
 // The squares that one player's pieces travel, in order. Number the board as you like. A square
 // that's on two routes is shared, and a route may come to a square more than once. The finish is
 // one step beyond the last square.
 pub data Route {
   squares: List<Int>,
   // The steps on which this player's pieces begin, first piece first. The rest begin waiting. A
-  // step is an index in `squares`. Beginning somewhere captures nothing and earns no throw.
+  // step is an index in `squares`. Beginning somewhere captures nothing, earns no throw and takes
+  // no jump.
   opening: List<Int> = [],
+  // These serve only this player. A piece that's swapped onto a jump's start stays there.
+  jumps: List<Jump> = [],
 }
 
 // What a throw is worth.
@@ -99,13 +110,21 @@ pub type BadSetup =
   // This player's opening has more steps than there are pieces, or a step that's off the route. Or
   // it stacks pieces, or shares a square with an earlier player's, and the rules don't allow that.
   | bad_opening(Size)
+  // One of this player's jumps has a step that's off the route, or leads to its own start. Or two
+  // have the same start.
+  | bad_jump(Size)
 
-// There's somebody to play, something to race, a way to begin, and a score for every throw.
+// There's somebody to play, something to race, a way to begin, jumps that can be taken, and a score
+// for every throw.
 pub spec fn Rules.can_play(self, throws: Throws) -> Bool {
-  @routes.size > 0 and @pieces > 0 and @has_sound_openings() and match throws {
-    :seeded(seeded) => seeded.sticks.count < @scores.size
-    :recorded(record) => every marks in record { marks < @scores.size }
-  }
+  @routes.size > 0
+    and @pieces > 0
+    and @has_sound_openings()
+    and @has_sound_jumps()
+    and match throws {
+      :seeded(seeded) => seeded.sticks.count < @scores.size
+      :recorded(record) => every marks in record { marks < @scores.size }
+    }
 }
 
 pub spec fn Rules.has_sound_openings(self) -> Bool {
@@ -135,6 +154,18 @@ spec fn Route.opens_on(self, square: Int, pieces: Int) -> Bool {
 spec fn Rules.is_taken(self, square: Int, players: Int) -> Bool {
   any player, route in @routes {
     player < players and route.opens_on(square, route.opening.size)
+  }
+}
+
+pub spec fn Rules.has_sound_jumps(self) -> Bool {
+  every route in @routes { route.has_sound_jumps() }
+}
+
+pub spec fn Route.has_sound_jumps(self) -> Bool {
+  every at, jump in @jumps {
+    0 <= jump.from < @squares.size
+      and (if jump.to is :step(end) { 0 <= end < @squares.size and end != jump.from })
+      and every earlier in 0..at { @jumps[earlier].from != jump.from }
   }
 }
 
@@ -172,6 +203,20 @@ pub fn Rules.check(self, throws: Throws) fails BadSetup {
   }
 
   if @first_bad_opening() is some(player) { fail :bad_opening(player) }
+  if @routes.find_where(route => route.has_bad_jump()) is some(player) { fail :bad_jump(player) }
+}
+
+fn Route.has_bad_jump(self) -> Bool {
+  claim result != @has_sound_jumps()
+
+  var starts = Set<Int>()
+  for jump in @jumps {
+    if @squares.get(jump.from) is none or starts.has(jump.from) { return true }
+    if jump.to is :step(end) and (@squares.get(end) is none or end == jump.from) { return true }
+    starts.add(jump.from)
+  }
+
+  false
 }
 
 // Returns the first player whose pieces can't begin as listed.

@@ -1,7 +1,7 @@
 // Rules and throws that the tests share.
 
 import ./position { Place, Position, Side }
-import ./rules { Blocking, Capturing, Entering, Route, Rules, Score }
+import ./rules { Blocking, Capturing, Entering, Jump, JumpEnd, Route, Rules, Score }
 import ./throws { Seeded, Sticks, Throws }
 
 pub fn plain_score(steps: Size) -> Score { Score { steps, can_enter: true, throws_again: false } }
@@ -55,6 +55,17 @@ pub fn dry_senet() -> Rules {
     capturing: Capturing { effect: :swap, safe_squares: [26, 28, 29, 30], pairs_are_safe: false },
   }
 }
+
+// The water is a jump from step 26, which is square 27.
+pub fn senet(water: JumpEnd = :step(14)) -> Rules {
+  var rules = dry_senet()
+  for edit route in rules.routes { route.jumps = [Jump { from: 26, to: water }] }
+  rules
+}
+
+pub fn jump(from: Int, to: Int) -> Jump { Jump { from, to: :step(to) } }
+
+pub fn jump_off(from: Int) -> Jump { Jump { from, to: :waiting } }
 
 pub fn fair_throws(seed: Int) -> Throws {
   :seeded(Seeded { sticks: Sticks { count: 4, marked_per_thousand: 500 }, seed })
