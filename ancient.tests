@@ -438,3 +438,61 @@ test "any step is taken or refused" (opening: Int, from: Int, to: Int) {
   is_sound = 0 <= from < 30 and 0 <= to < 30 and from != to
   expect refusal(jumping) == if is_sound { none } else { BadSetup.bad_jump(0) }
 }
+
+// X has a piece on square 1, and throws a 2, which reaches a jump from square 3 to square 8. O has
+// a piece on each of those.
+fn shortcut() -> Rules {
+  squares = List.filled_by(10, step => step + 1)
+  var rules = track()
+  rules.routes = [
+    Route { squares, opening: [0], jumps: [jump(2, 7)] },
+    Route { squares, opening: [2, 7] },
+  ]
+
+  rules.scores.truncate(4)
+  rules.capturing.effect = :send_back
+  rules
+}
+
+fn on(square: Int) -> Place { :on_board(Spot { step: square - 1, square }) }
+
+const entry = Move.advance(Advance { from: :waiting, to: on(2), captures: 0 })
+
+const leap_to_8 = Move.advance(Advance {
+  from: on(1),
+  to: on(8),
+  captures: 1,
+  jumped_from: Spot { step: 2, square: 3 },
+})
+
+fn before_a_two(rules: Rules) -> Game {
+  Game.new(Setup { rules, throws: :recorded([2]), turn_limit: 100 })
+}
+
+test "a jump captures at its end and not at its start, and is undone" {
+  var rules = shortcut()
+  rules.capturing.effect = each(:send_back, :swap)
+  var game = before_a_two(rules)
+  expect game.legal_moves() == [leap_to_8, entry]
+
+  game.play(leap_to_8)
+  expect game.steps() == [[7, -1], [2, if rules.capturing.effect is :swap { 0 } else { -1 }]]
+  expect game.undo() and game == before_a_two(rules) and game.steps() == [[0, -1], [2, 7]]
+}
+
+test "a jump earns a throw at its end and not at its start" {
+  square = each(3, 8)
+  var game = before_a_two(Rules { ..shortcut(), extra_throw_squares: [square] })
+  game.play(leap_to_8)
+  expect game.position().player == if square == 8 { 0 } else { 1 }
+}
+
+test "a jump can't start on a barrier or end on a safe opponent, but can clear a barrier" {
+  var barred = shortcut(), safe = shortcut()
+  barred.blocking.barrier = :any_opponent
+  safe.capturing.safe_squares = [8]
+  expect before_a_two(each(barred, safe)).legal_moves() == [entry]
+
+  barred.routes[1].opening = [4, 7]
+  expect before_a_two(barred).legal_moves() == [leap_to_8, entry]
+}

@@ -33,9 +33,9 @@ spec fn LonePiece.is_true_of(self, rules: Rules, route: Route) -> Bool {
 }
 
 // Says for each player, in order, what can become of one piece that's alone on the board and is
-// moved by any throws that have a score. It's tried from each step of the opening, and from waiting
-// if a piece begins there. Passing and whose turn it is play no part. Nor do other pieces, though
-// in a game they can block a way home, and a capture can rescue one from a dead end.
+// moved by any throws that have a score. It takes jumps. It's tried from each step of the opening,
+// and from waiting if a piece begins there. Passing and whose turn it is play no part. Nor do other
+// pieces, though in a game they can block a way home, and a capture can rescue one from a dead end.
 export fn lone_pieces(rules: Rules) -> List<LonePiece> fails BadSetup {
   claim succeeds == rules.is_sound(:recorded([]))
   claim if succeeds {
@@ -47,9 +47,9 @@ export fn lone_pieces(rules: Rules) -> List<LonePiece> fails BadSetup {
   rules.routes.map(route => explore(rules, route))
 }
 
-// A bounce can carry a piece backward, so one sweep along the route wouldn't do.
+// A bounce or a jump can carry a piece backward, so one sweep along the route wouldn't do.
 fn explore(rules: Rules, route: Route) -> LonePiece {
-  proved require route.opens_on_route()
+  proved require route.opens_on_route() and route.has_sound_jumps()
   claim result.is_true_of(rules, route)
 
   starts = starting_steps(rules, route)
@@ -72,13 +72,13 @@ fn starting_steps(rules: Rules, route: Route) -> List<Int> {
 }
 
 fn reachable_steps(rules: Rules, route: Route, starts: [Int]) -> Set<Int> {
-  proved require route.opens_on_route()
+  proved require route.opens_on_route() and route.has_sound_jumps()
   proved require every step: Int { starts.has(step) == begins_at(rules, route, step) }
   claim every step in 0..route.squares.size { result.has(step) == can_reach(rules, route, step) }
 
   found = graph.reachable(starts, step => next_steps(rules, route, step))
   prove every from in found.keys() {
-    every to in 0..=route.squares.size {
+    every to in -1..=route.squares.size {
       if is_one_throw(rules, route, from, to) {
         next_steps(rules, route, from).has(to) and found.has(to)
       }
@@ -90,6 +90,7 @@ fn reachable_steps(rules: Rules, route: Route, starts: [Int]) -> Set<Int> {
 }
 
 fn steps_that_lead_home(rules: Rules, route: Route) -> Set<Int> {
+  proved require route.has_sound_jumps()
   spec finish = route.squares.size
   claim every step in -1..finish { result.has(step) == can_get(rules, route, step, finish) }
 
@@ -117,7 +118,8 @@ fn steps_that_lead_home(rules: Rules, route: Route) -> Set<Int> {
 
 // Lists the steps that one throw can take a piece to.
 fn next_steps(rules: Rules, route: Route, step: Int) -> List<Int> {
-  claim every to in result { 0 <= to <= route.squares.size }
+  proved require route.has_sound_jumps()
+  claim every to in result { -1 <= to <= route.squares.size }
   claim if step >= -1 {
     every to: Int { result.has(to) == is_one_throw(rules, route, step, to) }
   }
@@ -129,6 +131,7 @@ fn next_steps(rules: Rules, route: Route, step: Int) -> List<Int> {
 // Lists the steps that are one throw before waiting, before each step, and before the finish. So a
 // step's list is at the next index up.
 fn previous_steps(rules: Rules, route: Route) -> List<List<Int>> {
+  proved require route.has_sound_jumps()
   claim result.size == route.squares.size + 2
   claim every index, sources in result {
     every from: Int {

@@ -1,4 +1,4 @@
-import ./samples { plain_score, track, usual_ur }
+import ./samples { jump, jump_off, plain_score, track, usual_ur }
 
 fn piece(can_finish: Bool, dead_ends: [(Size, Int)] = []) -> LonePiece {
   LonePiece { can_finish, dead_ends: dead_ends.map(((step, square)) => Spot { step, square }) }
@@ -88,4 +88,21 @@ test "a piece that can't enter keeps the others from finishing, though it's no d
   rules.routes[0].opening = [0]
   expect lone_pieces(rules) == [piece(false)]
   expect lone_pieces(Rules { ..rules, pieces: 1 }) == [piece(true)]
+}
+
+test "a jump can lead a piece home, or round in a circle" {
+  var rules = twos()
+  rules.routes[0].jumps = [jump(3, 4)]
+  expect lone_pieces(rules) == [piece(true)]
+  rules.routes[0].jumps = [jump(5, 1)]
+  expect lone_pieces(rules) == [piece(false, [(1, 2), (3, 4)])]
+}
+
+test "a piece that jumps off to wait goes on from there, though none began there" {
+  var rules = Rules { ..twos(), pieces: 1 }
+  rules.routes[0].opening = [3]
+  rules.routes[0].jumps = [jump_off(5)]
+  expect lone_pieces(rules) == [piece(false, [(1, 2), (3, 4)])]
+  rules.entering.at = :first_square
+  expect lone_pieces(rules) == [piece(true)]
 }

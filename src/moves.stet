@@ -7,15 +7,19 @@ import ./rules { Route, Rules, Score }
 // A move of one piece. A player's pieces are alike, so it only says where the piece comes from.
 pub data Advance {
   from: Place,
+  // Where it ends up, after any jump.
   to: Place,
   // How many opposing pieces it captures.
   captures: Size,
+  // The start of the jump that it takes, if it takes one.
+  jumped_from: Spot? = none,
 }
 
 // Lists the ways that a player can use a throw, from the foremost piece to the hindmost. Pieces at
 // the same place give one move between them, since picking among those is no real choice.
 pub fn advances(rules: Rules, position: Position, player: Size, score: Score) -> List<Advance> {
   proved require position.fits(rules) and player < rules.routes.size
+  proved require rules.routes[player].has_sound_jumps()
   claim every advance in result { advance.to.fits(rules.routes[player]) }
 
   // Every listed move is allowed, and no allowed move is left out.
@@ -79,6 +83,7 @@ fn advance_from(
   from: Place,
 ) -> Advance? {
   proved require position.fits(rules) and player < rules.routes.size
+  proved require rules.routes[player].has_sound_jumps()
   proved require position.sides[player].pieces.has(from)
   claim if result is some(advance) {
     advance.from == from and allows(rules, position, player, score, advance)
@@ -91,21 +96,28 @@ fn advance_from(
   }
 
   steps = try steps_allowed(rules, position.sides[player].pieces, score, from)
-  to = try destination(rules, rules.routes[player], from, steps)
-  if is_barred(rules, position, player, from, to, steps) { return none }
-  square = to.square() else return Advance { from, to, captures: 0 }
-  Advance { from, to, captures: try captures_by_stopping(rules, position, player, from, square) }
+  landing = try destination(rules, rules.routes[player], from, steps)
+  if is_barred(rules, position, player, from, landing, steps) { return none }
+
+  (to, jumped_from) = try take_any_jump(rules.routes[player], from, landing)
+  if jumped_from is some(spot) and has_barrier(rules, position, player, spot.square) { return none }
+
+  square = to.square() else return Advance { from, to, captures: 0, jumped_from }
+  captures = try captures_by_stopping(rules, position, player, from, square)
+  Advance { from, to, captures, jumped_from }
 }
 
 // Returns where a throw takes a piece that's alone in the game, or none if it can't use the throw.
 pub fn move_alone(rules: Rules, route: Route, score: Score, from: Place) -> Place? {
-  proved require from.fits(route)
+  proved require from.fits(route) and route.has_sound_jumps()
   claim every end: Int {
     rulebook.carries(rules, route, score, progress(route, from), end)
       == (result is some(to) and progress(route, to) == end)
   }
 
-  destination(rules, route, from, try steps_allowed(rules, [from], score, from))
+  landing = try destination(rules, route, from, try steps_allowed(rules, [from], score, from))
+  (to, _) = try take_any_jump(route, from, landing)
+  to
 }
 
 // Returns how far a throw carries the piece at `from`, or none if that piece can't use it.
@@ -119,6 +131,7 @@ fn steps_allowed(rules: Rules, pieces: [Place], score: Score, from: Place) -> Si
   }
 }
 
+// Returns where the throw alone takes a piece, before any jump.
 fn destination(rules: Rules, route: Route, from: Place, steps: Size) -> Place? {
   start = from.step_on(route)
   finish = route.squares.size
@@ -137,7 +150,16 @@ fn destination(rules: Rules, route: Route, from: Place, steps: Size) -> Place? {
   Place.at_step(route, end)
 }
 
-// Returns whether a piece would have to pass over a barrier.
+// Returns where a move ends, and the start of its jump if it takes one. Returns none if the jump
+// would bring the piece back to where it was.
+fn take_any_jump(route: Route, from: Place, landing: Place) -> (Place, Spot?)? {
+  :on_board(spot) = landing else return (landing, none)
+  jump = route.jumps.first_where(jump => jump.from == spot.step) else return (landing, none)
+  to = if jump.to is :step(end) { Place.at_step(route, end) } else { Place.waiting }
+  if to == from { none } else { (to, spot) }
+}
+
+// Returns whether the throw alone would take a piece over a barrier.
 fn is_barred(
   rules: Rules,
   position: Position,
@@ -157,19 +179,30 @@ fn is_barred(
     progress(way, from) + steps,
   )
 
+  if rules.blocking.barrier is :no_barrier { return false }
+
+  // A bounce passes every square up to the finish, and may come back beyond where it began.
+  route = rules.routes[player]
+  start = from.step_on(route)
+  for step in min(start, to.step_on(route)) + 1..min(start + steps, route.squares.size) {
+    if has_barrier(rules, position, player, route.squares[step]) { return true }
+  }
+
+  false
+}
+
+// Returns whether an opponent keeps this player from passing over a square.
+fn has_barrier(rules: Rules, position: Position, player: Size, square: Int) -> Bool {
+  claim result != rulebook.is_open(rules, position, player, square)
+
   barrier_size = match rules.blocking.barrier {
     :no_barrier => return false
     :any_opponent => 1
     :opposing_pair => 2
   }
 
-  // A bounce passes every square up to the finish, and may come back beyond where it began.
-  route = rules.routes[player]
-  start = from.step_on(route)
-  for step in min(start, to.step_on(route)) + 1..min(start + steps, route.squares.size) {
-    for owner, side in position.sides {
-      if owner != player and side.count_on(route.squares[step]) >= barrier_size { return true }
-    }
+  for owner, side in position.sides {
+    if owner != player and side.count_on(square) >= barrier_size { return true }
   }
 
   false

@@ -1,5 +1,5 @@
-import ./rules { Blocking, Capture, Finishing }
-import ./samples { plain_score, position_of, track }
+import ./rules { Blocking, Capture, Finishing, Jump }
+import ./samples { jump, jump_off, plain_score, position_of, track }
 
 const waiting = -1
 const finished = 6
@@ -199,4 +199,71 @@ test "a swap on a route that loops goes back to the latest visit" {
   var rules = capturing(:swap)
   rules.routes[1].squares = [11, 20, 11, 13, 11]
   expect after_first_move(rules, [[1], [3]], 2) == [[3], [2]]
+}
+
+// Gives the first player jumps.
+fn jumping(jumps: List<Jump>, take rules: Rules = track()) -> Rules {
+  rules.routes[0].jumps = jumps
+  rules
+}
+
+test "a piece takes a jump that it stops, enters or bounces on, and not one that it passes" {
+  rules = jumping([jump(4, 1)], Rules { ..track(), finishing: :bounce })
+  expect moves_alone(rules, [2], 2) == [(2, 1)]
+  expect moves_alone(rules, [5], 3) == [(5, 1)]
+  expect moves_alone(rules, [2], 3) == [(2, 5)]
+  expect moves_alone(jumping([jump(1, 4)]), [waiting], 2) == [(waiting, 4)]
+  expect moves_alone(jumping([jump_off(3)]), [1], 2) == [(1, waiting)]
+}
+
+test "a move takes one jump at most, and says which" {
+  rules = jumping([jump(4, 5), jump(2, 4)])
+  found = advances(rules, position_of(rules, [[0, 1], [waiting]]), 0, plain_score(2))
+  expect found.map(advance => (advance.to.square(), advance.jumped_from))
+    == [(13, none), (14, Spot { step: 2, square: 12 })]
+}
+
+test "a jump serves only its own route's player, and goes by step" {
+  var rules = track()
+  rules.routes[1].jumps = [jump(2, 5)]
+  expect moves_alone(rules, [0], 2) == [(0, 2)]
+
+  rules = jumping([jump(3, 0)])
+  rules.routes[0].squares = [10, 11, 12, 11, 13]
+  expect moves_alone(rules, [waiting], 2) == [(waiting, 1)]
+  expect moves_alone(rules, [1], 2) == [(1, 0)]
+}
+
+test "it's no move if the throw alone or the whole move leaves a piece where it was" {
+  rules = jumping([jump(4, 2), jump_off(0)], Rules { ..track(), finishing: :bounce })
+  expect moves_alone(rules, [4], each(0, 4)) == []
+  expect moves_alone(rules, [2], 2) == []
+  expect moves_alone(rules, [waiting], 1) == []
+}
+
+test "a piece needs room at a jump's end, and not at its start" {
+  rules = jumping([jump(2, 4)])
+  expect moves(rules, [[0], [2]], 2) == [(0, 4)]
+  expect moves(rules, [[0], [4]], 2) == []
+  expect moves_alone(rules, [0, 2], 2) == [(2, 4), (0, 4)]
+  expect moves_alone(rules, [0, 4], 2) == [(4, finished)]
+}
+
+test "a barrier blocks a jump at its start, and not along it" {
+  var rules = jumping([each(jump(1, 5), jump_off(1))])
+  rules.blocking.barrier = :opposing_pair
+  expect moves(rules, [[0], [1, 1]], 1) == []
+  expect moves(rules, [[0], [1]], 1).size == 1
+  expect moves(rules, [[0], [3, 3]], 1).size == 1
+}
+
+test "a piece that's swapped onto a jump's start stays there" {
+  var rules = capturing(:swap)
+  for edit route in rules.routes { route.jumps = [jump(1, 5)] }
+  expect after_first_move(rules, [[1], [3]], 2) == [[3], [1]]
+}
+
+test "a swap after a jump back doesn't help the victim forward" {
+  expect after_first_move(jumping([jump(4, 1)], capturing(:swap)), [[3], [1]], 1)
+    == [[1], [waiting]]
 }

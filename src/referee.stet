@@ -109,7 +109,7 @@ pub fn Setup.outlook(self, position: Position) -> Outlook {
 fn over(status: Status) -> Outlook { Outlook { status, moves: [] } }
 
 fn is_deadlocked(rules: Rules, position: Position) -> Bool {
-  proved require position.fits(rules)
+  proved require position.fits(rules) and rules.has_sound_jumps()
   claim result == rulebook.is_frozen(rules, position)
 
   // If nobody may pass, or every throw earns another, the other players' moves are no way out.

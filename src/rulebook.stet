@@ -29,6 +29,7 @@ pub spec fn allows(
   side = position.sides.get(player) else return false
   start = progress(route, advance.from)
   end = progress(route, advance.to)
+  landing = if advance.jumped_from is some(spot) { spot.step } else { end }
   reach = if advance.from is :waiting and rules.entering.at is :first_square {
     0
   } else {
@@ -38,11 +39,30 @@ pub spec fn allows(
   side.pieces.has(advance.from)
     and may_set_off(rules, side, score, advance.from)
     and advance.to.fits(route)
-    and advance.to is not :waiting
+    and landing >= 0
+    and landing != start
     and end != start
-    and ends_at(rules, route.squares.size, reach, end)
-    and way_is_clear(rules, position, player, route, min(start, end) + 1, reach)
+    and ends_at(rules, route.squares.size, reach, landing)
+    and way_is_clear(rules, position, player, route, min(start, landing) + 1, reach)
+    and (if advance.jumped_from is some(spot) {
+      route.squares.get(spot.step) == spot.square
+        and jumps_to(route, landing, end)
+        and is_open(rules, position, player, spot.square)
+    } else {
+      not starts_a_jump(route, landing)
+    })
     and may_stop(rules, position, player, advance)
+}
+
+pub spec fn starts_a_jump(route: Route, step: Int) -> Bool {
+  any jump in route.jumps { jump.from == step }
+}
+
+// Whether a jump leads from one step to another, which is -1 for waiting.
+pub spec fn jumps_to(route: Route, start: Int, end: Int) -> Bool {
+  any jump in route.jumps {
+    jump.from == start and end == if jump.to is :step(step) { step } else { -1 }
+  }
 }
 
 // How far along its route a piece is.
@@ -82,10 +102,13 @@ pub spec fn way_is_clear(
   reach: Int,
 ) -> Bool {
   every step, square in route.squares {
-    if first <= step < reach {
-      every owner, side in position.sides { owner == player or not bars(rules, side, square) }
-    }
+    if first <= step < reach { is_open(rules, position, player, square) }
   }
+}
+
+// Whether no opponent has a barrier on a square.
+pub spec fn is_open(rules: Rules, position: Position, player: Int, square: Int) -> Bool {
+  every owner, side in position.sides { owner == player or not bars(rules, side, square) }
 }
 
 spec fn bars(rules: Rules, side: Side, square: Int) -> Bool {
@@ -298,9 +321,17 @@ pub spec fn is_by_the_rules(setup: Setup, before: Position, turn: Turn) -> Bool 
     and plays(setup, before, turn.move, turn.after)
 }
 
-// Whether a throw can take a piece that's alone in the game from one step of its route to another.
-// It waits at step -1, and has finished at the route's size.
+// Whether a throw, with any jump that follows it, can take a piece that's alone in the game from
+// one step of its route to another. It waits at step -1, and has finished at the route's size.
 pub spec fn carries(rules: Rules, route: Route, score: Score, start: Int, end: Int) -> Bool {
+  end != start and any landing in 0..=route.squares.size {
+    lands_on(rules, route, score, start, landing)
+      and if starts_a_jump(route, landing) { jumps_to(route, landing, end) } else { end == landing }
+  }
+}
+
+// Whether the throw alone can take such a piece from one step to another.
+pub spec fn lands_on(rules: Rules, route: Route, score: Score, start: Int, end: Int) -> Bool {
   reach = if start == -1 and rules.entering.at is :first_square { 0 } else { start + score.steps }
   -1 <= start < route.squares.size
     and (start >= 0 or score.can_enter)

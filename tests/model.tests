@@ -9,7 +9,8 @@ import ../src/players { Strategy }
 import ../src/position { Place, Position, Spot }
 import ../src/referee { Move, Setup, Status }
 import ../src/rules {
-  Barrier, Blocking, Capture, Capturing, Entering, Entry, Finishing, Passing, Route, Rules, Score,
+  Barrier, Blocking, Capture, Capturing, Entering, Entry, Finishing, Jump, Passing, Route, Rules,
+  Score,
 }
 import ../src/survey { Tally, survey }
 import ../src/throws { Seeded, Sticks, Throws }
@@ -66,10 +67,25 @@ fn Model.walk(self, start: Piece, score: Score) -> Piece? {
   if piece == start { none } else { piece }
 }
 
+// Returns where a piece is carried to, if it has walked onto a jump's start.
+fn Model.jumped(self, piece: Piece) -> Piece? {
+  for jump in @rules.routes[piece.owner].jumps {
+    if jump.from + 1 != piece.walked { continue }
+    return Piece { ..piece, walked: if jump.to is :step(step) { step + 1 } else { 0 } }
+  }
+
+  none
+}
+
 // Returns the pieces after one of them is moved, if that's legal.
 fn Model.moved(self, index: Int, score: Score) -> List<Piece>? {
   start = @pieces[index]
-  end = try @walk(start, score)
+  var end = try @walk(start, score)
+  if @jumped(end) is some(carried) {
+    if carried == start or @is_barrier(start.owner, @square(end)) { return none }
+    end = carried
+  }
+
   var after = copy @pieces
   after[index] = end
   square = @square(end) else return after
@@ -99,7 +115,7 @@ fn Model.moved(self, index: Int, score: Score) -> List<Piece>? {
 }
 
 // What a move leaves. A pass leaves the pieces as they were.
-data Outcome { pieces: List<Piece>, player: Int, captures: Int }
+data Outcome { pieces: List<Piece>, player: Int, captures: Int, jumped_from: Spot? = none }
 
 fn Model.piece_moves(self, player: Int, score: Score) -> List<Outcome> {
   var outcomes = List<Outcome>()
@@ -113,10 +129,16 @@ fn Model.piece_moves(self, player: Int, score: Score) -> List<Outcome> {
       if at != index and other != @pieces[at] { captures += 1 }
     }
 
+    var jumped_from: Spot? = none
+    if @walk(piece, score) is some(stop) and @jumped(stop) is not none {
+      jumped_from = @square(stop).map(square => Spot { step: stop.walked - 1, square })
+    }
+
     outcomes.push(Outcome {
       pieces,
       player: @thrower_after(player, score.throws_again or is_lucky),
       captures,
+      jumped_from,
     })
   }
 
@@ -251,11 +273,11 @@ fn some_squares(edit rng: random.Rng, fewest: Int, most: Int) -> List<Int> {
   List.filled_by(rng.between(fewest, most), _ => rng.below(7))
 }
 
-// Plain rules have no openings. They're tried as often as the others, since games that begin with
-// an empty board meet some rare cases more often.
+// Plain rules have no openings or jumps. They're tried as often as the others, since games that
+// begin with an empty board meet some rare cases more often.
 fn random_rules(edit rng: random.Rng, is_plain: Bool) -> Rules {
   rules = plain_rules(edit rng)
-  if is_plain { rules } else { with_openings(edit rng, rules) }
+  if is_plain { rules } else { with_jumps(edit rng, with_openings(edit rng, rules)) }
 }
 
 // Tries each seed on plain rules, and then on the others.
@@ -298,6 +320,23 @@ fn with_openings(edit rng: random.Rng, take rules: Rules) -> Rules {
       rules.routes[player].opening.push(rng.below(rules.routes[player].squares.size))
       if Model.opened(rules).bad_opener() is not none { _ = rules.routes[player].opening.pop() }
     }
+  }
+
+  rules
+}
+
+// Gives most rules new jumps, from about a third of the steps.
+fn with_jumps(edit rng: random.Rng, take rules: Rules) -> Rules {
+  if rng.chance(0.25) { return rules }
+  for edit route in rules.routes {
+    route.jumps.clear()
+    for from in 0..route.squares.size {
+      to = rng.between(-1, route.squares.size - 1)
+      if to == from or rng.chance(0.6) { continue }
+      route.jumps.push(Jump { from, to: if to < 0 { :waiting } else { :step(to) } })
+    }
+
+    rng.shuffle(edit route.jumps)
   }
 
   rules
@@ -351,7 +390,14 @@ fn play_both(seed: Int, is_plain: Bool) -> Status {
       game.play(move)
       after = game.position()
       captures = if move is :advance(advance) { advance.captures } else { 0 }
-      outcomes.push(Outcome { pieces: model.pieces_of(after), player: after.player, captures })
+      jumped_from = if move is :advance(advance) { advance.jumped_from } else { none }
+      outcomes.push(Outcome {
+        pieces: model.pieces_of(after),
+        player: after.player,
+        captures,
+        jumped_from,
+      })
+
       model.expect_no_harm(model.pieces_of(after))
       expect game.undo() and game.position() == position and game.legal_moves() == moves
     }
