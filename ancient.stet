@@ -195,6 +195,8 @@ export fn Game.summary(self) -> Summary {
   claim result.tally.moves_or_passes
     == @turns.count(turn => turn.piece_moves() == 1 and turn.options.has(:pass))
   claim result.tally.captures == @turns.sum(turn => turn.move.captured())
+  claim result.tally.jumps
+    == @turns.count(turn => turn.move is :advance(advance) and advance.jumped_from is not none)
   claim result.status == @status()
 
   var tally = Tally {}

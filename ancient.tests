@@ -496,3 +496,49 @@ test "a jump can't start on a barrier or end on a safe opponent, but can clear a
   barred.routes[1].opening = [4, 7]
   expect before_a_two(barred).legal_moves() == [leap_to_8, entry]
 }
+
+test "a piece jumps off to wait, enters by a jump, and takes none without moving" {
+  var rules = Rules { ..shortcut(), pieces: 1 }
+  rules.routes.truncate(1)
+  rules.routes[0].opening = [2]
+  rules.routes[0].jumps = [jump(2, 7), jump(7, 2), jump(4, 3), jump_off(5)]
+  var game = Game.new(Setup { rules, throws: :recorded([0, 1, 1, 2, 3, 3]), turn_limit: 100 })
+  game.play_out([:foremost])
+
+  expect game.replay().map(turn => turn.after.sides[0].pieces[0])
+    == [on(3), on(4), on(4), :waiting, on(8), :finished]
+  tally = Tally { turns: 6, forced_moves: 4, forced_passes: 2, jumps: 2 }
+  expect game.summary() == Summary { status: :won(0), tally }
+}
+
+fn first_game(rules: Rules) -> Game {
+  var game = Game.new(Setup { rules, throws: fair_throws(1), turn_limit: 1000 })
+  game.play_out(hunters)
+  game
+}
+
+test "a game of senet is played to a win, and undone to its opening" {
+  var game = first_game(senet())
+  turns = game.replay()
+  expect turns[0].player == 0 and turns[0].marks == 1 and turns[0].options.size == 5
+  expect turns[0].options.all(move => move is :advance(advance) and advance.captures == 1)
+
+  water = Spot { step: 26, square: 27 }
+  expect turns[78].player == 1
+  expect turns[78].move is :advance(advance)
+    and (advance.from, advance.to, advance.jumped_from) == (on(22), on(15), water)
+
+  tally = Tally {
+    turns: 414,
+    forced_moves: 31,
+    forced_passes: 3,
+    choices: 380,
+    captures: 295,
+    jumps: 7,
+  }
+
+  expect game.summary() == Summary { status: :won(1), tally }
+
+  for _ in 0..414 { expect game.undo() }
+  expect game.steps() == [[0, 2, 4, 6, 8], [1, 3, 5, 7, 9]] and not game.undo()
+}

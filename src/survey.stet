@@ -21,6 +21,8 @@ pub data Tally {
   captures: Size = 0,
   // Turns that offered just one piece's move and a pass. Only passing at will gives any.
   moves_or_passes: Size = 0,
+  // How many jumps were taken.
+  jumps: Size = 0,
 }
 
 pub spec fn Tally.adds_up(self) -> Bool {
@@ -42,6 +44,7 @@ pub fn Tally.count_turn(edit self, options: [Move], move: Move) {
 
   if move is :advance(advance) {
     @captures = Size.of(@captures + advance.captures) else panic("no game lasts for 2^56 captures")
+    if advance.jumped_from is not none { @jumps += 1 }
   }
 }
 

@@ -1,4 +1,4 @@
-import ./samples { plain_score, track, usual_ur }
+import ./samples { dry_senet, plain_score, senet, track, usual_ur }
 
 const sticks = Sticks { count: 4, marked_per_thousand: 500 }
 const racers: List<Strategy> = [:foremost, :foremost]
@@ -60,4 +60,23 @@ test "passing at will turns forced moves into moves or passes, and adds no choic
   expect tallies.sum(tally => tally.choices) == 73_180
   expect (tallies.sum(tally => tally.forced_moves), tallies.sum(tally => tally.moves_or_passes))
     == if rules.passing is :at_will { (0, 32_166) } else { (32_166, 0) }
+}
+
+// Returns the wins, turns, captures and jumps of a thousand games between hunters.
+fn totals(rules: Rules) -> (List<Size>, Int, Int, Int) {
+  found = survey(rules, sticks, List.filled_by(1000, at => at + 1), [:hunter, :hunter], 1000)
+  tallies = found.games.map(game => game.tally)
+  (
+    found.wins,
+    tallies.sum(tally => tally.turns),
+    tallies.sum(tally => tally.captures),
+    tallies.sum(tally => tally.jumps),
+  )
+}
+
+test "a survey of senet counts the falls into the water" {
+  set_time_limit(120s)
+  expect totals(senet()) == ([471, 529], 415_411, 299_333, 6_087)
+  expect totals(dry_senet()) == ([474, 526], 321_954, 235_047, 0)
+  expect totals(senet(water: :waiting)) == ([484, 516], 434_940, 297_480, 5_298)
 }

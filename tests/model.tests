@@ -414,6 +414,7 @@ fn play_both(seed: Int, is_plain: Bool) -> Status {
     tally.forced_moves += Int(expected.size == 1 and expected[0].pieces != model.pieces)
     tally.forced_passes += Int(expected.size == 1 and expected[0].pieces == model.pieces)
     tally.captures += outcomes[chosen].captures
+    tally.jumps += Int(outcomes[chosen].jumped_from is not none)
     model.pieces = outcomes[chosen].pieces
     model.player = outcomes[chosen].player
     turn += 1
