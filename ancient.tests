@@ -1,7 +1,7 @@
 import ./src/moves { Advance }
 import ./src/position { Place, Spot }
 import ./src/rules { Route, Rules }
-import ./src/samples { fair_throws, jump, jump_off, plain_score, senet, track, usual_ur }
+import ./src/samples { dry_senet, fair_throws, jump, jump_off, plain_score, senet, track, usual_ur }
 import ./src/throws { Sticks, Throws }
 
 const sticks = Sticks { count: 4, marked_per_thousand: 500 }
@@ -541,4 +541,15 @@ test "a game of senet is played to a win, and undone to its opening" {
 
   for _ in 0..414 { expect game.undo() }
   expect game.steps() == [[0, 2, 4, 6, 8], [1, 3, 5, 7, 9]] and not game.undo()
+}
+
+test "senet differs by its water and its openings, but not by the order of an opening" {
+  var unopened = senet(), backward = senet()
+  for edit route in unopened.routes { route.opening.clear() }
+  for edit route in backward.routes { route.opening.reverse() }
+
+  game = first_game(senet())
+  expect parting(game, first_game(dry_senet())) == (78, :options)
+  expect parting(game, first_game(unopened)) == (0, :opening)
+  expect parting(game, first_game(backward)) is none
 }

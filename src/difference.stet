@@ -74,11 +74,16 @@ spec fn seen_offer(turn: Turn) -> Offer {
 }
 
 // What can be seen of a piece's move. A square is none if it's off the board.
-spec data Sight { from: Int?, to: Int?, captures: Int }
+spec data Sight { from: Int?, to: Int?, captures: Int, jumped_from: Int? }
 
 spec fn sight(move: Move) -> Sight? {
   :advance(advance) = move else return none
-  Sight { from: seen_on(advance.from), to: seen_on(advance.to), captures: advance.captures }
+  Sight {
+    from: seen_on(advance.from),
+    to: seen_on(advance.to),
+    captures: advance.captures,
+    jumped_from: if advance.jumped_from is some(spot) { spot.square } else { none },
+  }
 }
 
 spec fn sights(moves: [Move]) -> [Sight?] { moves.map(move => sight(move)) }
@@ -174,6 +179,7 @@ fn looks_same(a: Move, b: Move) -> Bool {
   first.from.square() == second.from.square()
     and first.to.square() == second.to.square()
     and first.captures == second.captures
+    and first.jumped_from?.square == second.jumped_from?.square
 }
 
 fn same_board(a: Position, b: Position) -> Bool {

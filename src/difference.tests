@@ -42,6 +42,19 @@ test "moves differ by where they start, where they end and how much they capture
   expect compare(turn_with([move, other], move, []), turn_with([move, other], other, [])) == :move
 }
 
+fn leap(to: Place, square: Int, step: Size = 0) -> Move {
+  :advance(Advance { from: on(1), to, captures: 0, jumped_from: Spot { step, square } })
+}
+
+test "moves differ by the square that they jump from, or if only one jumps" {
+  move = leap(on(9), 2)
+  other = each(leap(on(9), 3), go(on(1), on(9)))
+  expect compare_options([move], [other]) == :options
+  expect compare(turn_with([move, other], move, []), turn_with([move, other], other, [])) == :move
+  expect compare_options([move], [leap(on(9), 2, step: 5)]) is none
+  expect compare_options([leap(:waiting, 2)], [go(on(1), :finished)]) == :options
+}
+
 test "a move that never touches the board isn't a pass" {
   expect compare_options([go(:waiting, :finished)], [:pass]) == :options
 }

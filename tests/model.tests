@@ -566,7 +566,8 @@ fn describe(move: Move) -> Text {
   :advance(advance) = move else return "pass"
   ends =
     [advance.from, advance.to].map(place => if place is :on_board(spot) { spot.square } else { -1 })
-  "{ends} capturing {advance.captures}"
+  by_way_of = if advance.jumped_from is some(spot) { spot.square } else { -1 }
+  "{ends} by way of {by_way_of}, capturing {advance.captures}"
 }
 
 fn screen_of(game: Game) -> Screen {
@@ -605,7 +606,7 @@ fn varied(edit rng: random.Rng, setup: Setup, is_plain: Bool) -> Setup {
   other = random_rules(edit rng, is_plain)
   var variant = copy setup
   edit rules = variant.rules
-  match rng.below(if is_plain { 10 } else { 11 }) {
+  match rng.below(if is_plain { 10 } else { 12 }) {
     0 => rules.routes = other.routes
     1 => rules.pieces = other.pieces
     2 => rules.extra_throw_squares = other.extra_throw_squares
@@ -616,7 +617,8 @@ fn varied(edit rng: random.Rng, setup: Setup, is_plain: Bool) -> Setup {
     7 => rules.passing = other.passing
     8 => variant.throws = random_record(edit rng, setup.rules)
     9 => variant.turn_limit = rng.below(30)
-    else => rules.routes = with_openings(edit rng, without_openings(rules)).routes
+    10 => rules.routes = with_openings(edit rng, without_openings(rules)).routes
+    else => rules.routes = with_jumps(edit rng, rules).routes
   }
 
   if Model.opened(variant.rules).bad_opener() is not none {
