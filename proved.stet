@@ -3,7 +3,7 @@
 import ./ancient { Game }
 import ./src/moves { Advance }
 import ./src/players { Strategy }
-import ./src/position { Position, Side }
+import ./src/position { Place, Position, Side, Spot }
 import ./src/referee { Move }
 import ./src/rulebook { progress }
 import ./src/rules { Rules, Score }
@@ -83,22 +83,43 @@ pub proof fn a_lone_piece_moves_as_in_a_game(
   position: Position,
   player: Size,
   score: Score,
-  advance: Advance,
+  from: Place,
+  to: Place,
 ) {
   require position.fits(rules) and player < rules.routes.size
-  require position.sides[player].pieces == [advance.from] and advance.to.fits(rules.routes[player])
+  require rules.routes[player].has_sound_jumps()
+  require position.sides[player].pieces == [from] and to.fits(rules.routes[player])
   require every owner, side in position.sides {
     every place in side.pieces { owner == player or place is not :on_board(_) }
   }
 
   spec route = rules.routes[player]
-  claim rulebook.allows(rules, position, player, score, advance)
-    == (advance.captures == 0
-      and rulebook.carries(
-        rules,
-        route,
-        score,
-        progress(route, advance.from),
-        progress(route, advance.to),
-      ))
+  spec is_carried =
+    rulebook.carries(rules, route, score, progress(route, from), progress(route, to))
+  claim is_carried == any advance: Advance {
+    advance.to == to and rulebook.allows(rules, position, player, score, advance)
+  }
+
+  claim every advance: Advance {
+    if rulebook.allows(rules, position, player, score, advance) { advance.captures == 0 }
+  }
+
+  // The move is the one that jumps from where the throw lands, if a jump starts there.
+  prove every landing, square in route.squares {
+    if rulebook.lands_on(rules, route, score, progress(route, from), landing)
+        and rulebook.jumps_to(route, landing, progress(route, to))
+        and to != from {
+      rulebook.allows(rules, position, player, score, Advance {
+        from,
+        to,
+        captures: 0,
+        jumped_from: Spot { step: landing, square },
+      })
+    }
+  }
+
+  prove if rulebook.lands_on(rules, route, score, progress(route, from), progress(route, to))
+      and not rulebook.starts_a_jump(route, progress(route, to)) {
+    rulebook.allows(rules, position, player, score, Advance { from, to, captures: 0 })
+  }
 }

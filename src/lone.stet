@@ -96,7 +96,8 @@ fn steps_that_lead_home(rules: Rules, route: Route) -> Set<Int> {
 
   sources = previous_steps(rules, route)
   found = graph.reachable([route.squares.size], step => {
-    sources.get(step + 1) else panic("the search keeps to the route")
+    if not -1 <= step <= route.squares.size { panic("the search keeps to the route") }
+    sources[step + 1]
   })
 
   prove every to in found.keys() {

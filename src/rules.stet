@@ -134,11 +134,16 @@ pub spec fn Rules.has_sound_openings(self) -> Bool {
 // Whether a player's pieces can begin as listed, once the earlier players' are on the board.
 pub spec fn Rules.has_sound_opening(self, player: Int) -> Bool {
   route = @routes.get(player) else return false
-  route.opening.size <= @pieces and every piece, step in route.opening {
-    route.squares.get(step) is some(square)
-      and (@blocking.can_stack or not route.opens_on(square, piece))
-      and (@blocking.can_share or not @is_taken(square, player))
-  }
+  route.opening.size <= @pieces
+    and every piece in 0..route.opening.size { @can_begin(player, piece) }
+}
+
+spec fn Rules.can_begin(self, player: Int, piece: Int) -> Bool {
+  route = @routes.get(player) else return false
+  step = route.opening.get(piece) else return false
+  square = route.squares.get(step) else return false
+  (@blocking.can_stack or not route.opens_on(square, piece))
+    and (@blocking.can_share or not @is_taken(square, player))
 }
 
 pub spec fn Route.opens_on_route(self) -> Bool {
@@ -181,6 +186,10 @@ pub spec fn Rules.is_sound(self, throws: Throws) -> Bool {
 
 pub fn Rules.check(self, throws: Throws) fails BadSetup {
   claim succeeds == @is_sound(throws)
+  claim if fails :bad_opening(player) { player < @routes.size and not @has_sound_opening(player) }
+  claim if fails :bad_jump(player) {
+    player < @routes.size and not @routes[player].has_sound_jumps()
+  }
 
   if @routes.is_empty() { fail :no_routes }
   if @routes.find_where(route => route.squares.is_empty()) is some(player) {
@@ -210,7 +219,11 @@ fn Route.has_bad_jump(self) -> Bool {
   claim result != @has_sound_jumps()
 
   var starts = Set<Int>()
-  for jump in @jumps {
+  for at, jump in @jumps {
+    invariant every step: Int {
+      starts.has(step) == any earlier in 0..at { @jumps[earlier].from == step }
+    }
+
     if @squares.get(jump.from) is none or starts.has(jump.from) { return true }
     if jump.to is :step(end) and (@squares.get(end) is none or end == jump.from) { return true }
     starts.add(jump.from)
@@ -226,10 +239,16 @@ fn Rules.first_bad_opening(self) -> Size? {
 
   var taken = Set<Int>()
   for player, route in @routes {
+    invariant every square: Int { taken.has(square) == @is_taken(square, player) }
+    invariant every earlier in 0..player { @has_sound_opening(earlier) }
+
     if route.opening.size > @pieces { return player }
 
     var own = Set<Int>()
-    for step in route.opening {
+    for piece, step in route.opening {
+      invariant every square: Int { own.has(square) == route.opens_on(square, piece) }
+      invariant every earlier in 0..piece { @can_begin(player, earlier) }
+
       square = route.squares.get(step) else return player
       if own.has(square) and not @blocking.can_stack { return player }
       if taken.has(square) and not @blocking.can_share { return player }

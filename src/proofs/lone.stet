@@ -28,40 +28,57 @@ proof fn starts_earlier(rules: Rules, route: Route, start: Int, next: Int, end: 
   }
 }
 
+proof fn reaches_next(rules: Rules, route: Route, last: Int, end: Int) {
+  require can_reach(rules, route, last), is_one_throw(rules, route, last, end)
+  claim can_reach(rules, route, end)
+
+  prove every start in -1..route.squares.size {
+    if can_get(rules, route, start, last) { can_get(rules, route, start, end) }
+  } by {
+    if can_get(rules, route, start, last) { goes_on(rules, route, start, last, end) }
+  }
+}
+
 // A search misses nothing if no throw leads out of what it found, and finds nothing else if each
-// step came from an earlier one.
+// step is a start or came from an earlier one.
 proof fn search_finds_all_ahead(rules: Rules, route: Route, found: [Int]) {
-  require found.has(-1)
+  require route.opens_on_route()
+  require every start in -1..route.squares.size {
+    if begins_at(rules, route, start) { found.has(start) }
+  }
+
   require every from in found {
-    every to in 0..=route.squares.size {
+    every to in -1..=route.squares.size {
       if is_one_throw(rules, route, from, to) { found.has(to) }
     }
   }
 
   require every at, to in found {
-    to == -1 or any earlier in 0..at { is_one_throw(rules, route, found[earlier], to) }
+    begins_at(rules, route, to)
+      or any earlier in 0..at { is_one_throw(rules, route, found[earlier], to) }
   }
 
-  claim every step in 0..=route.squares.size { found.has(step) == can_get(rules, route, -1, step) }
+  claim every step in 0..route.squares.size { found.has(step) == can_reach(rules, route, step) }
 
-  prove every at in 0..found.size { can_get(rules, route, -1, found[at]) } by {
+  prove every at in 0..found.size { can_reach(rules, route, found[at]) } by {
     is_ahead(rules, route, found, at)
   }
 }
 
 proof fn is_ahead(rules: Rules, route: Route, found: [Int], at: Int) {
   decreases at
-  require 0 <= at < found.size
+  require route.opens_on_route(), 0 <= at < found.size
   require every i, to in found {
-    to == -1 or any earlier in 0..i { is_one_throw(rules, route, found[earlier], to) }
+    begins_at(rules, route, to)
+      or any earlier in 0..i { is_one_throw(rules, route, found[earlier], to) }
   }
 
-  claim can_get(rules, route, -1, found[at])
+  claim can_reach(rules, route, found[at])
 
-  stays(rules, route, -1)
+  stays(rules, route, found[at])
   if found[..at].find_where(from => is_one_throw(rules, route, from, found[at])) is some(earlier) {
     is_ahead(rules, route, found, earlier)
-    goes_on(rules, route, -1, found[earlier], found[at])
+    reaches_next(rules, route, found[earlier], found[at])
   }
 }
 
@@ -69,7 +86,7 @@ proof fn is_ahead(rules: Rules, route: Route, found: [Int], at: Int) {
 proof fn search_finds_all_behind(rules: Rules, route: Route, found: [Int]) {
   require found.has(route.squares.size)
   require every to in found {
-    every from in 0..route.squares.size {
+    every from in -1..route.squares.size {
       if is_one_throw(rules, route, from, to) { found.has(from) }
     }
   }
@@ -80,7 +97,7 @@ proof fn search_finds_all_behind(rules: Rules, route: Route, found: [Int]) {
   }
 
   spec finish = route.squares.size
-  claim every step in 0..finish { found.has(step) == can_get(rules, route, step, finish) }
+  claim every step in -1..finish { found.has(step) == can_get(rules, route, step, finish) }
 
   prove every at in 0..found.size { can_get(rules, route, found[at], finish) } by {
     is_behind(rules, route, found, at)
