@@ -21,6 +21,9 @@ pub type Game { setup: Setup, start: Position, turns: List<Turn> }
   // No piece is lost, added or off its route, now or anywhere in the replay.
   claim @start.fits(@setup.rules)
   claim every turn in @turns { turn.after.fits(@setup.rules) }
+  // Pieces never stack or share a square against the rules, in the opening or after any move.
+  claim rulebook.is_orderly(@setup.rules, @start.sides)
+  claim every turn in @turns { rulebook.is_orderly(@setup.rules, turn.after.sides) }
   // No game runs past its limit.
   claim @start.turn == 0 and @turns.size <= @setup.turn_limit <= 1 << 56
   claim every number, turn in @turns { turn.after.turn == number + 1 }
@@ -56,7 +59,9 @@ export fn Game.new(setup: Setup) -> Game fails BadSetup {
 
   setup.rules.check(setup.throws)
   turn_limit = checked_turn_limit(setup.turn_limit)
-  Game { setup: Setup { ..setup, turn_limit }, start: Position.start(setup.rules), turns: [] }
+  start = Position.start(setup.rules)
+  proof rulebook.an_opening_is_orderly(setup.rules, start)
+  Game { setup: Setup { ..setup, turn_limit }, start, turns: [] }
 }
 
 fn Game.now(self) -> read Position {
@@ -165,7 +170,9 @@ fn Game.take_turn(edit self, take options: List<Move>, move: Move) {
 
   var after = @position()
   @setup.play(edit after, move)
-  @turns.push(Turn { player: @now().player, marks: @setup.marks(@now()), options, move, after })
+  turn = Turn { player: @now().player, marks: @setup.marks(@now()), options, move, after }
+  proof rulebook.a_turn_keeps_order(@setup, @now(), turn)
+  @turns.push(turn)
 }
 
 // Takes back the last turn, even if it ended the game. Returns false if there's none.

@@ -2,6 +2,8 @@
 // moves.stet, referee.stet, lone.stet and Game. It calls none of the code that it judges, so that
 // one slip can't change both. It takes the throws as given.
 
+part proofs/rulebook
+
 import ./moves { Advance }
 import ./position { Place, Position, Side }
 import ./referee { Move, Setup, Status, Turn }
@@ -164,6 +166,28 @@ pub spec fn crowd(side: Side, square: Int) -> Int {
 
 pub spec fn is_on(place: Place, square: Int) -> Bool {
   place is :on_board(spot) and spot.square == square
+}
+
+// Whether no two pieces stack or share a square against the rules.
+pub spec fn is_orderly(rules: Rules, sides: [Side]) -> Bool {
+  opaque
+
+  every owner, side in sides {
+    every other_owner, other_side in sides {
+      every piece, place in side.pieces {
+        every other_piece, other_place in other_side.pieces {
+          if place is :on_board(spot) and is_on(other_place, spot.square) {
+            may_meet(rules, owner, piece, other_owner, other_piece)
+          }
+        }
+      }
+    }
+  }
+}
+
+spec fn may_meet(rules: Rules, owner: Int, piece: Int, other_owner: Int, other_piece: Int) -> Bool {
+  if owner != other_owner { return rules.blocking.can_share }
+  piece == other_piece or rules.blocking.can_stack
 }
 
 // Whether a move by the player whose turn it is leaves the pieces like this. Each keeps its index.
