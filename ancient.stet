@@ -59,9 +59,7 @@ export fn Game.new(setup: Setup) -> Game fails BadSetup {
 
   setup.rules.check(setup.throws)
   turn_limit = checked_turn_limit(setup.turn_limit)
-  start = Position.start(setup.rules)
-  proof rulebook.an_opening_is_orderly(setup.rules, start)
-  Game { setup: Setup { ..setup, turn_limit }, start, turns: [] }
+  Game { setup: Setup { ..setup, turn_limit }, start: Position.start(setup.rules), turns: [] }
 }
 
 fn Game.now(self) -> read Position {

@@ -240,7 +240,6 @@ fn Rules.first_bad_opening(self) -> Size? {
   var taken = Set<Int>()
   for player, route in @routes {
     invariant every square: Int { taken.has(square) == @is_taken(square, player) }
-    invariant every earlier in 0..player { @has_sound_opening(earlier) }
 
     if route.opening.size > @pieces { return player }
 

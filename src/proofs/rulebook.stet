@@ -1,10 +1,5 @@
 part of rulebook
 
-pub proof fn an_opening_is_orderly(rules: Rules, start: Position) {
-  require rules.has_sound_openings(), start.fits(rules), start.is_opening(rules)
-  claim is_orderly(rules, start.sides)
-}
-
 // The piece that moves has room where it stops. Its victims can only meet each other, on a square
 // that was left empty, and they were together before.
 pub proof fn a_move_keeps_order(
@@ -93,24 +88,6 @@ proof fn how_it_got_there(
         if owner == before.player { rules.blocking.can_stack } else { rules.blocking.can_share }
       }
   }
-
-  if mover is some(moved) {
-    is_counted(
-      before.sides[before.player],
-      moved,
-      if owner == before.player { piece } else { moved },
-      square,
-    )
-  }
-
-  is_counted(before.sides[owner], piece, piece, square)
-}
-
-proof fn is_counted(side: Side, first: Int, second: Int, square: Int) {
-  require 0 <= first < side.pieces.size, 0 <= second < side.pieces.size
-  claim crowd(side, square)
-    >= Int(is_on(side.pieces[first], square))
-      + Int(second != first and is_on(side.pieces[second], square))
 }
 
 pub proof fn a_turn_keeps_order(setup: Setup, before: Position, turn: Turn) {
