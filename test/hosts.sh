@@ -23,6 +23,13 @@ compile() {
 compile hosts/c/test.c -o dist/test
 dist/test
 
+# The README's senet runs as shown.
+shown() { sed -n "/^\`\`\`$1 senet$/,/^\`\`\`$/p" README.md | sed '1d;$d'; }
+shown c > dist/senet.c
+compile dist/senet.c -o dist/senet
+dist/senet > dist/senet.txt
+shown text | diff - dist/senet.txt
+
 compile hosts/c/ur.c -o dist/ur
 dist/ur > dist/compare.txt
 diff test/expected/compare.txt dist/compare.txt
