@@ -127,6 +127,64 @@ static void no_turn_limit_aborts(void) {
   }
 }
 
+static bool is_refused(ancient_BadSetup why, int kind) {
+  return why.kind == kind && (kind == ancient_BadSetup_bad_opening ? why.bad_opening : why.bad_jump) == 1;
+}
+
+// Gives the second player this route, which has an opening or a jump with the step in it.
+static void a_step_is_taken_or_refused(int64_t step, ancient_Route route, int kind) {
+  route.squares = routes[1].squares;
+  ancient_Route both[] = {routes[0], route};
+  ancient_Setup setup = duel();
+  setup.rules.routes = (ancient_RouteList){both, 2, 0};
+  ancient_Sticks sticks = {.count = 4, .marked_per_thousand = 500};
+  ancient_GameOrBadSetup made = ancient_Game_new(&setup);
+  ancient_SurveyOrBadSetup found = ancient_survey(
+    &setup.rules, &sticks, (ancient_IntSlice){(int64_t[]){1}, 1}, (ancient_StrategySlice){runners, 2}, 100);
+  ancient_LonePieceListOrBadSetup lone = ancient_lone_pieces(&setup.rules);
+  if (step < 0 || step >= 6) {
+    EXPECT(made.kind == ancient_GameOrBadSetup_failed && is_refused(made.failed, kind));
+    EXPECT(found.kind == ancient_SurveyOrBadSetup_failed && is_refused(found.failed, kind));
+    EXPECT(lone.kind == ancient_LonePieceListOrBadSetup_failed && is_refused(lone.failed, kind));
+    return;
+  }
+
+  EXPECT(made.kind == ancient_GameOrBadSetup_ok && found.kind == ancient_SurveyOrBadSetup_ok);
+  EXPECT(lone.kind == ancient_LonePieceListOrBadSetup_ok);
+  ancient_drop_Game(&made.ok);
+  ancient_drop_Survey(&found.ok);
+  ancient_drop_LonePieceList(&lone.ok);
+}
+
+static void no_step_aborts(void) {
+  for (int i = 0; i < 128; i++) {
+    int64_t step = i < 64 ? INT64_MAX >> i : -(INT64_MAX >> (i - 64)) - 1;
+    ancient_Jump from = {.from = step, .to = {.kind = ancient_JumpEnd_waiting}};
+    ancient_Jump to = {.from = 2, .to = {.kind = ancient_JumpEnd_step, .step = step}};
+    a_step_is_taken_or_refused(step, (ancient_Route){.opening = {&step, 1, 0}}, ancient_BadSetup_bad_opening);
+    a_step_is_taken_or_refused(step, (ancient_Route){.jumps = {&from, 1, 0}}, ancient_BadSetup_bad_jump);
+    a_step_is_taken_or_refused(step, (ancient_Route){.jumps = {&to, 1, 0}}, ancient_BadSetup_bad_jump);
+  }
+}
+
+// Callers from before openings and jumps may fill records by position, and keep constants' numbers.
+static void an_older_caller_gets_the_same_answers(void) {
+#pragma GCC diagnostic push
+#pragma GCC diagnostic ignored "-Wmissing-field-initializers"
+  ancient_Route both[] = {{{squares, 6, 0}}, {{squares, 6, 0}}};
+  ancient_Advance entry = {{.kind = ancient_Place_waiting}, {.kind = ancient_Place_on_board, .on_board = {2, 12}}, 0};
+#pragma GCC diagnostic pop
+  ancient_Setup setup = duel();
+  setup.rules.routes = (ancient_RouteList){both, 2, 0};
+  ancient_Game game = begin(setup);
+  ancient_Move move = {.kind = ancient_Move_advance, .advance = entry};
+  EXPECT(ancient_Game_play(&game, &move).kind == ancient_NothingOrBadMove_ok);
+  ancient_drop_Game(&game);
+
+  EXPECT(ancient_Aspect_player == 0 && ancient_Aspect_ending == 5);
+  EXPECT(ancient_BadSetup_negative_turn_limit == 8);
+}
+
 static void a_game_that_never_ends_is_unfinished(void) {
   enum { LIMIT = 200000 };
   ancient_Score twos[] = {{.steps = 2, .can_enter = true}, {.steps = 4, .can_enter = true}};
@@ -191,12 +249,39 @@ static void a_lone_piece_is_followed_along_a_million_squares(void) {
   ancient_drop_LonePieceList(&found.ok);
 }
 
+// Every throw is worth two steps, and a piece begins on each even step. Each jump carries it to the
+// odd steps, from which it can't finish.
+static void a_lone_piece_is_tried_from_half_a_million_places(void) {
+  enum { SQUARES = 1000000, JUMPS = 100, GAP = SQUARES / JUMPS };
+  static int64_t long_way[SQUARES], opening[SQUARES / 2];
+  ancient_Jump jumps[JUMPS];
+  for (int i = 0; i < SQUARES; i++) long_way[i] = i;
+  for (int i = 0; i < SQUARES / 2; i++) opening[i] = 2 * i;
+  for (int i = 0; i < JUMPS; i++) jumps[i] = (ancient_Jump){.from = i * GAP + 2, .to = {.step = i * GAP + 3}};
+  ancient_Route route = {
+    .squares = {long_way, SQUARES, 0}, .opening = {opening, SQUARES / 2, 0}, .jumps = {jumps, JUMPS, 0},
+  };
+  ancient_Rules rules = duel().rules;
+  rules.routes = (ancient_RouteList){&route, 1, 0};
+  rules.pieces = SQUARES / 2;
+  rules.scores = (ancient_ScoreList){&scores[2], 1, 0};
+
+  // The dead ends are the odd steps from 3 up, and the even ones before the last jump's start.
+  ancient_LonePieceListOrBadSetup found = ancient_lone_pieces(&rules);
+  EXPECT(found.kind == ancient_LonePieceListOrBadSetup_ok && !found.ok.data[0].can_finish);
+  EXPECT(found.ok.data[0].dead_ends.size == (SQUARES / 2 - 1) + (SQUARES - GAP + 2) / 2);
+  ancient_drop_LonePieceList(&found.ok);
+}
+
 int main(void) {
   a_game_is_played_replayed_and_undone();
   a_game_keeps_its_own_copy_of_the_rules();
   bad_setups_are_refused();
   no_turn_limit_aborts();
+  no_step_aborts();
+  an_older_caller_gets_the_same_answers();
   a_game_that_never_ends_is_unfinished();
   a_board_far_larger_than_any_found_is_played_to_a_win();
   a_lone_piece_is_followed_along_a_million_squares();
+  a_lone_piece_is_tried_from_half_a_million_places();
 }
