@@ -3,14 +3,13 @@
 ## Open questions
 These were decided without the owner.
 
-- **Should the report on a lone piece say when a jump can strand it off the board?** A piece that
-  opens on the board may jump off to wait, and be unable to enter or to finish from there. Here
-  waiting still isn't a dead end, since it isn't on the route. So if another way leads home, the
-  report can be "can finish, no dead ends". Saying more would take a new field.
-- **Does a caller "still compile" if it gets a warning?** Here it does. The opening and the jumps
-  are a Route's last fields, so C that fills a Route by position gets none of either, and the same
-  answers. But `-Wextra` warns of the fields left out, which stops a build that has `-Werror` too.
-  Naming the field, as in `{.squares = …}`, ends the warning.
+- **What does the wary player do if every move is a setback, and it may not pass?** It "would sooner
+  pass", but rule 3 comes first, and a player with a setback on offer isn't stuck. So it only passes
+  up a setback if passing is at will. Otherwise it takes the one that the hunter would, which may not
+  be the one that loses the fewest steps.
+- **Has a game stalled if wary players pass for ever?** With passing at will, they do so once setbacks
+  are the only moves left. Here it hasn't, since the rules still allow a move. It's unfinished when it
+  reaches the turn limit or the end of its record, and with neither it doesn't end.
 
 ## Rules that must always hold
 1. Every piece is waiting, on a square of its owner's route, or finished. None is lost or added.
@@ -32,6 +31,8 @@ These were decided without the owner.
 12. Pieces never stack or share a square against the rules, in the opening or after any move.
 13. No step in an opening or a jump aborts the caller. A bad opening and a bad jump are refused, each
     with a reason of its own that names the player. For a shared square, that's the later player.
+14. The wary player never takes a setback when it could move a piece without one, or may pass.
+15. Where no setback is ever on offer, the wary player plays exactly the hunter's game.
 
 ## Other rules
 The header's comments give each choice of rule. These are the cases between them.
@@ -47,7 +48,12 @@ The header's comments give each choice of rule. These are the cases between them
 - It isn't a move if the throw alone, or the throw and its jump, would leave the piece where it was.
   That goes by step, so a jump to another visit to the same square is a move.
 - A jump can't lead to the finish, which is off the route. Nor does step -1 mean waiting.
-- Automatic players take no account of jumps. The foremost piece is the one that sets off foremost.
+- Only the wary player takes account of where a move ends. The foremost piece is the one that sets off
+  foremost.
+- A setback is a move that leaves its piece on an earlier step than it set off from, or waiting,
+  whatever it captures or earns. Only its two ends count, so a bounce back onto a jump that carries
+  the piece ahead isn't one. Nor is any move that enters or finishes a piece.
+- A turn is counted by the moves on offer, including those that the wary player sets aside.
 - The first route's player begins, and the game ends as soon as one player has finished every piece.
 - A win on the last allowed turn is a win. Any other game that reaches the limit is unfinished, even
   if it would have stalled on the next turn.
@@ -73,7 +79,8 @@ The header's comments give each choice of rule. These are the cases between them
 - A lone piece takes jumps. It's tried from waiting only if one of its player's pieces begins there,
   though it may come to wait by a jump, and go on from there.
 - Waiting is never a dead end, since it isn't a place on the route. So with no opening, a lone piece
-  that can't enter can't finish, and has no dead ends.
+  that can't enter can't finish, and has no dead ends. That holds even if a jump strands a piece
+  there, so if another way leads home, the report can be "can finish, no dead ends".
 - "The same throws" are the same number of marks showing on the same turn, whoever throws. Each
   reconstruction scores the marks in its own way. The sticks are all alike.
 - With recorded throws, a random player always draws the lots of seed 0. So it plays a seed's game
@@ -94,3 +101,5 @@ The header's comments give each choice of rule. These are the cases between them
   throw and moves that it's waiting on are compared, though.
 - Two games that stall for want of a pass differ if another player or another throw stalled them. In
   any other pair that ends alike, it doesn't matter who would have thrown next, or what.
+- A caller that gets only a warning still compiles. C that fills a Route by position gets no opening
+  or jumps, and `-Wextra` warns of the fields left out.
