@@ -1,5 +1,5 @@
 import ./moves { Advance }
-import ./position { Spot }
+import ./position { Place, Spot }
 import ./samples { fair_throws }
 
 fn move_from(step: Size, captures: Size) -> Move {
@@ -38,4 +38,36 @@ test "a random player picks evenly, whatever the throw, and never passes by choi
 test "a random player follows the lot for the game's seed and turn" (seed: Int, turn: Size) {
   throws = fair_throws(seed)
   expect Strategy.random.choose(options, throws, turn) == options[throws.lot_at(turn, 4)]
+}
+
+// The squares run the other way from the steps.
+fn at(step: Size) -> Place { :on_board(Spot { step, square: -step }) }
+
+fn going(from: Place, to: Place, captures: Size = 0) -> Move {
+  :advance(Advance { from, to, captures })
+}
+
+fn wary_choice(moves: [Move]) -> Move { Strategy.wary.choose(moves, fair_throws(1), 0) }
+
+test "a wary player would sooner move on, enter, finish or pass than capture by a setback" {
+  setback = going(at(5), each(at(4), at(0), :waiting), 3)
+  other = each(going(at(1), at(2)), going(:waiting, at(0)), going(at(1), :finished), :pass)
+  expect wary_choice([setback, other]) == other
+}
+
+test "a wary player hunts among the moves that aren't setbacks, and doesn't pass if there's one" {
+  moves = [
+    going(at(8), at(2), 3),
+    going(at(7), at(9)),
+    going(at(4), at(6), 2),
+    going(at(3), at(5), 2),
+    :pass,
+  ]
+
+  expect wary_choice(moves) == moves[2]
+}
+
+test "a wary player with nothing but setbacks takes the one that a hunter would" {
+  moves = [going(at(8), at(7)), going(at(6), at(0), 1), going(at(4), at(3), 1)]
+  expect wary_choice(moves) == moves[1]
 }
