@@ -1,6 +1,6 @@
 import ./src/moves { Advance }
 import ./src/position { Place, Spot }
-import ./src/rules { Route, Rules }
+import ./src/rules { Passing, Route, Rules }
 import ./src/samples { dry_senet, fair_throws, jump, jump_off, plain_score, senet, track, usual_ur }
 import ./src/throws { Sticks, Throws }
 
@@ -214,7 +214,7 @@ test "a negative turn limit is only reported if there's no other fault" {
 
 fn played(rules: Rules, record: List<Size>, strategy: Strategy = :foremost) -> Game {
   var game = Game.new(Setup { rules, throws: :recorded(record), turn_limit: 100 })
-  game.play_out([strategy, strategy])
+  game.play_out(List.filled(rules.routes.size, strategy))
   game
 }
 
@@ -552,4 +552,113 @@ test "senet differs by its water and its openings, but not by the order of an op
   expect parting(game, first_game(dry_senet())) == (78, :options)
   expect parting(game, first_game(unopened)) == (0, :opening)
   expect parting(game, first_game(backward)) is none
+}
+
+fn walk(from: Place, to: Place) -> Move { :advance(Advance { from, to, captures: 0 }) }
+
+test "wary players part from hunters where a hunter walks into senet's water" {
+  setup = Setup { rules: senet(), throws: fair_throws(4), turn_limit: 1000 }
+  var wary = Game.new(setup), hunting = Game.new(setup)
+  wary.play_out([:wary, :wary])
+  hunting.play_out(hunters)
+  expect parting(wary, hunting) == (136, :move)
+
+  turn = wary.replay()[136]
+  expect turn.player == 1
+  expect turn.move is :advance(dry) and (dry.from, dry.to) == (on(18), on(23))
+  expect hunting.replay()[136].move == :advance(Advance {
+    from: on(22),
+    to: on(15),
+    captures: 1,
+    jumped_from: Spot { step: 26, square: 27 },
+  })
+
+  tally = Tally { turns: 310, forced_moves: 14, forced_passes: 1, choices: 295, captures: 222 }
+  expect wary.summary() == Summary { status: :won(1), tally }
+}
+
+// X has pieces on steps 5 and 0, and a 2 takes the first to a jump back onto O's piece.
+fn pitfall() -> Rules {
+  var rules = shortcut()
+  rules.routes[0].opening = [5, 0]
+  rules.routes[0].jumps = [jump(7, 3)]
+  rules.routes[1].opening = [3]
+  rules
+}
+
+test "a wary player turns down a jump back or off the board, and that counts as a choice" {
+  var rules = pitfall()
+  leads_off = each(false, true)
+  if leads_off { rules.routes[0].jumps = [jump_off(7)] }
+  runs_down = each(false, true)
+  if runs_down {
+    for edit route in rules.routes { route.squares.reverse() }
+  }
+
+  expect played(rules, [2], :hunter).steps()
+    == if leads_off { [[-1, 0], [3, -1]] } else { [[3, 0], [-1, -1]] }
+
+  var game = before_a_two(rules)
+  expect game.play_auto(:wary) and game.steps() == [[5, 2], [3, -1]]
+  expect game.summary().tally == Tally { turns: 1, choices: 1 }
+}
+
+test "a jump back that leaves a piece ahead of where it set off isn't a setback" {
+  var rules = pitfall()
+  rules.routes[0].jumps = [jump(7, 6)]
+  game = played(rules, [2], :wary)
+  expect game.steps() == [[6, 0], [3, -1]] and game.summary().tally.jumps == 1
+}
+
+test "a jump back is a setback even if it earns a throw, or ends on the square that it left" {
+  var looping = pitfall()
+  looping.routes[0].squares[3] = looping.routes[0].squares[5]
+  rules = each(Rules { ..pitfall(), extra_throw_squares: [4] }, looping)
+  expect played(rules, [2], :hunter).steps()[0] == [3, 0]
+  expect played(rules, [2], :wary).steps()[0] == [5, 2]
+}
+
+test "a bounce is a setback just when it leaves the piece behind, after any jump" {
+  var rules = Rules { ..pitfall(), finishing: :bounce }
+  rules.routes = [Route { squares: rules.routes[0].squares, opening: [9, 0] }]
+  expect played(rules, [3], :hunter).steps() == [[8, 0]]
+  expect played(rules, [3], :wary).steps() == [[9, 3]]
+
+  rules.routes[0].opening = [8, 0]
+  expect played(rules, [3], :wary).steps() == [[9, 0]]
+
+  rules.scores[3].steps = 5
+  expect played(rules, [3], :wary).steps() == [[8, 5]]
+  rules.routes[0].jumps = [jump(7, 9)]
+  expect played(rules, [3], :wary).steps() == [[9, 0]]
+}
+
+// X's piece on step 5 is alone in the game.
+fn lone_pitfall(passing: Passing) -> Rules {
+  var rules = Rules { ..pitfall(), pieces: 1, passing }
+  rules.routes.truncate(1)
+  rules.routes[0].opening = [5]
+  rules
+}
+
+test "a wary player who may pass at will does so to avoid a setback" {
+  game = played(lone_pitfall(:at_will), [2, 3, 2], :wary)
+  expect game.replay().map(turn => turn.move) == [:pass, walk(on(6), on(9)), walk(on(9), :finished)]
+  expect game.summary()
+    == Summary { status: :won(0), tally: Tally { turns: 3, moves_or_passes: 3 } }
+}
+
+test "a wary player who may not pass takes a setback that's its only move" {
+  game = played(lone_pitfall(each(:forbidden, :when_stuck)), [2], :wary)
+  expect game.steps() == [[3]]
+  expect game.summary().tally == Tally { turns: 1, forced_moves: 1, jumps: 1 }
+}
+
+test "a game in which a wary player passes for ever is unfinished, and not stalled" {
+  rules = Rules { ..lone_pitfall(:at_will), scores: List.filled(5, plain_score(2)) }
+  tally = Tally { turns: 100, moves_or_passes: 100 }
+  summary = Summary { status: :unfinished(:turn_limit), tally }
+  expect played(rules, List.filled(101, 2), :wary).summary() == summary
+  expect survey.survey(rules, sticks, [1], [:wary], 100).games == [summary]
+  expect played(rules, [2], :wary).status() == :unfinished(:out_of_throws)
 }

@@ -62,9 +62,15 @@ test "passing at will turns forced moves into moves or passes, and adds no choic
     == if rules.passing is :at_will { (0, 32_166) } else { (32_166, 0) }
 }
 
-// Returns the wins, turns, captures and jumps of a thousand games between hunters.
-fn totals(rules: Rules) -> (List<Size>, Int, Int, Int) {
-  found = survey(rules, sticks, List.filled_by(1000, at => at + 1), [:hunter, :hunter], 1000)
+const thousand_seeds: List<Int> = List.filled_by(1000, at => at + 1)
+
+// Returns the wins, turns, captures and jumps of games between two players with the same strategy.
+fn totals(
+  rules: Rules,
+  strategy: Strategy = :hunter,
+  seeds: [Int] = thousand_seeds,
+) -> (List<Size>, Int, Int, Int) {
+  found = survey(rules, sticks, seeds, [strategy, strategy], 1000)
   tallies = found.games.map(game => game.tally)
   (
     found.wins,
@@ -79,4 +85,13 @@ test "a survey of senet counts the falls into the water" {
   expect totals(senet()) == ([471, 529], 415_411, 299_333, 6_087)
   expect totals(dry_senet()) == ([474, 526], 321_954, 235_047, 0)
   expect totals(senet(water: :waiting)) == ([484, 516], 434_940, 297_480, 5_298)
+}
+
+test "wary players keep out of senet's water" {
+  expect totals(senet(), :wary, [2, 4, 5, 7, 8]) == ([3, 2], 1_939, 1_461, 0)
+}
+
+test "without the water, wary players get the hunters' results" {
+  set_time_limit(120s)
+  expect totals(dry_senet(), :wary) == ([474, 526], 321_954, 235_047, 0)
 }
