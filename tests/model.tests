@@ -429,6 +429,66 @@ test "the library agrees with the model, on games that end in every way" {
   expect endings.has(:unfinished(:turn_limit)) and endings.has(:unfinished(:out_of_throws))
 }
 
+// Returns how far the piece that moved had walked, before and after. It's none for a pass.
+fn Model.stride(self, outcome: Outcome) -> (Int, Int)? {
+  for at, piece in @pieces {
+    after = outcome.pieces[at]
+    if piece.owner == @player and after != piece { return (piece.walked, after.walked) }
+  }
+
+  none
+}
+
+fn Model.is_setback(self, outcome: Outcome) -> Bool {
+  (before, after) = @stride(outcome) else return false
+  after < before
+}
+
+// A wary player ranks moving ahead over passing, and passing over a setback. Then it goes by the
+// captures, and then by the foremost piece.
+fn Model.wary_rank(self, outcome: Outcome) -> (Int, Int, Int) {
+  (before, after) = @stride(outcome) else return (0, 0, 0)
+  ((after - before).sign(), outcome.captures, before)
+}
+
+// What a wary player did on a turn that offered a setback.
+type Response = moved_ahead | passed | went_back
+
+// Plays a game between wary players. Hunters play beside them until a setback is on offer.
+fn play_both_warily(seed: Int, is_plain: Bool) -> List<Response> {
+  var rng = random.new(seed)
+  rules = random_rules(edit rng, is_plain)
+  record: List<Size> = List.filled_by(40, _ => rng.below(rules.scores.size))
+  setup = Setup { rules, throws: :recorded(record), turn_limit: 40 }
+
+  var game = Game.new(setup), hunting = Game.new(setup)
+  var model = Model.opened(rules), responses = List<Response>()
+  for marks in record {
+    if not game.play_auto(:wary) { break }
+    outcomes = model.outcomes(rules.scores[marks])
+    best = outcomes.max_by(outcome => model.wary_rank(outcome)) else panic("a move was played")
+    expect model.pieces_of(game.position()) == best.pieces
+
+    if model.is_setback(best) {
+      responses.push(:went_back)
+    } else if outcomes.any(outcome => model.is_setback(outcome)) {
+      responses.push(if best.pieces == model.pieces { :passed } else { :moved_ahead })
+    }
+
+    if responses.is_empty() { expect hunting.play_auto(:hunter) and hunting == game }
+    model.pieces = best.pieces
+    model.player = best.player
+  }
+
+  responses
+}
+
+test "a wary player chooses as the model does, and as a hunter until a setback is on offer" {
+  set_time_limit(120s)
+  responses = on_both_kinds(3000, play_both_warily).flat_map(game => game)
+  for response in Response.all { expect responses.has(response) }
+}
+
 // Whether more throws would move a piece. It tries each throw for each player, after passes by the
 // players before.
 fn could_go_on(rules: Rules, record: List<Size>) -> Bool {
