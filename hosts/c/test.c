@@ -183,6 +183,35 @@ static void an_older_caller_gets_the_same_answers(void) {
 
   EXPECT(ancient_Aspect_player == 0 && ancient_Aspect_ending == 5);
   EXPECT(ancient_BadSetup_negative_turn_limit == 8);
+  EXPECT(ancient_Strategy_foremost == 0 && ancient_Strategy_hindmost == 1);
+  EXPECT(ancient_Strategy_hunter == 2 && ancient_Strategy_random == 3);
+}
+
+// Every throw would bounce the piece back from the last square, so it's never moved.
+static void every_call_takes_a_wary_player(void) {
+  ancient_Route route = {.squares = {squares, 6, 0}, .opening = {(int64_t[]){5}, 1, 0}};
+  ancient_StrategySlice wary = {(ancient_Strategy[]){ancient_Strategy_wary}, 1};
+  ancient_Sticks stick = {.count = 1, .marked_per_thousand = 500};
+  ancient_Setup setup = duel();
+  setup.rules.routes = (ancient_RouteList){&route, 1, 0};
+  setup.rules.scores = (ancient_ScoreList){&scores[3], 2, 0};
+  setup.rules.finishing = ancient_Finishing_bounce;
+  setup.rules.passing = ancient_Passing_at_will;
+  setup.throws = (ancient_Throws){.kind = ancient_Throws_seeded, .seeded = {.sticks = stick, .seed = 1}};
+
+  ancient_Game game = begin(setup);
+  EXPECT(ancient_Game_play_auto(&game, ancient_Strategy_wary));
+  EXPECT(ancient_Game_play_out(&game, wary).kind == ancient_NothingOrBadSetup_ok);
+  ancient_TurnList replay = ancient_Game_replay(&game);
+  EXPECT(replay.size == 100);
+  for (size_t turn = 0; turn < replay.size; turn++) EXPECT(replay.data[turn].move.kind == ancient_Move_pass);
+  ancient_drop_TurnList(&replay);
+  ancient_drop_Game(&game);
+
+  ancient_SurveyOrBadSetup found = ancient_survey(&setup.rules, &stick, (ancient_IntSlice){(int64_t[]){1}, 1}, wary, 100);
+  EXPECT(found.kind == ancient_SurveyOrBadSetup_ok && found.ok.unfinished == 1);
+  EXPECT(found.ok.games.data[0].tally.moves_or_passes == 100);
+  ancient_drop_Survey(&found.ok);
 }
 
 static void a_game_that_never_ends_is_unfinished(void) {
@@ -280,6 +309,7 @@ int main(void) {
   no_turn_limit_aborts();
   no_step_aborts();
   an_older_caller_gets_the_same_answers();
+  every_call_takes_a_wary_player();
   a_game_that_never_ends_is_unfinished();
   a_board_far_larger_than_any_found_is_played_to_a_win();
   a_lone_piece_is_followed_along_a_million_squares();
