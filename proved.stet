@@ -4,9 +4,10 @@ import ./ancient { Game }
 import ./src/moves { Advance }
 import ./src/players { Strategy }
 import ./src/position { Place, Position, Side, Spot }
-import ./src/referee { Move }
+import ./src/referee { Move, Setup, Turn }
 import ./src/rulebook { progress }
 import ./src/rules { Rules, Score }
+import ./src/throws { Throws }
 
 // Undoing a move gives back the very same game, and so the same position and coming throws.
 pub fn undo_restores_a_move(before: Game, move: Move, turn: Size) -> Bool {
@@ -122,4 +123,47 @@ pub proof fn a_lone_piece_moves_as_in_a_game(
       and not rulebook.starts_a_jump(route, progress(route, to)) {
     rulebook.allows(rules, position, player, score, Advance { from, to, captures: 0 })
   }
+}
+
+// None of a wary player's pieces loses ground on its turn, if the rules let it pass or move ahead.
+pub proof fn a_wary_player_loses_no_ground(setup: Setup, before: Position, turn: Turn) {
+  require before.fits(setup.rules) and rulebook.is_by_the_rules(setup, before, turn)
+  require Strategy.wary.made(turn)
+
+  spec route = setup.rules.routes[before.player]
+  spec can_move_ahead = rulebook.coming_score(setup, before) is some(score)
+    and any advance: Advance {
+      rulebook.allows(setup.rules, before, before.player, score, advance)
+        and progress(route, advance.to) > progress(route, advance.from)
+    }
+
+  claim if can_move_ahead or setup.rules.passing is :at_will {
+    every piece, place in before.sides[before.player].pieces {
+      progress(route, turn.after.sides[before.player].pieces[piece]) >= progress(route, place)
+    }
+  }
+
+  prove rulebook.offers(setup, before, turn.options)
+  prove rulebook.plays(setup, before, turn.move, turn.after)
+  prove if can_move_ahead or setup.rules.passing is :at_will {
+    any option in turn.options { not players.loses_ground(option) }
+  }
+
+  prove if can_move_ahead or setup.rules.passing is :at_will { not players.loses_ground(turn.move) }
+  prove if turn.move is :advance(_) { turn.options.has(turn.move) }
+  prove if turn.move is :advance(advance) {
+    advance.from is not :finished and advance.from.fits(route)
+  }
+}
+
+// On a turn that offers no setback, a wary player makes the hunter's move.
+pub proof fn a_wary_player_otherwise_hunts(turn: Turn, throws: Throws, number: Size) {
+  require not turn.options.is_empty()
+  require every option in turn.options { not players.loses_ground(option) }
+
+  claim Strategy.wary.made(turn) == Strategy.hunter.made(turn)
+  claim Strategy.wary.choose(turn.options, throws, number)
+    == Strategy.hunter.choose(turn.options, throws, number)
+
+  prove Strategy.wary.considers(turn.options) == turn.options
 }

@@ -18,14 +18,14 @@ spec fn piece_moves(moves: [Move]) -> [Advance] {
   moves.filter_map(move => if move is :advance(advance) { advance } else { none })
 }
 
-spec fn loses_ground(move: Move) -> Bool {
+pub spec fn loses_ground(move: Move) -> Bool {
   move is :advance(advance)
     and advance.from is :on_board(start)
     and (advance.to is :waiting or (advance.to is :on_board(end) and end.step < start.step))
 }
 
 // The moves that a strategy doesn't set aside.
-spec fn Strategy.considers(self, moves: [Move]) -> [Move] {
+pub spec fn Strategy.considers(self, moves: [Move]) -> [Move] {
   if self is not :wary or moves.all(move => loses_ground(move)) { return moves }
   moves.filter(move => not loses_ground(move))
 }
