@@ -87,8 +87,12 @@ test "a survey of senet counts the falls into the water" {
   expect totals(senet(water: :waiting)) == ([484, 516], 434_940, 297_480, 5_298)
 }
 
-test "wary players keep out of senet's water" {
+test "wary players keep out of senet's water when they can" {
+  set_time_limit(120s)
   expect totals(senet(), :wary, [2, 4, 5, 7, 8]) == ([3, 2], 1_939, 1_461, 0)
+
+  (_, turns, _, jumps) = totals(senet(), :wary)
+  expect turns == 322_955 and jumps == 936
 }
 
 test "without the water, wary players get the hunters' results" {
