@@ -167,6 +167,65 @@ static void no_step_aborts(void) {
   }
 }
 
+// The game that README.md shows.
+static ancient_Setup senet(void) {
+  static int64_t way[30], x_opening[] = {0, 2, 4, 6, 8}, o_opening[] = {1, 3, 5, 7, 9}, safe[] = {26, 28, 29, 30};
+  static ancient_Jump water = {.from = 26, .to = {.kind = ancient_JumpEnd_step, .step = 14}};
+  static ancient_Route both[] = {
+    {{way, 30, 0}, {x_opening, 5, 0}, {&water, 1, 0}},
+    {{way, 30, 0}, {o_opening, 5, 0}, {&water, 1, 0}},
+  };
+  static ancient_Score worth[] = {{5, true, true}, {1, true, true}, {2, true, false}, {3, true, false}, {4, true, true}};
+  for (int step = 0; step < 30; step++) way[step] = step + 1;
+  return (ancient_Setup){
+    .rules = {
+      .routes = {both, 2, 0},
+      .pieces = 5,
+      .scores = {worth, 5, 0},
+      .capturing = {.effect = ancient_Capture_swap, .safe_squares = {safe, 4, 0}},
+      .passing = ancient_Passing_when_stuck,
+    },
+    .throws = {.kind = ancient_Throws_seeded, .seeded = {.sticks = {.count = 4, .marked_per_thousand = 500}, .seed = 1}},
+    .turn_limit = 1000,
+  };
+}
+
+// Puts each number in each place of a move in turn.
+static void spoiled_moves_are_refused(ancient_Game *game, ancient_Move move, ancient_BadMove why) {
+  const int64_t numbers[] = {-1, INT64_MIN, INT64_MAX};
+  for (int i = 0; i < 3; i++) {
+    ancient_Move spoiled[] = {move, move, move, move};
+    spoiled[0].advance.from.on_board.step = numbers[i];
+    spoiled[1].advance.to.on_board.step = numbers[i];
+    spoiled[2].advance.captures = numbers[i];
+    spoiled[3].advance.jumped_from = (ancient_SpotOrNone){true, {.step = numbers[i], .square = 27}};
+    for (int j = 0; j < 4; j++) {
+      ancient_NothingOrBadMove played = ancient_Game_play(game, &spoiled[j]);
+      EXPECT(played.kind == ancient_NothingOrBadMove_failed && played.failed == why);
+    }
+  }
+}
+
+static void a_move_with_an_impossible_number_is_refused(void) {
+  ancient_Move move = {
+    .kind = ancient_Move_advance,
+    .advance = {
+      .from = {.kind = ancient_Place_on_board, .on_board = {.step = 0, .square = 1}},
+      .to = {.kind = ancient_Place_on_board, .on_board = {.step = 1, .square = 2}},
+      .captures = 1,
+    },
+  };
+  ancient_Game game = begin(senet()), untouched = begin(senet());
+  spoiled_moves_are_refused(&game, move, ancient_BadMove_not_legal);
+  EXPECT(ancient_Game_summary(&game).tally.turns == 0 && !ancient_first_difference(&game, &untouched).is_some);
+
+  EXPECT(ancient_Game_play(&game, &move).kind == ancient_NothingOrBadMove_ok);
+  while (ancient_Game_play_auto(&game, ancient_Strategy_hunter)) {}
+  spoiled_moves_are_refused(&game, move, ancient_BadMove_game_over);
+  ancient_drop_Game(&game);
+  ancient_drop_Game(&untouched);
+}
+
 // Callers from before openings and jumps may fill records by position, and keep constants' numbers.
 static void an_older_caller_gets_the_same_answers(void) {
 #pragma GCC diagnostic push
@@ -308,6 +367,7 @@ int main(void) {
   bad_setups_are_refused();
   no_turn_limit_aborts();
   no_step_aborts();
+  a_move_with_an_impossible_number_is_refused();
   an_older_caller_gets_the_same_answers();
   every_call_takes_a_wary_player();
   a_game_that_never_ends_is_unfinished();
