@@ -554,6 +554,43 @@ test "senet differs by its water and its openings, but not by the order of an op
   expect parting(game, first_game(backward)) is none
 }
 
+// Changes one of the numbers in a move along the board. The last two give it a jump.
+fn with_number(take advance: Advance, which: Int, number: Int) -> Advance {
+  :on_board(from) = advance.from else panic("the move starts on the board")
+  :on_board(to) = advance.to else panic("the move ends on the board")
+  match which {
+    0 => advance.from = :on_board(Spot { ..from, step: number })
+    1 => advance.from = :on_board(Spot { ..from, square: number })
+    2 => advance.to = :on_board(Spot { ..to, step: number })
+    3 => advance.to = :on_board(Spot { ..to, square: number })
+    4 => advance.captures = number
+    5 => advance.jumped_from = Spot { step: number, square: 27 }
+    else => advance.jumped_from = Spot { step: 26, square: number }
+  }
+
+  advance
+}
+
+test "a move that isn't listed is refused and changes nothing, whatever its numbers" (drawn: Int) {
+  listed = Advance { from: on(1), to: on(2), captures: 1 }
+  opening = Game.new(Setup { rules: senet(), throws: fair_throws(1), turn_limit: 1000 })
+  expect opening.legal_moves().has(:advance(listed))
+
+  for before in [opening, first_game(senet())] {
+    why: BadMove = if before.status() is :playing { :not_legal } else { :game_over }
+    var game = copy before
+    for number in [drawn, -1, Int.min_value(), Int.max_value()] {
+      for which in 0..7 {
+        changed = with_number(listed, which, number)
+        if changed == listed { continue }
+        expect game.play(:advance(changed)) fails BadMove(refusal) and refusal == why
+      }
+    }
+
+    expect game == before
+  }
+}
+
 fn walk(from: Place, to: Place) -> Move { :advance(Advance { from, to, captures: 0 }) }
 
 test "wary players part from hunters where a hunter walks into senet's water" {

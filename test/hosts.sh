@@ -15,6 +15,15 @@ awk '
 # A value outside its range aborts the caller, so no field or parameter may give a turn limit one.
 if grep 'turn_limit[;:] .* where ' dist/c/ancient.h; then exit 1; fi
 
+# Nor may a number in a move have one, at any depth. The header gives each type after those in it.
+awk '
+  /^typedef struct/ { is_ranged = 0 }
+  /; +\/\/ .* where / || ($1 ";") in ranged { is_ranged = 1 }
+  /^} ancient_/ && is_ranged { ranged[$2] }
+  /^} ancient_Move;/ { takes_any = !is_ranged }
+  END { if (!takes_any) print "A number in a Move has a range."; exit !takes_any }
+' dist/c/ancient.h
+
 compile() {
   cc -O1 -Wall -Wextra -Werror -fsanitize=address -iquote dist/c \
     "$@" dist/c/ancient_rt.c dist/c/libancient.a -pthread
