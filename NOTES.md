@@ -18,7 +18,8 @@ These were decided without the owner.
 3. A player passes only when the chosen rules allow it.
 4. A game cut off at the turn limit is unfinished, never a draw, and nobody wins with a piece left.
 5. Reconstructions that are given the same throws see the same throw on every turn.
-6. Only a listed move can be played, and a refused one changes nothing.
+6. Only a listed move can be played. Any other is refused and changes nothing, whatever numbers it
+   holds.
 7. The turn reported as the first difference is a real difference, and no earlier turn is.
 8. A survey counts each of its games once, as a win, a stall or unfinished.
 9. No turn limit aborts the caller. One over 2^56 is taken as 2^56, and a negative one is refused,

@@ -106,7 +106,7 @@ export fn Game.legal_moves(self) -> List<Move> {
   @setup.outlook(@now()).moves
 }
 
-// Plays one of the legal moves.
+// Plays one of the legal moves. Any other is refused, whatever its steps, squares and captures.
 export fn Game.play(edit self, move: Move) fails BadMove {
   claim @setup == old @setup and @start == old @start
   claim succeeds == (old self).legal_moves().has(move)

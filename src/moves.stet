@@ -10,7 +10,7 @@ pub data Advance {
   // Where it ends up, after any jump.
   to: Place,
   // How many opposing pieces it captures.
-  captures: Size,
+  captures: Int,
   // The start of the jump that it takes, if it takes one.
   jumped_from: Spot? = none,
 }
@@ -48,7 +48,7 @@ pub fn advances(rules: Rules, position: Position, player: Size, score: Score) ->
     places.push_unique(place)
   }
 
-  places.sort_by(place => -place.step_on(route))
+  places.sort_with((a, b) => a.step_on(route) > b.step_on(route))
 
   // No two places on a route are at the same step, so the order is strict.
   prove every i in 0..places.size {
@@ -133,6 +133,8 @@ fn steps_allowed(rules: Rules, pieces: [Place], score: Score, from: Place) -> Si
 
 // Returns where the throw alone takes a piece, before any jump.
 fn destination(rules: Rules, route: Route, from: Place, steps: Size) -> Place? {
+  proved require from.fits(route)
+
   start = from.step_on(route)
   finish = route.squares.size
   var end = start + steps
@@ -170,6 +172,7 @@ fn is_barred(
 ) -> Bool {
   proved require player < rules.routes.size
   spec way = rules.routes[player]
+  proved require from.fits(way) and to.fits(way)
   claim result != rulebook.way_is_clear(
     rules,
     position,
@@ -304,7 +307,7 @@ fn drive_back(edit side: Side, route: Route, square: Int, refuge: Int?) {
 }
 
 fn retreat(route: Route, from: Spot, refuge: Int?) -> Place {
-  proved require from.step < route.squares.size
+  proved require 0 <= from.step < route.squares.size
   claim rulebook.falls_back_to(route, from.step, refuge, result)
 
   square = refuge else return :waiting

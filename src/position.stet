@@ -4,7 +4,7 @@ import ./rulebook
 import ./rules { Route, Rules }
 
 // A point on a player's route: its index there, and the square that it names.
-pub data Spot { step: Size, square: Int }
+pub data Spot { step: Int, square: Int }
 
 pub type Place = waiting | on_board(Spot) | finished
 
@@ -23,7 +23,7 @@ pub data Position {
 // A piece on the board is on its owner's route.
 pub spec fn Place.fits(self, route: Route) -> Bool {
   :on_board(spot) = self else return true
-  spot.step < route.squares.size and route.squares[spot.step] == spot.square
+  0 <= spot.step < route.squares.size and route.squares[spot.step] == spot.square
 }
 
 pub spec fn Side.fits(self, route: Route, count: Int) -> Bool {

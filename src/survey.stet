@@ -43,7 +43,8 @@ pub fn Tally.count_turn(edit self, options: [Move], move: Move) {
   }
 
   if move is :advance(advance) {
-    @captures = Size.of(@captures + advance.captures) else panic("no game lasts for 2^56 captures")
+    captures = i128(@captures) + advance.captures
+    @captures = Size.of(captures) else panic("no game lasts for 2^56 captures")
     if advance.jumped_from is not none { @jumps += 1 }
   }
 }
