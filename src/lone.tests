@@ -1,4 +1,4 @@
-import ./samples { jump, jump_off, plain_score, track, usual_ur }
+import ./samples { jump, jump_off, plain_score, senet, track, usual_ur }
 
 fn piece(can_finish: Bool, dead_ends: [(Size, Int)] = []) -> LonePiece {
   LonePiece { can_finish, dead_ends: dead_ends.map(((step, square)) => Spot { step, square }) }
@@ -105,4 +105,13 @@ test "a piece that jumps off to wait goes on from there, though none began there
   expect lone_pieces(rules) == [piece(false, [(1, 2), (3, 4)])]
   rules.entering.at = :first_square
   expect lone_pieces(rules) == [piece(true)]
+}
+
+fn without_entering(take rules: Rules) -> Rules {
+  for edit score in rules.scores { score.can_enter = false }
+  rules
+}
+
+test "the report on senet shows whether a piece that's sent off to wait is stranded" {
+  expect lone_pieces(without_entering(senet())) != lone_pieces(senet())
 }
