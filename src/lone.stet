@@ -16,6 +16,9 @@ pub data LonePiece {
   // The places on its route that it can begin on or reach, and can never finish from, in route
   // order.
   dead_ends: List<Spot>,
+  // Whether some run of throws brings it on and home from waiting, whether or not any piece begins
+  // there or could be sent there. If not, a capture or a jump can strand a piece.
+  can_finish_from_waiting: Bool,
 }
 
 // Whether this is what can become of a lone piece on a route.
@@ -24,6 +27,7 @@ spec fn LonePiece.is_true_of(self, rules: Rules, route: Route) -> Bool {
   @can_finish == (every start in -1..finish {
     if begins_at(rules, route, start) { can_get(rules, route, start, finish) }
   })
+    and @can_finish_from_waiting == can_get(rules, route, -1, finish)
     and (every spot in @dead_ends { route.squares.get(spot.step) == spot.square })
     and (every at in 1..@dead_ends.size { @dead_ends[at - 1].step < @dead_ends[at].step })
     and every step in 0..finish {
@@ -61,7 +65,8 @@ fn explore(rules: Rules, route: Route) -> LonePiece {
     if reached.has(step) and not leads_home.has(step) { dead_ends.push(Spot { step, square }) }
   }
 
-  LonePiece { can_finish: starts.all(start => leads_home.has(start)), dead_ends }
+  can_finish = starts.all(start => leads_home.has(start))
+  LonePiece { can_finish, dead_ends, can_finish_from_waiting: can_finish }
 }
 
 // Lists the steps where a player's pieces begin, with -1 for waiting.

@@ -1,7 +1,12 @@
 import ./samples { jump, jump_off, plain_score, senet, track, usual_ur }
 
-fn piece(can_finish: Bool, dead_ends: [(Size, Int)] = []) -> LonePiece {
-  LonePiece { can_finish, dead_ends: dead_ends.map(((step, square)) => Spot { step, square }) }
+// Unless it's given, the answer from waiting is the same as from where the pieces begin.
+fn piece(can_finish: Bool, dead_ends: [(Size, Int)] = [], from_waiting: Bool? = none) -> LonePiece {
+  LonePiece {
+    can_finish,
+    dead_ends: dead_ends.map(((step, square)) => Spot { step, square }),
+    can_finish_from_waiting: from_waiting else can_finish,
+  }
 }
 
 test "the usual game of Ur has no dead ends, and with doubled throws it can't be won" {
@@ -77,7 +82,7 @@ fn opened_on(opening: List<Int>) -> List<LonePiece> {
 test "a piece is tried from each place where one begins, and from waiting only if one does" {
   odd_steps = piece(false, [(1, 2), (3, 4), (5, 6)])
   expect opened_on([]) == [odd_steps]
-  expect opened_on([0, 2]) == [piece(true)]
+  expect opened_on([0, 2]) == [piece(true, from_waiting: false)]
   expect opened_on([0]) == [odd_steps]
   expect opened_on([0, 3]) == [piece(false, [(3, 4), (5, 6)])]
 }
@@ -87,7 +92,7 @@ test "a piece that can't enter keeps the others from finishing, though it's no d
   rules.scores[0].can_enter = false
   rules.routes[0].opening = [0]
   expect lone_pieces(rules) == [piece(false)]
-  expect lone_pieces(Rules { ..rules, pieces: 1 }) == [piece(true)]
+  expect lone_pieces(Rules { ..rules, pieces: 1 }) == [piece(true, from_waiting: false)]
 }
 
 test "a jump can lead a piece home, or round in a circle" {
@@ -113,5 +118,33 @@ fn without_entering(take rules: Rules) -> Rules {
 }
 
 test "the report on senet shows whether a piece that's sent off to wait is stranded" {
-  expect lone_pieces(without_entering(senet())) != lone_pieces(senet())
+  expect lone_pieces(senet()) == [piece(true), piece(true)]
+  stranded = piece(true, from_waiting: false)
+  expect lone_pieces(without_entering(senet())) == [stranded, stranded]
+}
+
+// One piece, on squares 1 to 10.
+fn ten_squares(opening: Int, scores: [Size]) -> Rules {
+  Rules {
+    ..track(),
+    routes: [Route { squares: List.filled_by(10, step => step + 1), opening: [opening] }],
+    pieces: 1,
+    scores: scores.map(steps => plain_score(steps)),
+  }
+}
+
+test "the report shows that a jump off to wait can strand a piece" {
+  var rules = ten_squares(0, [1, 2])
+  rules.routes[0].jumps = [jump_off(5)]
+  expect lone_pieces(rules) == [piece(true)]
+  expect lone_pieces(without_entering(rules)) == [piece(true, from_waiting: false)]
+}
+
+test "waiting is tried though no piece can be there, and adds no dead ends" {
+  expect lone_pieces(ten_squares(0, [2])) == [piece(true, from_waiting: false)]
+
+  var rules = ten_squares(1, [2])
+  rules.entering.at = :first_square
+  expect lone_pieces(rules)
+    == [piece(false, [(1, 2), (3, 4), (5, 6), (7, 8), (9, 10)], from_waiting: true)]
 }

@@ -567,7 +567,11 @@ fn explore_both(seed: Int, is_plain: Bool) -> List<LonePiece> {
       }
     }
 
-    LonePiece { can_finish: starts.all(start => wanderings(rules, start).has(home)), dead_ends }
+    LonePiece {
+      can_finish: starts.all(start => wanderings(rules, start).has(home)),
+      dead_ends,
+      can_finish_from_waiting: wanderings(rules, Piece { owner, walked: 0 }).has(home),
+    }
   })
 
   expect lone_pieces(rules) == expected
@@ -576,10 +580,12 @@ fn explore_both(seed: Int, is_plain: Bool) -> List<LonePiece> {
 
 test "the library agrees with the model on what can become of a lone piece" {
   set_time_limit(120s)
-  kinds = on_both_kinds(3000, explore_both)
-    .flat_map(pieces => pieces.map(piece => (piece.can_finish, piece.dead_ends.is_empty())))
+  pieces = on_both_kinds(3000, explore_both).flat_map(found => found)
+  kinds = pieces.map(piece => (piece.can_finish, piece.dead_ends.is_empty()))
+  answers = pieces.map(piece => (piece.can_finish, piece.can_finish_from_waiting))
   for can_finish in [false, true] {
     expect kinds.has((can_finish, false)) and kinds.has((can_finish, true))
+    expect answers.has((can_finish, false)) and answers.has((can_finish, true))
   }
 }
 
