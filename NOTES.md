@@ -26,7 +26,8 @@ These were decided without the owner.
    with a reason of its own that's only given if there's no other fault.
 10. The report says that a lone piece can finish just when some run of throws brings it home from
     each place where one of its player's pieces begins. Its dead ends are exactly the places on its
-    route that it can reach from any of those, themselves included, and can't finish from.
+    route that it can reach from any of those, themselves included, and can't finish from. It says
+    that a waiting piece can finish just when some run of throws brings it on and home.
 11. Every turn is counted once: as a forced move, a forced pass, a move or pass, or a choice. A choice
     has two or more moves of pieces.
 12. Pieces never stack or share a square against the rules, in the opening or after any move.
@@ -77,11 +78,11 @@ The header's comments give each choice of rule. These are the cases between them
   swapped onto such a square earns nothing.
 - A safe or extra-throw square that's on no route is allowed and has no effect, since a board's marks
   stay put while other routes are tried.
-- A lone piece takes jumps. It's tried from waiting only if one of its player's pieces begins there,
-  though it may come to wait by a jump, and go on from there.
+- A lone piece takes jumps. For `can_finish` and the dead ends, it's tried from waiting only if one of
+  its player's pieces begins there, though it may come to wait by a jump, and go on from there.
 - Waiting is never a dead end, since it isn't a place on the route. So with no opening, a lone piece
   that can't enter can't finish, and has no dead ends. That holds even if a jump strands a piece
-  there, so if another way leads home, the report can be "can finish, no dead ends".
+  there, so if another way leads home, only `can_finish_from_waiting` shows it.
 - "The same throws" are the same number of marks showing on the same turn, whoever throws. Each
   reconstruction scores the marks in its own way. The sticks are all alike.
 - With recorded throws, a random player always draws the lots of seed 0. So it plays a seed's game

@@ -1,6 +1,6 @@
 // Says what can become of a lone piece, from the rules alone. That's one piece on an empty board,
-// tried from each place where one of its owner's begins, and moved by any throws that have a score,
-// in any order.
+// tried from waiting and from each place where one of its owner's begins, and moved by any throws
+// that have a score, in any order.
 
 part proofs/lone
 
@@ -37,9 +37,10 @@ spec fn LonePiece.is_true_of(self, rules: Rules, route: Route) -> Bool {
 }
 
 // Says for each player, in order, what can become of one piece that's alone on the board and is
-// moved by any throws that have a score. It takes jumps. It's tried from each step of the opening,
-// and from waiting if a piece begins there. Passing and whose turn it is play no part. Nor do other
-// pieces, though in a game they can block a way home, and a capture can rescue one from a dead end.
+// moved by any throws that have a score. It takes jumps. For `can_finish` and `dead_ends` it's
+// tried from each step of the opening, and from waiting if a piece begins there. Passing and whose
+// turn it is play no part. Nor do other pieces, though in a game they can block a way home, and a
+// capture can rescue one from a dead end.
 export fn lone_pieces(rules: Rules) -> List<LonePiece> fails BadSetup {
   claim succeeds == rules.is_sound(:recorded([]))
   claim if succeeds {
@@ -66,7 +67,7 @@ fn explore(rules: Rules, route: Route) -> LonePiece {
   }
 
   can_finish = starts.all(start => leads_home.has(start))
-  LonePiece { can_finish, dead_ends, can_finish_from_waiting: can_finish }
+  LonePiece { can_finish, dead_ends, can_finish_from_waiting: leads_home.has(-1) }
 }
 
 // Lists the steps where a player's pieces begin, with -1 for waiting.

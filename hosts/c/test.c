@@ -226,6 +226,24 @@ static void a_move_with_an_impossible_number_is_refused(void) {
   ancient_drop_Game(&untouched);
 }
 
+static void a_piece_that_cannot_enter_is_reported_as_stranded(void) {
+  ancient_Rules rules = senet().rules;
+  ancient_Score worth[5];
+  for (int marks = 0; marks < 5; marks++) worth[marks] = rules.scores.data[marks];
+  rules.scores.data = worth;
+
+  for (int can_enter = 0; can_enter < 2; can_enter++) {
+    for (int marks = 0; marks < 5; marks++) worth[marks].can_enter = can_enter;
+    ancient_LonePieceListOrBadSetup found = ancient_lone_pieces(&rules);
+    EXPECT(found.kind == ancient_LonePieceListOrBadSetup_ok && found.ok.size == 2);
+    for (int player = 0; player < 2; player++) {
+      ancient_LonePiece piece = found.ok.data[player];
+      EXPECT(piece.can_finish && piece.dead_ends.size == 0 && piece.can_finish_from_waiting == can_enter);
+    }
+    ancient_drop_LonePieceList(&found.ok);
+  }
+}
+
 // Callers from before openings and jumps may fill records by position, and keep constants' numbers.
 static void an_older_caller_gets_the_same_answers(void) {
 #pragma GCC diagnostic push
@@ -368,6 +386,7 @@ int main(void) {
   no_turn_limit_aborts();
   no_step_aborts();
   a_move_with_an_impossible_number_is_refused();
+  a_piece_that_cannot_enter_is_reported_as_stranded();
   an_older_caller_gets_the_same_answers();
   every_call_takes_a_wary_player();
   a_game_that_never_ends_is_unfinished();
