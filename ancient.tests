@@ -699,3 +699,25 @@ test "a game in which a wary player passes for ever is unfinished, and not stall
   expect survey.survey(rules, sticks, [1], [:wary], 100).games == [summary]
   expect played(rules, [2], :wary).status() == :unfinished(:out_of_throws)
 }
+
+test "a wary player bounces back if no throw could do better, and otherwise waits for one" {
+  var rules = Rules {
+    ..track(),
+    routes: [Route { squares: List.filled_by(10, step => step + 1), opening: [9] }],
+    pieces: 1,
+    scores: [plain_score(2), plain_score(3)],
+    finishing: :bounce,
+    passing: :at_will,
+  }
+
+  tally = Tally { turns: 2, moves_or_passes: 2 }
+  game = played(rules, [1, 0], :wary)
+  expect game.replay().map(turn => turn.move) == [walk(on(10), on(9)), walk(on(9), :finished)]
+  expect game.summary() == Summary { status: :won(0), tally }
+
+  // The record doesn't include this throw.
+  rules.scores.push(plain_score(1))
+  waiting = played(rules, [1, 0], :wary)
+  expect waiting.replay().map(turn => turn.move) == [Move.pass, Move.pass]
+  expect waiting.status() == :unfinished(:out_of_throws)
+}

@@ -1,3 +1,4 @@
+import ./rules { Route }
 import ./samples { dry_senet, plain_score, senet, track, usual_ur }
 
 const sticks = Sticks { count: 4, marked_per_thousand: 500 }
@@ -98,4 +99,28 @@ test "wary players keep out of senet's water when they can" {
 test "without the water, wary players get the hunters' results" {
   set_time_limit(120s)
   expect totals(dry_senet(), :wary) == ([474, 526], 321_954, 235_047, 0)
+}
+
+test "wary players finish a game in which the only way home may begin with a bounce back" {
+  set_time_limit(120s)
+  rules = Rules {
+    ..track(),
+    routes: [1, 11].map(first => Route { squares: List.filled_by(10, step => first + step) }),
+    pieces: 3,
+    scores: [plain_score(2), plain_score(3)],
+    finishing: :bounce,
+    passing: :at_will,
+  }
+
+  strategy: Strategy = each(:wary, :hunter)
+  found = survey(rules, Sticks { ..sticks, count: 1 }, thousand_seeds, [strategy, strategy], 1000)
+  expect found.unfinished == 0
+  expect (found.wins, found.games.sum(game => game.tally.turns))
+    == if strategy is :wary { ([521, 479], 34_073) } else { ([511, 489], 36_167) }
+}
+
+test "wary players who may pass at will never fall into senet's water" {
+  set_time_limit(120s)
+  expect totals(Rules { ..senet(), passing: :at_will }, :wary, thousand_seeds[..200])
+    == ([91, 109], 64_327, 46_629, 0)
 }
