@@ -131,6 +131,11 @@ export fn Game.play_auto(edit self, strategy: Strategy) -> Bool {
   claim @turns.size == old @turns.size + Int(result) and (old @turns).is_prefix_of(@turns)
   claim if result { strategy.made(@turns[old @turns.size]) }
 
+  // No automatic player passes up a move to wait for a throw that doesn't exist.
+  claim if result and @turns[old @turns.size].move is :pass and (old self).legal_moves().size > 1 {
+    rulebook.could_move_ahead(@setup.rules, (old self).now())
+  }
+
   options = @legal_moves()
   if options.is_empty() { return false }
   move = strategy.choose(options, @setup.throws, @now().turn)

@@ -256,6 +256,17 @@ pub spec fn can_move(rules: Rules, position: Position, player: Int, score: Score
   any advance: Advance { allows(rules, position, player, score, advance) }
 }
 
+// Whether some throw would let the player whose turn it is move a piece ahead, as the board stands.
+pub spec fn could_move_ahead(rules: Rules, position: Position) -> Bool {
+  route = rules.routes.get(position.player) else return false
+  any score in rules.scores {
+    any advance: Advance {
+      allows(rules, position, position.player, score, advance)
+        and progress(route, advance.to) > progress(route, advance.from)
+    }
+  }
+}
+
 // Whether nobody who could get the sticks by passing has a move, whatever they threw.
 pub spec fn is_frozen(rules: Rules, position: Position) -> Bool {
   sticks_go_round = rules.passing is not :forbidden

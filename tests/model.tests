@@ -444,15 +444,20 @@ fn Model.is_setback(self, outcome: Outcome) -> Bool {
   after < before
 }
 
-// A wary player ranks moving ahead over passing, and passing over a setback. Then it goes by the
-// captures, and then by the foremost piece.
+fn Model.has_something_to_wait_for(self) -> Bool {
+  @rules.scores.any(score => @piece_moves(@player, score).any(outcome => not @is_setback(outcome)))
+}
+
+// A wary player ranks moving ahead over a setback. Passing comes between them if there's something
+// to wait for, and otherwise last. Then it goes by the captures, and then by the foremost piece.
 fn Model.wary_rank(self, outcome: Outcome) -> (Int, Int, Int) {
-  (before, after) = @stride(outcome) else return (0, 0, 0)
+  (before, after) =
+    @stride(outcome) else return (if @has_something_to_wait_for() { 0 } else { -2 }, 0, 0)
   ((after - before).sign(), outcome.captures, before)
 }
 
 // What a wary player did on a turn that offered a setback.
-type Response = moved_ahead | passed | went_back
+type Response = moved_ahead | passed | had_to_go_back | chose_to_go_back
 
 // Plays a game between wary players. Hunters play beside them until a setback is on offer.
 fn play_both_warily(seed: Int, is_plain: Bool) -> List<Response> {
@@ -470,7 +475,7 @@ fn play_both_warily(seed: Int, is_plain: Bool) -> List<Response> {
     expect model.pieces_of(game.position()) == best.pieces
 
     if model.is_setback(best) {
-      responses.push(:went_back)
+      responses.push(if rules.passing is :at_will { :chose_to_go_back } else { :had_to_go_back })
     } else if outcomes.any(outcome => model.is_setback(outcome)) {
       responses.push(if best.pieces == model.pieces { :passed } else { :moved_ahead })
     }
