@@ -1,15 +1,7 @@
 # Notes
 
 ## Open questions
-These were decided without the owner.
-
-- **What does the wary player do if every move is a setback, and it may not pass?** It "would sooner
-  pass", but rule 3 comes first, and a player with a setback on offer isn't stuck. So it only passes
-  up a setback if passing is at will. Otherwise it takes the one that the hunter would, which may not
-  be the one that loses the fewest steps.
-- **Has a game stalled if wary players pass for ever?** With passing at will, they do so once setbacks
-  are the only moves left. Here it hasn't, since the rules still allow a move. It's unfinished when it
-  reaches the turn limit or the end of its record, and with neither it doesn't end.
+None.
 
 ## Rules that must always hold
 1. Every piece is waiting, on a square of its owner's route, or finished. None is lost or added.
@@ -33,7 +25,8 @@ These were decided without the owner.
 12. Pieces never stack or share a square against the rules, in the opening or after any move.
 13. No step in an opening or a jump aborts the caller. A bad opening and a bad jump are refused, each
     with a reason of its own that names the player. For a shared square, that's the later player.
-14. The wary player never takes a setback when it could move a piece without one, or may pass.
+14. The wary player never takes a setback when it could move a piece without one. It passes up a
+    setback just when passing is at will, and some throw would let it move a piece without one.
 15. Where no setback is ever on offer, the wary player plays exactly the hunter's game.
 
 ## Other rules
@@ -55,6 +48,8 @@ The header's comments give each choice of rule. These are the cases between them
 - A setback is a move that leaves its piece on an earlier step than it set off from, or waiting,
   whatever it captures or earns. Only its two ends count, so a bounce back onto a jump that carries
   the piece ahead isn't one. Nor is any move that enters or finishes a piece.
+- A wary player who must take a setback takes the hunter's, even if another would lose fewer steps.
+- Passing by choice never makes a game stalled, since the rules still allow a move.
 - A turn is counted by the moves on offer, including those that the wary player sets aside.
 - The first route's player begins, and the game ends as soon as one player has finished every piece.
 - A win on the last allowed turn is a win. Any other game that reaches the limit is unfinished, even

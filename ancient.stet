@@ -129,7 +129,9 @@ export fn Game.play_auto(edit self, strategy: Strategy) -> Bool {
   claim @setup == old @setup and @start == old @start
   claim result == ((old self).status() is :playing)
   claim @turns.size == old @turns.size + Int(result) and (old @turns).is_prefix_of(@turns)
-  claim if result { strategy.made(@turns[old @turns.size]) }
+  claim if result {
+    strategy.made(@turns[old @turns.size], @setup.rules, (old self).now())
+  }
 
   // No automatic player passes up a move to wait for a throw that doesn't exist.
   claim if result and @turns[old @turns.size].move is :pass and (old self).legal_moves().size > 1 {
@@ -138,7 +140,7 @@ export fn Game.play_auto(edit self, strategy: Strategy) -> Bool {
 
   options = @legal_moves()
   if options.is_empty() { return false }
-  move = strategy.choose(options, @setup.throws, @now().turn)
+  move = strategy.choose(options, @setup, @now())
   @take_turn(options, move)
   true
 }
@@ -153,18 +155,22 @@ export fn Game.play_out(edit self, strategies: [Strategy]) fails BadSetup {
   // The game is over, the earlier turns are kept, and each player followed their own strategy.
   claim if succeeds { not rulebook.stands(@setup, @now(), :playing) }
   claim (old @turns).is_prefix_of(@turns)
-  claim every turn in @turns[old @turns.size..] { strategies[turn.player].made(turn) }
+  claim every number in old @turns.size..@turns.size { @followed(strategies, number) }
 
   if strategies.size != @setup.rules.routes.size { fail :strategies_dont_fit_routes }
   loop {
     decreases @setup.turn_limit - @turns.size
-    invariant every number in old @turns.size..@turns.size {
-      @turns[number].player < strategies.size
-        and strategies[@turns[number].player].made(@turns[number])
-    }
+    invariant every number in old @turns.size..@turns.size { @followed(strategies, number) }
 
     if not @play_auto(strategies[@now().player]) { return }
   }
+}
+
+// Whether a turn's move is one that its player's strategy would make.
+spec fn Game.followed(self, strategies: [Strategy], number: Int) -> Bool {
+  turn = @turns.get(number) else return false
+  strategy = strategies.get(turn.player) else return false
+  strategy.made(turn, @setup.rules, position_after(@start, @turns, number))
 }
 
 fn Game.take_turn(edit self, take options: List<Move>, move: Move) {

@@ -692,12 +692,28 @@ test "a wary player who may not pass takes a setback that's its only move" {
 }
 
 test "a game in which a wary player passes for ever is unfinished, and not stalled" {
-  rules = Rules { ..lone_pitfall(:at_will), scores: List.filled(5, plain_score(2)) }
+  var rules = Rules { ..lone_pitfall(:at_will), scores: List.filled(5, plain_score(2)) }
+  rules.scores[4] = plain_score(1)  // It waits for four marks, which these sticks hardly ever show.
+  lopsided = Sticks { count: 4, marked_per_thousand: 1 }
+
   tally = Tally { turns: 100, moves_or_passes: 100 }
   summary = Summary { status: :unfinished(:turn_limit), tally }
   expect played(rules, List.filled(101, 2), :wary).summary() == summary
-  expect survey.survey(rules, sticks, [1], [:wary], 100).games == [summary]
+  expect survey.survey(rules, lopsided, [1], [:wary], 100).games == [summary]
   expect played(rules, [2], :wary).status() == :unfinished(:out_of_throws)
+}
+
+test "a wary player waits for any of its pieces to move ahead, but not for one that's blocked" {
+  var rules = Rules { ..pitfall(), scores: [plain_score(2), plain_score(1)], passing: :at_will }
+  rules.capturing.effect = :no_capture
+  rules.routes[0].jumps = [jump_off(7)]
+  rules.routes[1].opening = [2, 6]
+  expect played(rules, [0], :wary).steps()[0] == [5, 0]
+
+  // Now O's pieces stand on every square that X could move ahead to. O's own moves don't count.
+  rules.pieces = 3
+  rules.routes[1].opening = [1, 2, 6]
+  expect played(rules, [0], :wary).steps()[0] == [-1, 0, -1]
 }
 
 test "a wary player bounces back if no throw could do better, and otherwise waits for one" {

@@ -7,7 +7,6 @@ import ./src/position { Place, Position, Side, Spot }
 import ./src/referee { Move, Setup, Turn }
 import ./src/rulebook { progress }
 import ./src/rules { Rules, Score }
-import ./src/throws { Throws }
 
 // Undoing a move gives back the very same game, and so the same position and coming throws.
 pub fn undo_restores_a_move(before: Game, move: Move, turn: Size) -> Bool {
@@ -125,10 +124,11 @@ pub proof fn a_lone_piece_moves_as_in_a_game(
   }
 }
 
-// None of a wary player's pieces loses ground on its turn, if the rules let it pass or move ahead.
+// None of a wary player's pieces loses ground on its turn, if the rules let it move ahead, or pass
+// and wait for a throw that would.
 pub proof fn a_wary_player_loses_no_ground(setup: Setup, before: Position, turn: Turn) {
   require before.fits(setup.rules) and rulebook.is_by_the_rules(setup, before, turn)
-  require Strategy.wary.made(turn)
+  require Strategy.wary.made(turn, setup.rules, before)
 
   spec route = setup.rules.routes[before.player]
   spec can_move_ahead = rulebook.coming_score(setup, before) is some(score)
@@ -137,7 +137,8 @@ pub proof fn a_wary_player_loses_no_ground(setup: Setup, before: Position, turn:
         and progress(route, advance.to) > progress(route, advance.from)
     }
 
-  claim if can_move_ahead or setup.rules.passing is :at_will {
+  spec can_wait = setup.rules.passing is :at_will and rulebook.could_move_ahead(setup.rules, before)
+  claim if can_move_ahead or can_wait {
     every piece, place in before.sides[before.player].pieces {
       progress(route, turn.after.sides[before.player].pieces[piece]) >= progress(route, place)
     }
@@ -145,11 +146,13 @@ pub proof fn a_wary_player_loses_no_ground(setup: Setup, before: Position, turn:
 
   prove rulebook.offers(setup, before, turn.options)
   prove rulebook.plays(setup, before, turn.move, turn.after)
-  prove if can_move_ahead or setup.rules.passing is :at_will {
-    any option in turn.options { not players.loses_ground(option) }
+  prove if can_move_ahead or can_wait {
+    any option in turn.options {
+      if option is :pass { can_wait } else { not players.loses_ground(option) }
+    }
   }
 
-  prove if can_move_ahead or setup.rules.passing is :at_will { not players.loses_ground(turn.move) }
+  prove if can_move_ahead or can_wait { not players.loses_ground(turn.move) }
   prove if turn.move is :advance(_) { turn.options.has(turn.move) }
   prove if turn.move is :advance(advance) {
     advance.from is not :finished and advance.from.fits(route)
@@ -157,13 +160,15 @@ pub proof fn a_wary_player_loses_no_ground(setup: Setup, before: Position, turn:
 }
 
 // On a turn that offers no setback, a wary player makes the hunter's move.
-pub proof fn a_wary_player_otherwise_hunts(turn: Turn, throws: Throws, number: Size) {
+pub proof fn a_wary_player_otherwise_hunts(setup: Setup, before: Position, turn: Turn) {
+  require before.fits(setup.rules) and setup.rules.has_sound_jumps()
   require not turn.options.is_empty()
   require every option in turn.options { not players.loses_ground(option) }
 
-  claim Strategy.wary.made(turn) == Strategy.hunter.made(turn)
-  claim Strategy.wary.choose(turn.options, throws, number)
-    == Strategy.hunter.choose(turn.options, throws, number)
+  claim Strategy.wary.made(turn, setup.rules, before)
+    == Strategy.hunter.made(turn, setup.rules, before)
+  claim Strategy.wary.choose(turn.options, setup, before)
+    == Strategy.hunter.choose(turn.options, setup, before)
 
-  prove Strategy.wary.considers(turn.options) == turn.options
+  prove Strategy.wary.considers(turn.options, setup.rules, before) == turn.options
 }

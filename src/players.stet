@@ -1,7 +1,10 @@
 // Simple automatic players.
 
 import ./moves { Advance }
-import ./referee { Move, Turn }
+import ./position { Position }
+import ./referee { Move, Setup, Turn }
+import ./rulebook { could_move_ahead }
+import ./rules { Rules }
 import ./throws { Throws }
 
 // `foremost` and `hindmost` move the piece that's nearest to the finish, or farthest from it.
@@ -10,8 +13,9 @@ import ./throws { Throws }
 // four passes if it can move.
 // `wary` avoids setbacks. A setback is a move, by a jump or a bounce, that leaves its piece waiting
 // or on an earlier step of its route than it set off from, whatever it captures or earns. `wary`
-// chooses among the other moves as `hunter` does. If there are none, it passes if the rules allow
-// that, and otherwise takes the setback that `hunter` would.
+// chooses among the other moves as `hunter` does. If there are none, it takes the setback that
+// `hunter` would, unless passing is at will and there's something to wait for. That is, some throw
+// that has a score would let it move a piece without a setback, with all the pieces where they are.
 pub type Strategy = foremost | hindmost | hunter | random | wary
 
 spec fn piece_moves(moves: [Move]) -> [Advance] {
@@ -25,9 +29,12 @@ pub spec fn loses_ground(move: Move) -> Bool {
 }
 
 // The moves that a strategy doesn't set aside.
-pub spec fn Strategy.considers(self, moves: [Move]) -> [Move] {
-  if self is not :wary or moves.all(move => loses_ground(move)) { return moves }
-  moves.filter(move => not loses_ground(move))
+pub spec fn Strategy.considers(self, moves: [Move], rules: Rules, position: Position) -> [Move] {
+  has_better = any move in moves {
+    if move is :pass { could_move_ahead(rules, position) } else { not loses_ground(move) }
+  }
+
+  if self is :wary and has_better { moves.filter(move => not loses_ground(move)) } else { moves }
 }
 
 spec fn Strategy.prefers(self, chosen: Advance, among: [Advance]) -> Bool {
@@ -40,15 +47,17 @@ spec fn Strategy.prefers(self, chosen: Advance, among: [Advance]) -> Bool {
   }
 }
 
-spec fn Strategy.picks(self, chosen: Move, options: [Move]) -> Bool {
+spec fn Strategy.picks(self, chosen: Move, among: [Move]) -> Bool {
   match chosen {
-    :pass => every option in @considers(options) { option is :pass }
-    :advance(advance) => @prefers(advance, piece_moves(@considers(options)))
+    :pass => every move in among { move is :pass }
+    :advance(advance) => @prefers(advance, piece_moves(among))
   }
 }
 
 // Whether a turn's move is one that this strategy would make. For `random`, that's any piece's.
-pub spec fn Strategy.made(self, turn: Turn) -> Bool { @picks(turn.move, turn.options) }
+pub spec fn Strategy.made(self, turn: Turn, rules: Rules, before: Position) -> Bool {
+  @picks(turn.move, @considers(turn.options, rules, before))
+}
 
 fn is_setback(move: Move) -> Bool {
   :advance(advance) = move else return false
@@ -60,29 +69,40 @@ fn is_setback(move: Move) -> Bool {
   }
 }
 
-// Picks one of a turn's legal moves, which come foremost first.
-pub fn Strategy.choose(self, moves: [Move], throws: Throws, turn: Size) -> Move {
-  require not moves.is_empty()
-  claim moves.has(result)
-  claim @picks(result, moves)
+fn has_something_to_wait_for(rules: Rules, position: Position) -> Bool {
+  proved require position.fits(rules) and rules.has_sound_jumps()
+  claim result == could_move_ahead(rules, position)
 
-  if self is :wary {
-    // These include the pass, if the rules allow one.
-    others = moves.filter(move => not is_setback(move))
-    if not others.is_empty() { return @favorite(others, throws, turn) }
+  for score in rules.scores {
+    offered = moves.advances(rules, position, position.player, score)
+    if offered.any(advance => not is_setback(:advance(advance))) { return true }
   }
 
-  @favorite(moves, throws, turn)
+  false
+}
+
+// Picks one of a turn's legal moves, which come foremost first.
+pub fn Strategy.choose(self, moves: [Move], setup: Setup, position: Position) -> Move {
+  require not moves.is_empty()
+  proved require position.fits(setup.rules) and setup.rules.has_sound_jumps()
+  claim moves.has(result)
+  claim @picks(result, @considers(moves, setup.rules, position))
+
+  if self is :wary and moves.any(move => is_setback(move)) {
+    // These end with the pass, if the rules allow one.
+    others = moves.filter(move => not is_setback(move))
+    if others.any(move => move is not :pass or has_something_to_wait_for(setup.rules, position)) {
+      return @favorite(others, setup.throws, position.turn)
+    }
+  }
+
+  @favorite(moves, setup.throws, position.turn)
 }
 
 fn Strategy.favorite(self, moves: [Move], throws: Throws, turn: Size) -> Move {
   require not moves.is_empty()
   claim moves.has(result)
-  claim if result is :pass {
-    every move in moves { move is :pass }
-  }
-
-  claim if result is :advance(advance) { @prefers(advance, piece_moves(moves)) }
+  claim @picks(result, moves)
 
   advances = moves.filter_map(move => if move is :advance(advance) { advance } else { none })
   if advances.is_empty() { return :pass }

@@ -1,6 +1,12 @@
 import ./moves { Advance }
 import ./position { Place, Spot }
-import ./samples { fair_throws }
+import ./samples { fair_throws, track }
+
+// The moves needn't be the position's. Its pieces are waiting, so some throw would move one ahead.
+fn Strategy.choice(self, moves: [Move], throws: Throws = fair_throws(1), turn: Size = 0) -> Move {
+  setup = Setup { rules: track(), throws, turn_limit: 100 }
+  @choose(moves, setup, Position { ..Position.start(setup.rules), turn })
+}
 
 fn move_from(step: Size, captures: Size) -> Move {
   :advance(Advance { from: :on_board(Spot { step, square: step }), to: :finished, captures })
@@ -15,20 +21,18 @@ const options: List<Move> = [
 ]
 
 test "each strategy picks its move, and the hunter's ties go to the foremost" {
-  expect Strategy.foremost.choose(options, fair_throws(1), 0) == options[0]
-  expect Strategy.hunter.choose(options, fair_throws(1), 0) == options[1]
-  expect Strategy.hindmost.choose(options, fair_throws(1), 0) == options[3]
+  expect Strategy.foremost.choice(options) == options[0]
+  expect Strategy.hunter.choice(options) == options[1]
+  expect Strategy.hindmost.choice(options) == options[3]
 }
 
-test "every strategy passes when it has to" {
-  expect each(Strategy.all).choose([:pass], fair_throws(1), 0) == :pass
-}
+test "every strategy passes when it has to" { expect each(Strategy.all).choice([:pass]) == :pass }
 
 test "a random player picks evenly, whatever the throw, and never passes by choice" {
   throws = fair_throws(1)
   marks = each(1, 3)
   turns = List.filled_by(16_000, turn => turn).filter(turn => throws.marks_at(turn) == marks)
-  picks = turns.map(turn => Strategy.random.choose(options, throws, turn))
+  picks = turns.map(turn => Strategy.random.choice(options, throws, turn))
   expect not picks.has(:pass)
   for move in options[..4] {
     expect (picks.count(pick => pick == move) - 1000).abs() < 100
@@ -37,7 +41,7 @@ test "a random player picks evenly, whatever the throw, and never passes by choi
 
 test "a random player follows the lot for the game's seed and turn" (seed: Int, turn: Size) {
   throws = fair_throws(seed)
-  expect Strategy.random.choose(options, throws, turn) == options[throws.lot_at(turn, 4)]
+  expect Strategy.random.choice(options, throws, turn) == options[throws.lot_at(turn, 4)]
 }
 
 // The squares run the other way from the steps.
@@ -47,7 +51,7 @@ fn going(from: Place, to: Place, captures: Size = 0) -> Move {
   :advance(Advance { from, to, captures })
 }
 
-fn wary_choice(moves: [Move]) -> Move { Strategy.wary.choose(moves, fair_throws(1), 0) }
+fn wary_choice(moves: [Move]) -> Move { Strategy.wary.choice(moves) }
 
 test "a wary player would sooner move on, enter, finish or pass than capture by a setback" {
   setback = going(at(5), each(at(4), at(0), :waiting), 3)

@@ -142,7 +142,7 @@ fn summarize(setup: Setup, strategies: [Strategy]) -> Summary {
     outlook = setup.outlook(position)
     if outlook.status is not :playing { return Summary { status: outlook.status, tally } }
 
-    move = strategies[position.player].choose(outlook.moves, setup.throws, position.turn)
+    move = strategies[position.player].choose(outlook.moves, setup, position)
     tally.count_turn(outlook.moves, move)
     setup.play(edit position, move)
   }

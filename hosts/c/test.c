@@ -264,17 +264,19 @@ static void an_older_caller_gets_the_same_answers(void) {
   EXPECT(ancient_Strategy_hunter == 2 && ancient_Strategy_random == 3);
 }
 
-// Every throw would bounce the piece back from the last square, so it's never moved.
+// Only four marks, which these sticks hardly ever show, would finish the piece on the last square.
+// Every other throw would bounce it back, so it's never moved.
 static void every_call_takes_a_wary_player(void) {
   ancient_Route route = {.squares = {squares, 6, 0}, .opening = {(int64_t[]){5}, 1, 0}};
   ancient_StrategySlice wary = {(ancient_Strategy[]){ancient_Strategy_wary}, 1};
-  ancient_Sticks stick = {.count = 1, .marked_per_thousand = 500};
+  ancient_Sticks sticks = {.count = 4, .marked_per_thousand = 1};
+  ancient_Score worth[] = {scores[3], scores[4], scores[3], scores[4], scores[1]};
   ancient_Setup setup = duel();
   setup.rules.routes = (ancient_RouteList){&route, 1, 0};
-  setup.rules.scores = (ancient_ScoreList){&scores[3], 2, 0};
+  setup.rules.scores = (ancient_ScoreList){worth, 5, 0};
   setup.rules.finishing = ancient_Finishing_bounce;
   setup.rules.passing = ancient_Passing_at_will;
-  setup.throws = (ancient_Throws){.kind = ancient_Throws_seeded, .seeded = {.sticks = stick, .seed = 1}};
+  setup.throws = (ancient_Throws){.kind = ancient_Throws_seeded, .seeded = {.sticks = sticks, .seed = 1}};
 
   ancient_Game game = begin(setup);
   EXPECT(ancient_Game_play_auto(&game, ancient_Strategy_wary));
@@ -285,7 +287,7 @@ static void every_call_takes_a_wary_player(void) {
   ancient_drop_TurnList(&replay);
   ancient_drop_Game(&game);
 
-  ancient_SurveyOrBadSetup found = ancient_survey(&setup.rules, &stick, (ancient_IntSlice){(int64_t[]){1}, 1}, wary, 100);
+  ancient_SurveyOrBadSetup found = ancient_survey(&setup.rules, &sticks, (ancient_IntSlice){(int64_t[]){1}, 1}, wary, 100);
   EXPECT(found.kind == ancient_SurveyOrBadSetup_ok && found.ok.unfinished == 1);
   EXPECT(found.ok.games.data[0].tally.moves_or_passes == 100);
   ancient_drop_Survey(&found.ok);
