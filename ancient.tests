@@ -200,6 +200,33 @@ test "the turn limits at the ends of each range are kept to or refused" {
   )
 }
 
+// The guess that hosts/c/ur.c calls "doubled", which can never be won.
+fn doubled_ur() -> Rules {
+  var rules = Rules { ..usual_ur(), finishing: :bounce }
+  for edit score in rules.scores { score.steps *= 2 }
+  rules
+}
+
+fn endless_game(turn_limit: Int) -> Game {
+  var game = Game.new(Setup { rules: doubled_ur(), throws: fair_throws(1), turn_limit })
+  game.play_out(hunters)
+  expect game.status() == :unfinished(:turn_limit)
+  game
+}
+
+test "a game that can't be won is cut off after 100,000 turns, however great its limit" {
+  set_time_limit(120s)
+  expect endless_game(99_999).position().turn == 99_999
+  longest = endless_game(100_000)
+  expect longest.position().turn == 100_000
+
+  for turn_limit in [100_001, Int.max_value()] {
+    game = endless_game(turn_limit)
+    expect game.position().turn == 100_000
+    expect first_difference(game, longest) is none
+  }
+}
+
 test "a negative turn limit is only reported if there's no other fault" {
   expect Game.new(Setup {
     rules: track(),
