@@ -24,8 +24,8 @@ pub type Game { setup: Setup, start: Position, turns: List<Turn> }
   // Pieces never stack or share a square against the rules, in the opening or after any move.
   claim rulebook.is_orderly(@setup.rules, @start.sides)
   claim every turn in @turns { rulebook.is_orderly(@setup.rules, turn.after.sides) }
-  // No game runs past its limit.
-  claim @start.turn == 0 and @turns.size <= @setup.turn_limit <= 1 << 56
+  // No game runs past its limit, or past 100,000 turns.
+  claim @start.turn == 0 and @turns.size <= @setup.turn_limit <= 100_000
   claim every number, turn in @turns { turn.after.turn == number + 1 }
   // Each turn had the throw for its number, whatever the rules and the earlier moves.
   claim every number, turn in @turns { @setup.throws.marks_at(number) == turn.marks }
@@ -53,7 +53,7 @@ export fn Game.new(setup: Setup) -> Game fails BadSetup {
   claim (fails :negative_turn_limit)
     == (setup.rules.is_sound(setup.throws) and setup.turn_limit < 0)
   claim if succeeds {
-    result.setup == Setup { ..setup, turn_limit: min(setup.turn_limit, 1 << 56) }
+    result.setup == Setup { ..setup, turn_limit: min(setup.turn_limit, 100_000) }
       and result.turns.is_empty()
   }
 

@@ -227,6 +227,19 @@ test "a game that can't be won is cut off after 100,000 turns, however great its
   }
 }
 
+test "a survey of a game that can't be won returns, though it's given the greatest limit" {
+  set_time_limit(120s)
+  found = survey.survey(doubled_ur(), sticks, [1], hunters, 100_001)
+  expect found.games[0].tally.turns == 100_000
+
+  seeds = List.filled_by(10, at => at + 1)
+  ten = survey.survey(doubled_ur(), sticks, seeds, hunters, Int.max_value())
+  expect ten.unfinished == 10
+  expect ten.games.all(
+    game => game.status == :unfinished(:turn_limit) and game.tally.turns == 100_000
+  )
+}
+
 test "a negative turn limit is only reported if there's no other fault" {
   expect Game.new(Setup {
     rules: track(),

@@ -87,7 +87,7 @@ export fn survey(
   claim (fails :negative_turn_limit) == (is_playable and turn_limit < 0)
   claim if succeeds {
     result.games.size == seeds.size
-      and every game in result.games { game.keeps_to(min(turn_limit, 1 << 56)) }
+      and every game in result.games { game.keeps_to(min(turn_limit, 100_000)) }
   }
 
   // Each total counts the games that ended its way.
@@ -131,7 +131,7 @@ export fn survey(
 // This keeps no replay, so a game that never ends takes no more memory than a short one.
 fn summarize(setup: Setup, strategies: [Strategy]) -> Summary {
   proved require setup.rules.can_play(setup.throws) and strategies.size == setup.rules.routes.size
-  proved require setup.throws is :seeded(_) and 0 <= setup.turn_limit <= 1 << 56
+  proved require setup.throws is :seeded(_) and 0 <= setup.turn_limit <= 100_000
   claim result.keeps_to(setup.turn_limit)
   claim if result.status is :won(winner) { winner < setup.rules.routes.size }
 
