@@ -14,8 +14,8 @@ None.
    holds.
 7. The turn reported as the first difference is a real difference, and no earlier turn is.
 8. A survey counts each of its games once, as a win, a stall or unfinished.
-9. No turn limit aborts the caller. One over 2^56 is taken as 2^56, and a negative one is refused,
-   with a reason of its own that's only given if there's no other fault.
+9. No turn limit aborts the caller. One over 100,000 is taken as 100,000, in games and surveys alike.
+   A negative one is refused, with a reason of its own that's only given if there's no other fault.
 10. The report says that a lone piece can finish just when some run of throws brings it home from
     each place where one of its player's pieces begins. Its dead ends are exactly the places on its
     route that it can reach from any of those, themselves included, and can't finish from. It says

@@ -10,8 +10,8 @@ import ./throws { Throws }
 pub data Setup {
   rules: Rules,
   throws: Throws,
-  // The most turns that are played. One over 2^56, such as INT64_MAX, is taken as 2^56. A negative
-  // one is refused.
+  // The most turns that are played. One over 100,000, such as INT64_MAX, is taken as 100,000. A
+  // negative one is refused.
   turn_limit: Int,
 }
 

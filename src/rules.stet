@@ -260,8 +260,11 @@ fn Rules.first_bad_opening(self) -> Size? {
   none
 }
 
+// No game lasts for more turns than this, since a Game keeps every one of them in memory.
+export const max_turn_limit = 100_000
+
 // Returns the limit that play keeps to, given the caller's. Call it after every other check.
 pub fn checked_turn_limit(turn_limit: Int) -> Size fails BadSetup {
   if turn_limit < 0 { fail :negative_turn_limit }
-  min(turn_limit, 1 << 56)  // No more turns than this can be counted.
+  min(turn_limit, max_turn_limit)
 }

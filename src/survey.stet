@@ -72,7 +72,8 @@ pub data Survey {
 }
 
 // Has automatic players, one for each route, play a game for each seed. Survey each variant with
-// the same sticks and seeds, and they all get the same throws. The turn limit is as in a Setup.
+// the same sticks and seeds, and they all get the same throws. The turn limit is as in a Setup,
+// so one over 100,000 is taken as 100,000.
 export fn survey(
   rules: Rules,
   sticks: Sticks,

@@ -294,14 +294,15 @@ static void every_call_takes_a_wary_player(void) {
 }
 
 static void a_game_that_never_ends_is_unfinished(void) {
-  enum { LIMIT = 200000 };
+  enum { LIMIT = ancient_max_turn_limit };
+  EXPECT(LIMIT == 100000);
   ancient_Score twos[] = {{.steps = 2, .can_enter = true}, {.steps = 4, .can_enter = true}};
   ancient_Sticks stick = {.count = 1, .marked_per_thousand = 500};
   ancient_Setup setup = duel();
   setup.rules.scores = (ancient_ScoreList){twos, 2, 0};
   setup.rules.finishing = ancient_Finishing_bounce;
   setup.throws = (ancient_Throws){.kind = ancient_Throws_seeded, .seeded = {.sticks = stick, .seed = INT64_MIN}};
-  setup.turn_limit = LIMIT;
+  setup.turn_limit = INT64_MAX;
 
   ancient_Game game = begin(setup);
   EXPECT(ancient_Game_play_out(&game, (ancient_StrategySlice){runners, 2}).kind == ancient_NothingOrBadSetup_ok);
