@@ -777,3 +777,37 @@ test "a wary player bounces back if no throw could do better, and otherwise wait
   expect waiting.replay().map(turn => turn.move) == [Move.pass, Move.pass]
   expect waiting.status() == :unfinished(:out_of_throws)
 }
+
+fn is_all_clear(rules: Rules) -> Bool {
+  lone.lone_pieces(rules)
+    .all(piece => piece.can_finish and piece.dead_ends.is_empty() and piece.can_finish_from_waiting)
+}
+
+// README.md warns of this and the next.
+test "the lone piece's report can be all clear for a guess that can never be won" {
+  set_time_limit(120s)
+  var rules = Rules { ..senet(), pieces: 7 }
+  rules.entering.comes_first = true
+  for edit route in rules.routes { route.opening.clear() }
+  expect is_all_clear(rules)
+
+  seeds = List.filled_by(1000, at => at + 1)
+  expect survey.survey(rules, sticks, seeds, hunters, 1000).unfinished == 1000
+}
+
+test "the players' own choices can keep a game going, though the report is all clear" {
+  // The way home from step 4 begins with a 3, and a jump back to step 0. A 1 leads to step 5, from
+  // which every throw jumps back to step 4.
+  var rules = Rules {
+    ..lone_pitfall(:at_will),
+    scores: [1, 1, 3, 3, 3].map(steps => plain_score(steps)),
+  }
+
+  rules.routes[0].opening = [4]
+  rules.routes[0].jumps = [jump(7, 0), jump(6, 4), jump(8, 4), jump(1, 9), jump(3, 9)]
+  expect is_all_clear(rules)
+
+  seeds = List.filled_by(20, at => at + 1)
+  expect survey.survey(rules, sticks, seeds, [:hunter], 1000).wins == [20]
+  expect survey.survey(rules, sticks, seeds, [:wary], 1000).unfinished == 20
+}
