@@ -25,8 +25,9 @@ None.
 12. Pieces never stack or share a square against the rules, in the opening or after any move.
 13. No step in an opening or a jump aborts the caller. A bad opening and a bad jump are refused, each
     with a reason of its own that names the player. For a shared square, that's the later player.
-14. The wary player never takes a setback when it could move a piece without one. It passes up a
-    setback just when passing is at will, and some throw would let it move a piece without one.
+14. The wary player never takes a setback when it could move a piece without one. If every move of a
+    piece is a setback, it passes just when passing is at will, and some throw that has a score would
+    let it move a piece without one.
 15. Where no setback is ever on offer, the wary player plays exactly the hunter's game.
 
 ## Other rules
