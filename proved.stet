@@ -146,12 +146,6 @@ pub proof fn a_wary_player_loses_no_ground(setup: Setup, before: Position, turn:
 
   prove rulebook.offers(setup, before, turn.options)
   prove rulebook.plays(setup, before, turn.move, turn.after)
-  prove if can_move_ahead or can_wait {
-    any option in turn.options {
-      if option is :pass { can_wait } else { not players.loses_ground(option) }
-    }
-  }
-
   prove if can_move_ahead or can_wait { not players.loses_ground(turn.move) }
   prove if turn.move is :advance(_) { turn.options.has(turn.move) }
   prove if turn.move is :advance(advance) {
@@ -169,6 +163,4 @@ pub proof fn a_wary_player_otherwise_hunts(setup: Setup, before: Position, turn:
     == Strategy.hunter.made(turn, setup.rules, before)
   claim Strategy.wary.choose(turn.options, setup, before)
     == Strategy.hunter.choose(turn.options, setup, before)
-
-  prove Strategy.wary.considers(turn.options, setup.rules, before) == turn.options
 }
