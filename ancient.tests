@@ -1,10 +1,12 @@
 import ./src/moves { Advance }
 import ./src/position { Place, Spot }
 import ./src/rules { Passing, Route, Rules }
-import ./src/samples { dry_senet, fair_throws, jump, jump_off, plain_score, senet, track, usual_ur }
+import ./src/samples {
+  doubled_ur, dry_senet, fair_sticks, fair_throws, first_seeds, jump, jump_off, plain_score, race,
+  senet, ten_squares, track, usual_ur,
+}
 import ./src/throws { Sticks, Throws }
 
-const sticks = Sticks { count: 4, marked_per_thousand: 500 }
 const hunters: List<Strategy> = [:hunter, :hunter]
 
 // A game of one piece each, with captures.
@@ -170,7 +172,7 @@ test "a surveyed game can be played again from its seed" (
 
   game.play_out([first, second])
 
-  found = survey.survey(game.setup.rules, sticks, [7, seed], [first, second], 60)
+  found = survey.survey(game.setup.rules, fair_sticks, [7, seed], [first, second], 60)
   expect found.games[1] == game.summary()
 }
 
@@ -179,7 +181,13 @@ fn expect_limit_is_kept(turn_limit: Int) {
   setup = Setup { rules: usual_ur(), throws: fair_throws(1), turn_limit }
   if turn_limit < 0 {
     expect Game.new(setup) fails :negative_turn_limit
-    expect survey.survey(setup.rules, sticks, [1], hunters, turn_limit) fails :negative_turn_limit
+    expect survey.survey(
+      setup.rules,
+      fair_sticks,
+      [1],
+      hunters,
+      turn_limit,
+    ) fails :negative_turn_limit
     return
   }
 
@@ -187,7 +195,7 @@ fn expect_limit_is_kept(turn_limit: Int) {
   game.play_out(hunters)
   expect game.status() == if turn_limit < 111 { :unfinished(:turn_limit) } else { :won(1) }
   expect game.summary().tally.turns == min(turn_limit, 111)
-  expect survey.survey(setup.rules, sticks, [1], hunters, turn_limit).games == [game.summary()]
+  expect survey.survey(setup.rules, fair_sticks, [1], hunters, turn_limit).games == [game.summary()]
 }
 
 test "any turn limit is kept to, or refused if it's negative" (turn_limit: Int) {
@@ -198,13 +206,6 @@ test "the turn limits at the ends of each range are kept to or refused" {
   expect_limit_is_kept(
     each(Int.min_value(), -1, 0, 110, 111, 1 << 56, (1 << 56) + 1, Int.max_value())
   )
-}
-
-// The guess that hosts/c/ur.c calls "doubled", which can never be won.
-fn doubled_ur() -> Rules {
-  var rules = Rules { ..usual_ur(), finishing: :bounce }
-  for edit score in rules.scores { score.steps *= 2 }
-  rules
 }
 
 fn endless_game(turn_limit: Int) -> Game {
@@ -229,11 +230,10 @@ test "a game that can't be won is cut off after 100,000 turns, however great its
 
 test "a survey of a game that can't be won returns, though it's given the greatest limit" {
   set_time_limit(120s)
-  found = survey.survey(doubled_ur(), sticks, [1], hunters, 100_001)
+  found = survey.survey(doubled_ur(), fair_sticks, [1], hunters, 100_001)
   expect found.games[0].tally.turns == 100_000
 
-  seeds = List.filled_by(10, at => at + 1)
-  ten = survey.survey(doubled_ur(), sticks, seeds, hunters, Int.max_value())
+  ten = survey.survey(doubled_ur(), fair_sticks, first_seeds(10), hunters, Int.max_value())
   expect ten.unfinished == 10
   expect ten.games.all(
     game => game.status == :unfinished(:turn_limit) and game.tally.turns == 100_000
@@ -247,9 +247,15 @@ test "a negative turn limit is only reported if there's no other fault" {
     turn_limit: -1,
   }) fails :unscored_throw(0)
 
-  expect survey.survey(Rules { ..track(), pieces: 0 }, sticks, [], hunters, -1) fails :no_pieces
-  expect survey.survey(track(), sticks, [], [:hunter], -1) fails :strategies_dont_fit_routes
-  expect survey.survey(track(), sticks, [], hunters, -1) fails :negative_turn_limit
+  expect survey.survey(
+    Rules { ..track(), pieces: 0 },
+    fair_sticks,
+    [],
+    hunters,
+    -1,
+  ) fails :no_pieces
+  expect survey.survey(track(), fair_sticks, [], [:hunter], -1) fails :strategies_dont_fit_routes
+  expect survey.survey(track(), fair_sticks, [], hunters, -1) fails :negative_turn_limit
 }
 
 fn played(rules: Rules, record: List<Size>, strategy: Strategy = :foremost) -> Game {
@@ -402,12 +408,12 @@ test "beginning on a square captures nothing and earns no throw" {
 // Returns why rules for two players and four sticks are refused. Every call has to say the same.
 fn refusal(rules: Rules) -> BadSetup? {
   _ = Game.new(Setup { rules, throws: fair_throws(1), turn_limit: 9 }) catch why {
-    expect survey.survey(rules, sticks, [1], hunters, 9) fails BadSetup(other) and other == why
+    expect survey.survey(rules, fair_sticks, [1], hunters, 9) fails BadSetup(other) and other == why
     expect lone.lone_pieces(rules) fails BadSetup(other) and other == why
     return why
   }
 
-  _ = survey.survey(rules, sticks, [1], hunters, 9)
+  _ = survey.survey(rules, fair_sticks, [1], hunters, 9)
   _ = lone.lone_pieces(rules)
   none
 }
@@ -482,16 +488,8 @@ test "any step is taken or refused" (opening: Int, from: Int, to: Int) {
 // X has a piece on square 1, and throws a 2, which reaches a jump from square 3 to square 8. O has
 // a piece on each of those.
 fn shortcut() -> Rules {
-  squares = List.filled_by(10, step => step + 1)
-  var rules = track()
-  rules.routes = [
-    Route { squares, opening: [0], jumps: [jump(2, 7)] },
-    Route { squares, opening: [2, 7] },
-  ]
-
-  rules.scores.truncate(4)
-  rules.capturing.effect = :send_back
-  rules
+  routes = [ten_squares(opening: [0], jumps: [jump(2, 7)]), ten_squares(opening: [2, 7])]
+  race(routes, pieces: 2, worth: [0, 1, 2, 3])
 }
 
 fn on(square: Int) -> Place { :on_board(Spot { step: square - 1, square }) }
@@ -538,10 +536,8 @@ test "a jump can't start on a barrier or end on a safe opponent, but can clear a
 }
 
 test "a piece jumps off to wait, enters by a jump, and takes none without moving" {
-  var rules = Rules { ..shortcut(), pieces: 1 }
-  rules.routes.truncate(1)
-  rules.routes[0].opening = [2]
-  rules.routes[0].jumps = [jump(2, 7), jump(7, 2), jump(4, 3), jump_off(5)]
+  route = ten_squares(opening: [2], jumps: [jump(2, 7), jump(7, 2), jump(4, 3), jump_off(5)])
+  rules = race([route], pieces: 1, worth: [0, 1, 2, 3])
   var game = Game.new(Setup { rules, throws: :recorded([0, 1, 1, 2, 3, 3]), turn_limit: 100 })
   game.play_out([:foremost])
 
@@ -656,11 +652,8 @@ test "wary players part from hunters where a hunter walks into senet's water" {
 
 // X has pieces on steps 5 and 0, and a 2 takes the first to a jump back onto O's piece.
 fn pitfall() -> Rules {
-  var rules = shortcut()
-  rules.routes[0].opening = [5, 0]
-  rules.routes[0].jumps = [jump(7, 3)]
-  rules.routes[1].opening = [3]
-  rules
+  routes = [ten_squares(opening: [5, 0], jumps: [jump(7, 3)]), ten_squares(opening: [3])]
+  race(routes, pieces: 2, worth: [0, 1, 2, 3])
 }
 
 test "a wary player turns down a jump back or off the board, and that counts as a choice" {
@@ -696,8 +689,8 @@ test "a jump back is a setback even if it earns a throw, or ends on the square t
 }
 
 test "a bounce is a setback just when it leaves the piece behind, after any jump" {
-  var rules = Rules { ..pitfall(), finishing: :bounce }
-  rules.routes = [Route { squares: rules.routes[0].squares, opening: [9, 0] }]
+  var rules = race([ten_squares(opening: [9, 0])], pieces: 2, worth: [0, 1, 2, 3])
+  rules.finishing = :bounce
   expect played(rules, [3], :hunter).steps() == [[8, 0]]
   expect played(rules, [3], :wary).steps() == [[9, 3]]
 
@@ -710,12 +703,10 @@ test "a bounce is a setback just when it leaves the piece behind, after any jump
   expect played(rules, [3], :wary).steps() == [[9, 0]]
 }
 
-// X's piece on step 5 is alone in the game.
+// X's one piece is alone in the game, on step 5, and a 2 takes it to a jump back.
 fn lone_pitfall(passing: Passing) -> Rules {
-  var rules = Rules { ..pitfall(), pieces: 1, passing }
-  rules.routes.truncate(1)
-  rules.routes[0].opening = [5]
-  rules
+  route = ten_squares(opening: [5], jumps: [jump(7, 3)])
+  Rules { ..race([route], pieces: 1, worth: [0, 1, 2, 3]), passing }
 }
 
 test "a wary player who may pass at will does so to avoid a setback" {
@@ -744,10 +735,9 @@ test "a game in which a wary player passes for ever is unfinished, and not stall
 }
 
 test "a wary player waits for any of its pieces to move ahead, but not for one that's blocked" {
-  var rules = Rules { ..pitfall(), scores: [plain_score(2), plain_score(1)], passing: :at_will }
+  routes = [ten_squares(opening: [5, 0], jumps: [jump_off(7)]), ten_squares(opening: [2, 6])]
+  var rules = Rules { ..race(routes, pieces: 2, worth: [2, 1]), passing: :at_will }
   rules.capturing.effect = :no_capture
-  rules.routes[0].jumps = [jump_off(7)]
-  rules.routes[1].opening = [2, 6]
   expect played(rules, [0], :wary).steps()[0] == [5, 0]
 
   // Now O's pieces stand on every square that X could move ahead to. O's own moves don't count.
@@ -757,14 +747,9 @@ test "a wary player waits for any of its pieces to move ahead, but not for one t
 }
 
 test "a wary player bounces back if no throw could do better, and otherwise waits for one" {
-  var rules = Rules {
-    ..track(),
-    routes: [Route { squares: List.filled_by(10, step => step + 1), opening: [9] }],
-    pieces: 1,
-    scores: [plain_score(2), plain_score(3)],
-    finishing: :bounce,
-    passing: :at_will,
-  }
+  var rules = race([ten_squares(opening: [9])], pieces: 1, worth: [2, 3])
+  rules.finishing = :bounce
+  rules.passing = :at_will
 
   tally = Tally { turns: 2, moves_or_passes: 2 }
   game = played(rules, [1, 0], :wary)
@@ -790,24 +775,18 @@ test "the lone piece's report can be all clear for a guess that can never be won
   rules.entering.comes_first = true
   for edit route in rules.routes { route.opening.clear() }
   expect is_all_clear(rules)
-
-  seeds = List.filled_by(1000, at => at + 1)
-  expect survey.survey(rules, sticks, seeds, hunters, 1000).unfinished == 1000
+  expect survey.survey(rules, fair_sticks, first_seeds(1000), hunters, 1000).unfinished == 1000
 }
 
 test "the players' own choices can keep a game going, though the report is all clear" {
   // The way home from step 4 begins with a 3, and a jump back to step 0. A 1 leads to step 5, from
   // which every throw jumps back to step 4.
-  var rules = Rules {
-    ..lone_pitfall(:at_will),
-    scores: [1, 1, 3, 3, 3].map(steps => plain_score(steps)),
-  }
-
-  rules.routes[0].opening = [4]
-  rules.routes[0].jumps = [jump(7, 0), jump(6, 4), jump(8, 4), jump(1, 9), jump(3, 9)]
+  jumps = [jump(7, 0), jump(6, 4), jump(8, 4), jump(1, 9), jump(3, 9)]
+  route = ten_squares(opening: [4], jumps: jumps)
+  rules = Rules { ..race([route], pieces: 1, worth: [1, 1, 3, 3, 3]), passing: :at_will }
   expect is_all_clear(rules)
 
-  seeds = List.filled_by(20, at => at + 1)
-  expect survey.survey(rules, sticks, seeds, [:hunter], 1000).wins == [20]
-  expect survey.survey(rules, sticks, seeds, [:wary], 1000).unfinished == 20
+  seeds = first_seeds(20)
+  expect survey.survey(rules, fair_sticks, seeds, [:hunter], 1000).wins == [20]
+  expect survey.survey(rules, fair_sticks, seeds, [:wary], 1000).unfinished == 20
 }

@@ -1,4 +1,6 @@
-import ./samples { jump, jump_off, plain_score, senet, track, usual_ur }
+import ./samples {
+  doubled_ur, jump, jump_off, plain_score, race, senet, ten_squares, track, usual_ur,
+}
 
 // Unless it's given, the answer from waiting is the same as from where the pieces begin.
 fn piece(can_finish: Bool, dead_ends: [(Size, Int)] = [], from_waiting: Bool? = none) -> LonePiece {
@@ -10,12 +12,8 @@ fn piece(can_finish: Bool, dead_ends: [(Size, Int)] = [], from_waiting: Bool? = 
 }
 
 test "the usual game of Ur has no dead ends, and with doubled throws it can't be won" {
-  var rules = usual_ur()
-  expect lone_pieces(rules) == [piece(true), piece(true)]
-
-  for edit score in rules.scores { score.steps *= 2 }
-  rules.finishing = :bounce
-  expect lone_pieces(rules) == [
+  expect lone_pieces(usual_ur()) == [piece(true), piece(true)]
+  expect lone_pieces(doubled_ur()) == [
     piece(false, [(1, 2), (3, 0), (5, 9), (7, 11), (9, 13), (11, 15), (13, 6)]),
     piece(false, [(1, 18), (3, 16), (5, 9), (7, 11), (9, 13), (11, 15), (13, 22)]),
   ]
@@ -123,27 +121,17 @@ test "the report on senet shows whether a piece that's sent off to wait is stran
   expect lone_pieces(without_entering(senet())) == [stranded, stranded]
 }
 
-// One piece, on squares 1 to 10.
-fn ten_squares(opening: Int, scores: [Size]) -> Rules {
-  Rules {
-    ..track(),
-    routes: [Route { squares: List.filled_by(10, step => step + 1), opening: [opening] }],
-    pieces: 1,
-    scores: scores.map(steps => plain_score(steps)),
-  }
-}
-
 test "the report shows that a jump off to wait can strand a piece" {
-  var rules = ten_squares(0, [1, 2])
-  rules.routes[0].jumps = [jump_off(5)]
+  rules = race([ten_squares(opening: [0], jumps: [jump_off(5)])], pieces: 1, worth: [1, 2])
   expect lone_pieces(rules) == [piece(true)]
   expect lone_pieces(without_entering(rules)) == [piece(true, from_waiting: false)]
 }
 
 test "waiting is tried though no piece can be there, and adds no dead ends" {
-  expect lone_pieces(ten_squares(0, [2])) == [piece(true, from_waiting: false)]
+  var rules = race([ten_squares(opening: [0])], pieces: 1, worth: [2])
+  expect lone_pieces(rules) == [piece(true, from_waiting: false)]
 
-  var rules = ten_squares(1, [2])
+  rules.routes[0].opening = [1]
   rules.entering.at = :first_square
   expect lone_pieces(rules)
     == [piece(false, [(1, 2), (3, 4), (5, 6), (7, 8), (9, 10)], from_waiting: true)]

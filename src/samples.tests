@@ -6,13 +6,16 @@ import ./throws { Seeded, Sticks, Throws }
 
 pub fn plain_score(steps: Size) -> Score { Score { steps, can_enter: true, throws_again: false } }
 
+// Gives what each number of marks is worth, from none up.
+pub fn plain_scores(worth: [Size]) -> List<Score> { worth.map(steps => plain_score(steps)) }
+
 // Two players with two pieces each race along the same six squares, and each mark is a step.
 pub fn track() -> Rules {
   route = Route { squares: [10, 11, 12, 13, 14, 15] }
   Rules {
     routes: [route, route],
     pieces: 2,
-    scores: List.filled_by(5, marks => plain_score(marks)),
+    scores: plain_scores([0, 1, 2, 3, 4]),
     extra_throw_squares: [],
     entering: Entering { at: :by_throw, comes_first: false },
     blocking: Blocking { can_stack: false, can_share: false, barrier: :no_barrier },
@@ -20,6 +23,18 @@ pub fn track() -> Rules {
     finishing: :exact,
     passing: :when_stuck,
   }
+}
+
+// A route along squares 1 to 10.
+pub fn ten_squares(opening: List<Int> = [], jumps: List<Jump> = []) -> Route {
+  Route { squares: List.filled_by(10, step => step + 1), opening, jumps }
+}
+
+// Rules for a board that a test lays out itself. Capture sends back, and the rest is as on `track`.
+pub fn race(routes: List<Route>, pieces: Size, worth: [Size]) -> Rules {
+  var rules = Rules { ..track(), routes, pieces, scores: plain_scores(worth) }
+  rules.capturing.effect = :send_back
+  rules
 }
 
 // The guess that hosts/c/ur.c calls "usual".
@@ -35,6 +50,11 @@ pub fn usual_ur() -> Rules {
     extra_throw_squares: rosettes,
     capturing: Capturing { effect: :send_back, safe_squares: rosettes, pairs_are_safe: false },
   }
+}
+
+// The guess that hosts/c/ur.c calls "doubled", which can never be won.
+pub fn doubled_ur() -> Rules {
+  Rules { ..usual_ur(), scores: plain_scores([0, 2, 4, 6, 8]), finishing: :bounce }
 }
 
 // Senet, without the water.
@@ -67,9 +87,12 @@ pub fn jump(from: Int, to: Int) -> Jump { Jump { from, to: :step(to) } }
 
 pub fn jump_off(from: Int) -> Jump { Jump { from, to: :waiting } }
 
-pub fn fair_throws(seed: Int) -> Throws {
-  :seeded(Seeded { sticks: Sticks { count: 4, marked_per_thousand: 500 }, seed })
-}
+pub const fair_sticks = Sticks { count: 4, marked_per_thousand: 500 }
+
+pub fn fair_throws(seed: Int) -> Throws { :seeded(Seeded { sticks: fair_sticks, seed }) }
+
+// Lists the seeds from 1 up.
+pub fn first_seeds(count: Size) -> List<Int> { List.filled_by(count, at => at + 1) }
 
 // Puts each player's pieces at the given steps of their route, with the first player to throw. Any
 // pieces that are left out have finished, so that the position is one that a game could hold.

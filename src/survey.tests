@@ -1,7 +1,7 @@
-import ./rules { Route }
-import ./samples { dry_senet, plain_score, senet, track, usual_ur }
+import ./samples {
+  dry_senet, fair_sticks, first_seeds, plain_score, race, senet, ten_squares, track, usual_ur,
+}
 
-const sticks = Sticks { count: 4, marked_per_thousand: 500 }
 const racers: List<Strategy> = [:foremost, :foremost]
 
 // One piece each, and every throw is worth the same.
@@ -12,26 +12,26 @@ fn steady(steps: Size) -> Rules {
 }
 
 test "a survey counts wins" {
-  found = survey(steady(1), sticks, [1, 2, 3], racers, 13)
+  found = survey(steady(1), fair_sticks, [1, 2, 3], racers, 13)
   expect found.wins == [3, 0] and found.stalled == 0 and found.unfinished == 0
   expect found.games[2] == Summary { status: :won(0), tally: Tally { turns: 13, forced_moves: 13 } }
 }
 
 test "a game that's cut off a turn short is nobody's win" {
-  found = survey(steady(1), sticks, [1, 2, 3], racers, 12)
+  found = survey(steady(1), fair_sticks, [1, 2, 3], racers, 12)
   expect found.wins == [0, 0] and found.stalled == 0 and found.unfinished == 3
 }
 
 test "a game that stalls ends there, and one that goes round forever is unfinished" {
-  stuck = survey(steady(2), sticks, [1], racers, 1000)
+  stuck = survey(steady(2), fair_sticks, [1], racers, 1000)
   expect stuck.stalled == 1 and stuck.unfinished == 0 and stuck.games[0].tally.turns == 6
 
-  endless = survey(Rules { ..steady(4), finishing: :bounce }, sticks, [1], racers, 1000)
+  endless = survey(Rules { ..steady(4), finishing: :bounce }, fair_sticks, [1], racers, 1000)
   expect endless.stalled == 0 and endless.unfinished == 1 and endless.games[0].tally.turns == 1000
 }
 
 test "a game that stalls for want of a pass is counted as stalled" {
-  found = survey(Rules { ..steady(2), passing: :forbidden }, sticks, [1, 2], racers, 1000)
+  found = survey(Rules { ..steady(2), passing: :forbidden }, fair_sticks, [1, 2], racers, 1000)
   expect found.games.all(game => game.status == :stalled(:cannot_pass))
   expect found.wins == [0, 0] and found.stalled == 2 and found.unfinished == 0
 }
@@ -41,20 +41,21 @@ test "a win goes to the player who won" {
   rules.routes.push(rules.routes[0])
   winner = each(1, 2)
   rules.routes[winner].squares.truncate(2)
-  found = survey(rules, sticks, [1, 2], [:foremost, :foremost, :foremost], 100)
+  found = survey(rules, fair_sticks, [1, 2], [:foremost, :foremost, :foremost], 100)
   expect found.wins == if winner == 1 { [0, 2, 0] } else { [0, 0, 2] }
 }
 
 test "a survey checks its setup, even with no seeds" {
-  expect survey(track(), sticks, [], racers, 9).wins == [0, 0]
-  expect survey(track(), sticks, [], [:hunter], 9) fails :strategies_dont_fit_routes
-  expect survey(track(), Sticks { ..sticks, count: 3 }, [], racers, 9) fails :scores_dont_fit_sticks
+  expect survey(track(), fair_sticks, [], racers, 9).wins == [0, 0]
+  expect survey(track(), fair_sticks, [], [:hunter], 9) fails :strategies_dont_fit_routes
+  three_sticks = Sticks { ..fair_sticks, count: 3 }
+  expect survey(track(), three_sticks, [], racers, 9) fails :scores_dont_fit_sticks
 }
 
 test "passing at will turns forced moves into moves or passes, and adds no choices" {
   set_time_limit(120s)
   rules = Rules { ..usual_ur(), passing: each(:when_stuck, :at_will) }
-  found = survey(rules, sticks, List.filled_by(1000, at => at + 1), [:hunter, :hunter], 1000)
+  found = survey(rules, fair_sticks, first_seeds(1000), [:hunter, :hunter], 1000)
   tallies = found.games.map(game => game.tally)
   expect tallies.sum(tally => tally.turns) == 114_458
   expect tallies.sum(tally => tally.forced_passes) == 9_112
@@ -63,15 +64,13 @@ test "passing at will turns forced moves into moves or passes, and adds no choic
     == if rules.passing is :at_will { (0, 32_166) } else { (32_166, 0) }
 }
 
-const thousand_seeds: List<Int> = List.filled_by(1000, at => at + 1)
-
 // Returns the wins, turns, captures and jumps of games between two players with the same strategy.
 fn totals(
   rules: Rules,
   strategy: Strategy = :hunter,
-  seeds: [Int] = thousand_seeds,
+  seeds: [Int] = first_seeds(1000),
 ) -> (List<Size>, Int, Int, Int) {
-  found = survey(rules, sticks, seeds, [strategy, strategy], 1000)
+  found = survey(rules, fair_sticks, seeds, [strategy, strategy], 1000)
   tallies = found.games.map(game => game.tally)
   (
     found.wins,
@@ -103,17 +102,14 @@ test "without the water, wary players get the hunters' results" {
 
 test "wary players finish a game in which the only way home may begin with a bounce back" {
   set_time_limit(120s)
-  rules = Rules {
-    ..track(),
-    routes: [1, 11].map(first => Route { squares: List.filled_by(10, step => first + step) }),
-    pieces: 3,
-    scores: [plain_score(2), plain_score(3)],
-    finishing: :bounce,
-    passing: :at_will,
-  }
+  var rules = race([ten_squares(), ten_squares()], pieces: 3, worth: [2, 3])
+  for edit square in rules.routes[1].squares { square += 10 }  // The players never meet.
+  rules.finishing = :bounce
+  rules.passing = :at_will
 
+  stick = Sticks { ..fair_sticks, count: 1 }
   strategy: Strategy = each(:wary, :hunter)
-  found = survey(rules, Sticks { ..sticks, count: 1 }, thousand_seeds, [strategy, strategy], 1000)
+  found = survey(rules, stick, first_seeds(1000), [strategy, strategy], 1000)
   expect found.unfinished == 0
   expect (found.wins, found.games.sum(game => game.tally.turns))
     == if strategy is :wary { ([521, 479], 34_073) } else { ([511, 489], 36_167) }
@@ -121,6 +117,6 @@ test "wary players finish a game in which the only way home may begin with a bou
 
 test "wary players who may pass at will never fall into senet's water" {
   set_time_limit(120s)
-  expect totals(Rules { ..senet(), passing: :at_will }, :wary, thousand_seeds[..200])
+  expect totals(Rules { ..senet(), passing: :at_will }, :wary, first_seeds(200))
     == ([91, 109], 64_327, 46_629, 0)
 }
