@@ -6,6 +6,7 @@ import ./src/samples {
   senet, ten_squares, track, usual_ur,
 }
 import ./src/throws { Sticks, Throws }
+import ./tests/games { begun, moves_made, parting, played }
 
 const hunters: List<Strategy> = [:hunter, :hunter]
 
@@ -13,7 +14,7 @@ const hunters: List<Strategy> = [:hunter, :hunter]
 fn duel(record: List<Size>) -> Game {
   var rules = Rules { ..track(), pieces: 1 }
   rules.capturing.effect = :send_back
-  Game.new(Setup { rules, throws: :recorded(record), turn_limit: 100 })
+  begun(rules, :recorded(record))
 }
 
 fn Game.play_first(edit self, turns: Size) {
@@ -62,7 +63,7 @@ test "undo takes back a win and a capture, and stops at the start" {
 
 test "after an undo the same throws come, whatever is played" (seed: Int) {
   rules = Rules { ..track(), pieces: 9, passing: :at_will }
-  var game = Game.new(Setup { rules, throws: fair_throws(seed), turn_limit: 100 })
+  var game = begun(rules, fair_throws(seed), turn_limit: 100)
   game.play_first(8)
   throws = game.replay().map(turn => turn.marks)
 
@@ -90,15 +91,14 @@ test "each player needs a strategy" {
 test "each player follows their own strategy" {
   var rules = track()
   rules.blocking.can_share = true
-  var game = Game.new(Setup { rules, throws: :recorded([2, 2, 1, 1]), turn_limit: 100 })
+  var game = begun(rules, :recorded([2, 2, 1, 1]))
   game.play_out([:foremost, :hindmost])
   squares = game.position().sides.map(side => side.pieces.filter_map(place => place.square()))
   expect squares == [[12], [11, 10]]
 }
 
 test "a game that's undone is played out the same way again" (seed: Int) {
-  var game = Game.new(Setup { rules: track(), throws: fair_throws(seed), turn_limit: 100 })
-  game.play_out([:random, :random])
+  var game = played(track(), fair_throws(seed), :random, turn_limit: 100)
   first = copy game
   for _ in 0..5 { _ = game.undo() }
   game.play_out([:random, :random])
@@ -111,9 +111,7 @@ test "random players move differently from seed to seed, even if every throw is 
 
   var seen = List<List<Move>>()
   for seed in 0..10 {
-    var game = Game.new(Setup { rules, throws: fair_throws(seed), turn_limit: 100 })
-    game.play_out([:random, :random])
-    moves = game.replay().map(turn => turn.move)
+    moves = moves_made(played(rules, fair_throws(seed), :random, turn_limit: 100))
     expect not seen.has(moves)
     seen.push(moves)
   }
@@ -126,7 +124,7 @@ test "a summary tells forced moves from forced passes and choices" {
   expect game.summary() == Summary { status: :won(1), tally }
 
   // Two waiting pieces are no choice, but one on the board and one waiting are.
-  game = Game.new(Setup { rules: track(), throws: :recorded([1, 0, 2]), turn_limit: 100 })
+  game = begun(track(), :recorded([1, 0, 2]))
   game.play_first(3)
   expect game.summary().tally == Tally { turns: 3, forced_moves: 1, forced_passes: 1, choices: 1 }
 }
@@ -139,8 +137,7 @@ test "one piece's move and a pass isn't a choice, whichever is played" {
   }
 
   rules.scores.truncate(3)
-  var game = Game.new(Setup { rules, throws: :recorded([1, 0, 2]), turn_limit: 100 })
-  game.play_out([:foremost])
+  var game = played(rules, :recorded([1, 0, 2]))
   expect game.summary().tally
     == Tally { turns: 3, moves_or_passes: 1, forced_passes: 1, choices: 1 }
 
@@ -153,7 +150,7 @@ test "a move that captures two pieces counts as two captures" {
   var rules = track()
   rules.blocking.can_stack = true
   rules.capturing.effect = :send_back
-  game = played(rules, [2, 0, 2, 2], :hindmost)
+  game = played(rules, :recorded([2, 0, 2, 2]), :hindmost)
   expect game.position().sides[0].pieces == [Place.waiting, Place.waiting]
   expect game.summary().tally.captures == 2
 }
@@ -163,39 +160,28 @@ test "a surveyed game can be played again from its seed" (
   first: Strategy,
   second: Strategy,
 ) {
-  rules = duel([]).setup.rules
-  var game = Game.new(Setup {
-    rules: Rules { ..rules, pieces: 3 },
-    throws: fair_throws(seed),
-    turn_limit: 60,
-  })
-
+  var rules = Rules { ..track(), pieces: 3 }
+  rules.capturing.effect = :send_back
+  var game = begun(rules, fair_throws(seed), turn_limit: 60)
   game.play_out([first, second])
 
-  found = survey.survey(game.setup.rules, fair_sticks, [7, seed], [first, second], 60)
+  found = survey.survey(rules, fair_sticks, [7, seed], [first, second], 60)
   expect found.games[1] == game.summary()
 }
 
 // With seed 1, O wins the usual game of Ur after 111 turns.
 fn expect_limit_is_kept(turn_limit: Int) {
-  setup = Setup { rules: usual_ur(), throws: fair_throws(1), turn_limit }
+  rules = usual_ur()
   if turn_limit < 0 {
-    expect Game.new(setup) fails :negative_turn_limit
-    expect survey.survey(
-      setup.rules,
-      fair_sticks,
-      [1],
-      hunters,
-      turn_limit,
-    ) fails :negative_turn_limit
+    expect begun(rules, fair_throws(1), turn_limit) fails :negative_turn_limit
+    expect survey.survey(rules, fair_sticks, [1], hunters, turn_limit) fails :negative_turn_limit
     return
   }
 
-  var game = Game.new(setup)
-  game.play_out(hunters)
+  game = played(rules, fair_throws(1), :hunter, turn_limit)
   expect game.status() == if turn_limit < 111 { :unfinished(:turn_limit) } else { :won(1) }
   expect game.summary().tally.turns == min(turn_limit, 111)
-  expect survey.survey(setup.rules, fair_sticks, [1], hunters, turn_limit).games == [game.summary()]
+  expect survey.survey(rules, fair_sticks, [1], hunters, turn_limit).games == [game.summary()]
 }
 
 test "any turn limit is kept to, or refused if it's negative" (turn_limit: Int) {
@@ -208,23 +194,16 @@ test "the turn limits at the ends of each range are kept to or refused" {
   )
 }
 
-fn endless_game(turn_limit: Int) -> Game {
-  var game = Game.new(Setup { rules: doubled_ur(), throws: fair_throws(1), turn_limit })
-  game.play_out(hunters)
-  expect game.status() == :unfinished(:turn_limit)
-  game
-}
-
 test "a game that can't be won is cut off after 100,000 turns, however great its limit" {
   set_time_limit(120s)
-  expect endless_game(99_999).position().turn == 99_999
-  longest = endless_game(100_000)
-  expect longest.position().turn == 100_000
+  longest = played(doubled_ur(), fair_throws(1), :hunter, turn_limit: 100_000)
+  expect longest.status() == :unfinished(:turn_limit) and longest.position().turn == 100_000
 
-  for turn_limit in [100_001, Int.max_value()] {
-    game = endless_game(turn_limit)
-    expect game.position().turn == 100_000
-    expect first_difference(game, longest) is none
+  for turn_limit in [99_999, 100_001, Int.max_value()] {
+    game = played(doubled_ur(), fair_throws(1), :hunter, turn_limit)
+    expect game.status() == :unfinished(:turn_limit)
+    expect game.position().turn == min(turn_limit, 100_000)
+    if turn_limit > 100_000 { expect first_difference(game, longest) is none }
   }
 }
 
@@ -241,12 +220,7 @@ test "a survey of a game that can't be won returns, though it's given the greate
 }
 
 test "a negative turn limit is only reported if there's no other fault" {
-  expect Game.new(Setup {
-    rules: track(),
-    throws: :recorded([5]),
-    turn_limit: -1,
-  }) fails :unscored_throw(0)
-
+  expect begun(track(), :recorded([5]), turn_limit: -1) fails :unscored_throw(0)
   expect survey.survey(
     Rules { ..track(), pieces: 0 },
     fair_sticks,
@@ -258,44 +232,36 @@ test "a negative turn limit is only reported if there's no other fault" {
   expect survey.survey(track(), fair_sticks, [], hunters, -1) fails :negative_turn_limit
 }
 
-fn played(rules: Rules, record: List<Size>, strategy: Strategy = :foremost) -> Game {
-  var game = Game.new(Setup { rules, throws: :recorded(record), turn_limit: 100 })
-  game.play_out(List.filled(rules.routes.size, strategy))
-  game
-}
-
-// Checks that the order of the two games doesn't matter, too.
-fn parting(a: Game, b: Game) -> (Size, difference.Aspect)? {
-  expect first_difference(a, b) == first_difference(b, a)
-  first_difference(a, b).map(found => (found.turn, found.aspect))
-}
-
 test "a rule makes no difference until it comes into play" {
   bouncing = Rules { ..track(), finishing: :bounce }
-  expect parting(played(track(), [4, 0, 1]), played(bouncing, [4, 0, 1])) is none
-  expect parting(played(track(), [4, 0, 1, 0, 3]), played(bouncing, [4, 0, 1, 0, 3]))
-    == (4, :options)
+  short = Throws.recorded([4, 0, 1])
+  long = Throws.recorded([4, 0, 1, 0, 3])
+  expect parting(played(track(), short), played(bouncing, short)) is none
+  expect parting(played(track(), long), played(bouncing, long)) == (4, :options)
 }
 
 test "games may differ in who throws, what's thrown or what's chosen" {
-  game = played(track(), [2, 3, 4])
-  expect parting(game, played(Rules { ..track(), extra_throw_squares: [11] }, [2, 3, 4]))
+  throws = Throws.recorded([2, 3, 4])
+  game = played(track(), throws)
+  expect parting(game, played(Rules { ..track(), extra_throw_squares: [11] }, throws))
     == (1, :player)
-  expect parting(game, played(track(), [2, 1, 4])) == (1, :marks)
-  expect parting(game, played(track(), [2, 3, 4], :hindmost)) == (2, :move)
+  expect parting(game, played(track(), :recorded([2, 1, 4]))) == (1, :marks)
+  expect parting(game, played(track(), throws, :hindmost)) == (2, :move)
 }
 
 test "the same move may leave different boards" {
   var sending = track(), swapping = track()
   sending.capturing.effect = :send_back
   swapping.capturing.effect = :swap
-  expect parting(played(sending, [1, 3, 2]), played(swapping, [1, 3, 2])) == (2, :board)
+  throws = Throws.recorded([1, 3, 2])
+  expect parting(played(sending, throws), played(swapping, throws)) == (2, :board)
 }
 
 test "routes are compared by their squares" {
   var detour = track()
   detour.routes[0].squares[3] = 99
-  expect parting(played(track(), [1, 0, 3]), played(detour, [1, 0, 3])) == (2, :options)
+  throws = Throws.recorded([1, 0, 3])
+  expect parting(played(track(), throws), played(detour, throws)) == (2, :options)
 
   // Twice the steps on a route that's twice as long reach the same squares.
   var doubled = track()
@@ -304,28 +270,30 @@ test "routes are compared by their squares" {
   }
 
   for edit score in doubled.scores { score.steps *= 2 }
-  expect parting(played(track(), [1, 2, 3, 4]), played(doubled, [1, 2, 3, 4])) is none
+  longer = Throws.recorded([1, 2, 3, 4])
+  expect parting(played(track(), longer), played(doubled, longer)) is none
 }
 
 test "the number of pieces makes no difference until one game has none to enter" {
   more = Rules { ..track(), pieces: 3 }
-  record: List<Size> = [4, 0, 2, 0, 1]
-  expect parting(played(track(), record, :hindmost), played(more, record, :hindmost))
+  throws = Throws.recorded([4, 0, 2, 0, 1])
+  expect parting(played(track(), throws, :hindmost), played(more, throws, :hindmost))
     == (4, :options)
 }
 
 test "a third player makes no difference until it's their turn" {
   var three = track()
   three.routes.push(three.routes[0])
-  var crowded = Game.new(Setup { rules: three, throws: :recorded([1, 2, 3]), turn_limit: 100 })
+  var crowded = begun(three, :recorded([1, 2, 3]))
   crowded.play_first(3)
-  expect parting(played(track(), [1, 2, 3]), crowded) == (2, :player)
+  expect parting(played(track(), :recorded([1, 2, 3])), crowded) == (2, :player)
 }
 
 test "a game that has ended differs from one that goes on, but one that's only behind doesn't" {
-  game = played(track(), [1, 0, 2])
-  expect parting(game, played(Rules { ..track(), passing: :forbidden }, [1, 0, 2])) == (1, :ending)
-  expect parting(game, played(track(), [1, 0])) == (2, :ending)
+  throws = Throws.recorded([1, 0, 2])
+  game = played(track(), throws)
+  expect parting(game, played(Rules { ..track(), passing: :forbidden }, throws)) == (1, :ending)
+  expect parting(game, played(track(), :recorded([1, 0]))) == (2, :ending)
 
   var behind = copy game
   _ = behind.undo()
@@ -337,16 +305,16 @@ test "games that stall for want of a pass differ if another player or another th
   strict.scores[1].can_enter = false
   lucky = Rules { ..strict, extra_throw_squares: [11] }
 
-  game = played(strict, [2, 0])
+  game = played(strict, :recorded([2, 0]))
   expect game.status() == :stalled(:cannot_pass)
-  expect parting(game, played(lucky, [2, 0])) == (1, :player)
-  expect parting(game, played(strict, [2, 1])) == (1, :marks)
-  expect parting(game, played(strict, [2, 0, 4])) is none
+  expect parting(game, played(lucky, :recorded([2, 0]))) == (1, :player)
+  expect parting(game, played(strict, :recorded([2, 1]))) == (1, :marks)
+  expect parting(game, played(strict, :recorded([2, 0, 4]))) is none
 }
 
 test "different moves on offer count before either has been played" {
-  var exact = played(track(), [4, 0, 1, 0, 3])
-  var bouncing = played(Rules { ..track(), finishing: :bounce }, [4, 0, 1, 0, 3])
+  var exact = played(track(), :recorded([4, 0, 1, 0, 3]))
+  var bouncing = played(Rules { ..track(), finishing: :bounce }, :recorded([4, 0, 1, 0, 3]))
   _ = exact.undo()
   expect parting(exact, bouncing) == (4, :options)
   _ = bouncing.undo()
@@ -355,25 +323,21 @@ test "different moves on offer count before either has been played" {
   expect parting(exact, bouncing) is none
 }
 
-fn backlog(throws: Throws, turn_limit: Int) -> Game {
-  var rules = usual_ur()
-  rules.entering.comes_first = true
-  var game = Game.new(Setup { rules, throws, turn_limit })
-  game.play_out(hunters)
-  game
-}
-
 test "a record that stops at its deadlock has stalled, unless it has reached the turn limit" {
+  var backlog = usual_ur()
+  backlog.entering.comes_first = true
   record: List<Size> = [
     1, 2, 2, 2, 3, 3, 1, 2, 0, 1, 2, 0, 2, 3, 1, 2, 2, 2, 0, 4, 2, 2, 3, 0, 2, 3, 2, 4,
   ]
-  jammed = backlog(:recorded(record), 1000)
-  expect jammed.status() == :stalled(:deadlock) and jammed.replay().size == 28
-  expect parting(jammed, backlog(fair_throws(1), 1000)) is none
 
-  short = backlog(:recorded(record[..27]), 1000)
+  jammed = played(backlog, :recorded(record), :hunter)
+  expect jammed.status() == :stalled(:deadlock) and jammed.replay().size == 28
+  expect parting(jammed, played(backlog, fair_throws(1), :hunter)) is none
+
+  short = played(backlog, :recorded(record[..27]), :hunter)
   expect short.status() == :unfinished(:out_of_throws) and short.replay().size == 27
-  expect backlog(:recorded(record), 28).status() == :unfinished(:turn_limit)
+  at_limit = played(backlog, :recorded(record), :hunter, turn_limit: 28)
+  expect at_limit.status() == :unfinished(:turn_limit)
 }
 
 // Returns each piece's step, with -1 for one that's waiting.
@@ -387,7 +351,7 @@ fn Game.steps(self) -> List<List<Int>> {
 test "pieces begin as the opening lists them and the rest wait, and undo goes no further back" {
   var rules = Rules { ..track(), pieces: 3 }
   rules.routes[0].opening = [4, 1]
-  var game = played(rules, [1, 2, 1])
+  var game = played(rules, :recorded([1, 2, 1]))
   expect game.steps() == [[6, 1, -1], [-1, -1, -1]]
 
   for _ in 0..3 { expect game.undo() }
@@ -400,14 +364,14 @@ test "beginning on a square captures nothing and earns no throw" {
   rules.blocking.can_share = true
   for edit route in rules.routes { route.opening = [2] }
 
-  game = played(rules, [0])
+  game = played(rules, :recorded([0]))
   expect game.steps() == [[2, -1], [2, -1]]
   expect game.position().player == 1 and game.summary().tally.captures == 0
 }
 
 // Returns why rules for two players and four sticks are refused. Every call has to say the same.
 fn refusal(rules: Rules) -> BadSetup? {
-  _ = Game.new(Setup { rules, throws: fair_throws(1), turn_limit: 9 }) catch why {
+  _ = begun(rules, fair_throws(1), turn_limit: 9) catch why {
     expect survey.survey(rules, fair_sticks, [1], hunters, 9) fails BadSetup(other) and other == why
     expect lone.lone_pieces(rules) fails BadSetup(other) and other == why
     return why
@@ -426,7 +390,7 @@ test "an opening with too many steps, or one that's off the route, is refused" {
   rules = senet()
   rules.routes[1].opening[each(0, 4)] = each(30, -1, Int.max_value(), Int.min_value())
   expect refusal(rules) == :bad_opening(1)
-  expect Game.new(Setup { rules, throws: fair_throws(1), turn_limit: -1 }) fails :bad_opening(1)
+  expect begun(rules, fair_throws(1), turn_limit: -1) fails :bad_opening(1)
 }
 
 test "an opening may stack or share only as the rules allow" {
@@ -444,12 +408,13 @@ test "openings are compared by their squares, before anything else" {
   var opened = track(), turned = track()
   opened.routes[0].opening = [0, 2]
   turned.routes[0] = Route { squares: [12, 99, 10], opening: [0, 2] }
-  expect parting(played(opened, []), played(turned, [])) is none
+  expect parting(played(opened, :recorded([])), played(turned, :recorded([]))) is none
 
   turned.routes[0].opening = [0, 1]
   other = each(turned, track())
-  expect parting(played(opened, [1]), played(other, each([], [1], [2]))) == (0, :opening)
-  expect parting(played(opened, []), played(other, [])) == (0, :opening)
+  other_throws = Throws.recorded(each([], [1], [2]))
+  expect parting(played(opened, :recorded([1])), played(other, other_throws)) == (0, :opening)
+  expect parting(played(opened, :recorded([])), played(other, :recorded([]))) == (0, :opening)
 }
 
 test "a jump that's off the route, leads to its own start or shares a start is refused" {
@@ -466,7 +431,7 @@ test "a jump that's off the route, leads to its own start or shares a start is r
   )
 
   expect refusal(rules) == :bad_jump(player)
-  expect Game.new(Setup { rules, throws: fair_throws(1), turn_limit: -1 }) fails :bad_jump(_)
+  expect begun(rules, fair_throws(1), turn_limit: -1) fails :bad_jump(_)
 }
 
 test "jumps may use both ends of a route, share an end, and lead to each other" {
@@ -503,24 +468,20 @@ const leap_to_8 = Move.advance(Advance {
   jumped_from: Spot { step: 2, square: 3 },
 })
 
-fn before_a_two(rules: Rules) -> Game {
-  Game.new(Setup { rules, throws: :recorded([2]), turn_limit: 100 })
-}
-
 test "a jump captures at its end and not at its start, and is undone" {
   var rules = shortcut()
   rules.capturing.effect = each(:send_back, :swap)
-  var game = before_a_two(rules)
+  var game = begun(rules, :recorded([2]))
   expect game.legal_moves() == [leap_to_8, entry]
 
   game.play(leap_to_8)
   expect game.steps() == [[7, -1], [2, if rules.capturing.effect is :swap { 0 } else { -1 }]]
-  expect game.undo() and game == before_a_two(rules) and game.steps() == [[0, -1], [2, 7]]
+  expect game.undo() and game == begun(rules, :recorded([2])) and game.steps() == [[0, -1], [2, 7]]
 }
 
 test "a jump earns a throw at its end and not at its start" {
   square = each(3, 8)
-  var game = before_a_two(Rules { ..shortcut(), extra_throw_squares: [square] })
+  var game = begun(Rules { ..shortcut(), extra_throw_squares: [square] }, :recorded([2]))
   game.play(leap_to_8)
   expect game.position().player == if square == 8 { 0 } else { 1 }
 }
@@ -529,17 +490,16 @@ test "a jump can't start on a barrier or end on a safe opponent, but can clear a
   var barred = shortcut(), safe = shortcut()
   barred.blocking.barrier = :any_opponent
   safe.capturing.safe_squares = [8]
-  expect before_a_two(each(barred, safe)).legal_moves() == [entry]
+  expect begun(each(barred, safe), :recorded([2])).legal_moves() == [entry]
 
   barred.routes[1].opening = [4, 7]
-  expect before_a_two(barred).legal_moves() == [leap_to_8, entry]
+  expect begun(barred, :recorded([2])).legal_moves() == [leap_to_8, entry]
 }
 
 test "a piece jumps off to wait, enters by a jump, and takes none without moving" {
   route = ten_squares(opening: [2], jumps: [jump(2, 7), jump(7, 2), jump(4, 3), jump_off(5)])
   rules = race([route], pieces: 1, worth: [0, 1, 2, 3])
-  var game = Game.new(Setup { rules, throws: :recorded([0, 1, 1, 2, 3, 3]), turn_limit: 100 })
-  game.play_out([:foremost])
+  game = played(rules, :recorded([0, 1, 1, 2, 3, 3]))
 
   expect game.replay().map(turn => turn.after.sides[0].pieces[0])
     == [on(3), on(4), on(4), :waiting, on(8), :finished]
@@ -547,14 +507,8 @@ test "a piece jumps off to wait, enters by a jump, and takes none without moving
   expect game.summary() == Summary { status: :won(0), tally }
 }
 
-fn first_game(rules: Rules) -> Game {
-  var game = Game.new(Setup { rules, throws: fair_throws(1), turn_limit: 1000 })
-  game.play_out(hunters)
-  game
-}
-
 test "a game of senet is played to a win, and undone to its opening" {
-  var game = first_game(senet())
+  var game = played(senet(), fair_throws(1), :hunter)
   turns = game.replay()
   expect turns[0].player == 0 and turns[0].marks == 1 and turns[0].options.size == 5
   expect turns[0].options.all(move => move is :advance(advance) and advance.captures == 1)
@@ -584,10 +538,10 @@ test "senet differs by its water and its openings, but not by the order of an op
   for edit route in unopened.routes { route.opening.clear() }
   for edit route in backward.routes { route.opening.reverse() }
 
-  game = first_game(senet())
-  expect parting(game, first_game(dry_senet())) == (78, :options)
-  expect parting(game, first_game(unopened)) == (0, :opening)
-  expect parting(game, first_game(backward)) is none
+  game = played(senet(), fair_throws(1), :hunter)
+  expect parting(game, played(dry_senet(), fair_throws(1), :hunter)) == (78, :options)
+  expect parting(game, played(unopened, fair_throws(1), :hunter)) == (0, :opening)
+  expect parting(game, played(backward, fair_throws(1), :hunter)) is none
 }
 
 // Changes one of the numbers in a move along the board. The last two give it a jump.
@@ -609,10 +563,10 @@ fn with_number(take advance: Advance, which: Int, number: Int) -> Advance {
 
 test "a move that isn't listed is refused and changes nothing, whatever its numbers" (drawn: Int) {
   listed = Advance { from: on(1), to: on(2), captures: 1 }
-  opening = Game.new(Setup { rules: senet(), throws: fair_throws(1), turn_limit: 1000 })
+  opening = begun(senet(), fair_throws(1))
   expect opening.legal_moves().has(:advance(listed))
 
-  for before in [opening, first_game(senet())] {
+  for before in [opening, played(senet(), fair_throws(1), :hunter)] {
     why: BadMove = if before.status() is :playing { :not_legal } else { :game_over }
     var game = copy before
     for number in [drawn, -1, Int.min_value(), Int.max_value()] {
@@ -630,10 +584,8 @@ test "a move that isn't listed is refused and changes nothing, whatever its numb
 fn walk(from: Place, to: Place) -> Move { :advance(Advance { from, to, captures: 0 }) }
 
 test "wary players part from hunters where a hunter walks into senet's water" {
-  setup = Setup { rules: senet(), throws: fair_throws(4), turn_limit: 1000 }
-  var wary = Game.new(setup), hunting = Game.new(setup)
-  wary.play_out([:wary, :wary])
-  hunting.play_out(hunters)
+  wary = played(senet(), fair_throws(4), :wary)
+  hunting = played(senet(), fair_throws(4), :hunter)
   expect parting(wary, hunting) == (136, :move)
 
   turn = wary.replay()[136]
@@ -665,10 +617,10 @@ test "a wary player turns down a jump back or off the board, and that counts as 
     for edit route in rules.routes { route.squares.reverse() }
   }
 
-  expect played(rules, [2], :hunter).steps()
+  expect played(rules, :recorded([2]), :hunter).steps()
     == if leads_off { [[-1, 0], [3, -1]] } else { [[3, 0], [-1, -1]] }
 
-  var game = before_a_two(rules)
+  var game = begun(rules, :recorded([2]))
   expect game.play_auto(:wary) and game.steps() == [[5, 2], [3, -1]]
   expect game.summary().tally == Tally { turns: 1, choices: 1 }
 }
@@ -676,7 +628,7 @@ test "a wary player turns down a jump back or off the board, and that counts as 
 test "a jump back that leaves a piece ahead of where it set off isn't a setback" {
   var rules = pitfall()
   rules.routes[0].jumps = [jump(7, 6)]
-  game = played(rules, [2], :wary)
+  game = played(rules, :recorded([2]), :wary)
   expect game.steps() == [[6, 0], [3, -1]] and game.summary().tally.jumps == 1
 }
 
@@ -684,23 +636,23 @@ test "a jump back is a setback even if it earns a throw, or ends on the square t
   var looping = pitfall()
   looping.routes[0].squares[3] = looping.routes[0].squares[5]
   rules = each(Rules { ..pitfall(), extra_throw_squares: [4] }, looping)
-  expect played(rules, [2], :hunter).steps()[0] == [3, 0]
-  expect played(rules, [2], :wary).steps()[0] == [5, 2]
+  expect played(rules, :recorded([2]), :hunter).steps()[0] == [3, 0]
+  expect played(rules, :recorded([2]), :wary).steps()[0] == [5, 2]
 }
 
 test "a bounce is a setback just when it leaves the piece behind, after any jump" {
   var rules = race([ten_squares(opening: [9, 0])], pieces: 2, worth: [0, 1, 2, 3])
   rules.finishing = :bounce
-  expect played(rules, [3], :hunter).steps() == [[8, 0]]
-  expect played(rules, [3], :wary).steps() == [[9, 3]]
+  expect played(rules, :recorded([3]), :hunter).steps() == [[8, 0]]
+  expect played(rules, :recorded([3]), :wary).steps() == [[9, 3]]
 
   rules.routes[0].opening = [8, 0]
-  expect played(rules, [3], :wary).steps() == [[9, 0]]
+  expect played(rules, :recorded([3]), :wary).steps() == [[9, 0]]
 
   rules.scores[3].steps = 5
-  expect played(rules, [3], :wary).steps() == [[8, 5]]
+  expect played(rules, :recorded([3]), :wary).steps() == [[8, 5]]
   rules.routes[0].jumps = [jump(7, 9)]
-  expect played(rules, [3], :wary).steps() == [[9, 0]]
+  expect played(rules, :recorded([3]), :wary).steps() == [[9, 0]]
 }
 
 // X's one piece is alone in the game, on step 5, and a 2 takes it to a jump back.
@@ -710,14 +662,14 @@ fn lone_pitfall(passing: Passing) -> Rules {
 }
 
 test "a wary player who may pass at will does so to avoid a setback" {
-  game = played(lone_pitfall(:at_will), [2, 3, 2], :wary)
-  expect game.replay().map(turn => turn.move) == [:pass, walk(on(6), on(9)), walk(on(9), :finished)]
+  game = played(lone_pitfall(:at_will), :recorded([2, 3, 2]), :wary)
+  expect moves_made(game) == [:pass, walk(on(6), on(9)), walk(on(9), :finished)]
   expect game.summary()
     == Summary { status: :won(0), tally: Tally { turns: 3, moves_or_passes: 3 } }
 }
 
 test "a wary player who may not pass takes a setback that's its only move" {
-  game = played(lone_pitfall(each(:forbidden, :when_stuck)), [2], :wary)
+  game = played(lone_pitfall(each(:forbidden, :when_stuck)), :recorded([2]), :wary)
   expect game.steps() == [[3]]
   expect game.summary().tally == Tally { turns: 1, forced_moves: 1, jumps: 1 }
 }
@@ -729,21 +681,21 @@ test "a game in which a wary player passes for ever is unfinished, and not stall
 
   tally = Tally { turns: 100, moves_or_passes: 100 }
   summary = Summary { status: :unfinished(:turn_limit), tally }
-  expect played(rules, List.filled(101, 2), :wary).summary() == summary
+  expect played(rules, :recorded(List.filled(101, 2)), :wary, turn_limit: 100).summary() == summary
   expect survey.survey(rules, lopsided, [1], [:wary], 100).games == [summary]
-  expect played(rules, [2], :wary).status() == :unfinished(:out_of_throws)
+  expect played(rules, :recorded([2]), :wary).status() == :unfinished(:out_of_throws)
 }
 
 test "a wary player waits for any of its pieces to move ahead, but not for one that's blocked" {
   routes = [ten_squares(opening: [5, 0], jumps: [jump_off(7)]), ten_squares(opening: [2, 6])]
   var rules = Rules { ..race(routes, pieces: 2, worth: [2, 1]), passing: :at_will }
   rules.capturing.effect = :no_capture
-  expect played(rules, [0], :wary).steps()[0] == [5, 0]
+  expect played(rules, :recorded([0]), :wary).steps()[0] == [5, 0]
 
   // Now O's pieces stand on every square that X could move ahead to. O's own moves don't count.
   rules.pieces = 3
   rules.routes[1].opening = [1, 2, 6]
-  expect played(rules, [0], :wary).steps()[0] == [-1, 0, -1]
+  expect played(rules, :recorded([0]), :wary).steps()[0] == [-1, 0, -1]
 }
 
 test "a wary player bounces back if no throw could do better, and otherwise waits for one" {
@@ -752,14 +704,14 @@ test "a wary player bounces back if no throw could do better, and otherwise wait
   rules.passing = :at_will
 
   tally = Tally { turns: 2, moves_or_passes: 2 }
-  game = played(rules, [1, 0], :wary)
-  expect game.replay().map(turn => turn.move) == [walk(on(10), on(9)), walk(on(9), :finished)]
+  game = played(rules, :recorded([1, 0]), :wary)
+  expect moves_made(game) == [walk(on(10), on(9)), walk(on(9), :finished)]
   expect game.summary() == Summary { status: :won(0), tally }
 
   // The record doesn't include this throw.
   rules.scores.push(plain_score(1))
-  waiting = played(rules, [1, 0], :wary)
-  expect waiting.replay().map(turn => turn.move) == [Move.pass, Move.pass]
+  waiting = played(rules, :recorded([1, 0]), :wary)
+  expect moves_made(waiting) == [Move.pass, Move.pass]
   expect waiting.status() == :unfinished(:out_of_throws)
 }
 

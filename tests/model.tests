@@ -14,6 +14,7 @@ import ../src/rules {
 }
 import ../src/survey { Tally, survey }
 import ../src/throws { Seeded, Sticks, Throws }
+import ./games { played }
 
 // `walked` is 0 for a waiting piece, and one more than the route's size for a finished one.
 data Piece { owner: Int, walked: Int }
@@ -501,7 +502,7 @@ fn could_go_on(rules: Rules, record: List<Size>) -> Bool {
     for passed in 0..rules.scores.size {
       for marks in 0..rules.scores.size {
         more: List<Size> = List.filled_by(waits + 1, at => if at < waits { passed } else { marks })
-        turns = played_out(rules, record + more).replay()
+        turns = played(rules, :recorded(record + more)).replay()
         if turns[record.size..].any(turn => turn.move != :pass) { return true }
       }
     }
@@ -510,19 +511,13 @@ fn could_go_on(rules: Rules, record: List<Size>) -> Bool {
   false
 }
 
-fn played_out(rules: Rules, record: List<Size>) -> Game {
-  var game = Game.new(Setup { rules, throws: :recorded(record), turn_limit: Int.max_value() })
-  game.play_out(List.filled(rules.routes.size, Strategy.foremost))
-  game
-}
-
 // Plays a game, and then again with its record cut to the throws that were played.
 fn stop_at_last_turn(seed: Int, is_plain: Bool) -> (Passing, Status) {
   var rng = random.new(seed)
   rules = random_rules(edit rng, is_plain)
   record: List<Size> = List.filled_by(rng.below(30), _ => rng.below(rules.scores.size))
-  used = played_out(rules, record).replay().map(turn => turn.marks)
-  status = played_out(rules, used).status()
+  used = played(rules, :recorded(record)).replay().map(turn => turn.marks)
+  status = played(rules, :recorded(used)).status()
   if status is not :won(_) {
     expect status
       == if could_go_on(rules, used) { :unfinished(:out_of_throws) } else { :stalled(:deadlock) }
