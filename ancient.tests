@@ -2,8 +2,8 @@ import ./src/moves { Advance }
 import ./src/position { Place, Spot }
 import ./src/rules { Passing, Route, Rules }
 import ./src/samples {
-  doubled_ur, dry_senet, fair_sticks, fair_throws, first_seeds, jump, jump_off, plain_score, race,
-  senet, ten_squares, track, usual_ur,
+  at_square, doubled_ur, dry_senet, fair_sticks, fair_throws, first_seeds, jump, jump_off,
+  plain_score, race, senet, ten_squares, track, usual_ur, walk,
 }
 import ./src/throws { Sticks, Throws }
 import ./tests/games { begun, moves_made, parting, played }
@@ -34,7 +34,7 @@ test "a replay has each throw, move and position" {
   expect turns.map(turn => (turn.player, turn.marks)) == [(0, 3), (1, 3), (0, 0), (1, 4)]
 
   third_square = Place.on_board(Spot { step: 2, square: 12 })
-  expect turns[1].move == :advance(Advance { from: :waiting, to: third_square, captures: 1 })
+  expect turns[1].move == walk(:waiting, third_square, captures: 1)
   expect turns[1].after.sides.map(side => side.pieces[0]) == [:waiting, third_square]
   expect turns[2].options == [Move.pass]
   expect turns[3].after == game.position()
@@ -42,7 +42,7 @@ test "a replay has each throw, move and position" {
 
 test "a move that isn't listed is refused, and changes nothing" {
   var game = duel([3])
-  leap = Move.advance(Advance { from: :waiting, to: :finished, captures: 0 })
+  leap = walk(:waiting, :finished)
   expect game.play(each(:pass, leap)) fails BadMove.not_legal
   expect game == duel([3])
 
@@ -457,13 +457,11 @@ fn shortcut() -> Rules {
   race(routes, pieces: 2, worth: [0, 1, 2, 3])
 }
 
-fn on(square: Int) -> Place { :on_board(Spot { step: square - 1, square }) }
-
-const entry = Move.advance(Advance { from: :waiting, to: on(2), captures: 0 })
+const entry = walk(:waiting, at_square(2))
 
 const leap_to_8 = Move.advance(Advance {
-  from: on(1),
-  to: on(8),
+  from: at_square(1),
+  to: at_square(8),
   captures: 1,
   jumped_from: Spot { step: 2, square: 3 },
 })
@@ -502,7 +500,7 @@ test "a piece jumps off to wait, enters by a jump, and takes none without moving
   game = played(rules, :recorded([0, 1, 1, 2, 3, 3]))
 
   expect game.replay().map(turn => turn.after.sides[0].pieces[0])
-    == [on(3), on(4), on(4), :waiting, on(8), :finished]
+    == [at_square(3), at_square(4), at_square(4), :waiting, at_square(8), :finished]
   tally = Tally { turns: 6, forced_moves: 4, forced_passes: 2, jumps: 2 }
   expect game.summary() == Summary { status: :won(0), tally }
 }
@@ -516,7 +514,7 @@ test "a game of senet is played to a win, and undone to its opening" {
   water = Spot { step: 26, square: 27 }
   expect turns[78].player == 1
   expect turns[78].move is :advance(advance)
-    and (advance.from, advance.to, advance.jumped_from) == (on(22), on(15), water)
+    and (advance.from, advance.to, advance.jumped_from) == (at_square(22), at_square(15), water)
 
   tally = Tally {
     turns: 414,
@@ -562,7 +560,7 @@ fn with_number(take advance: Advance, which: Int, number: Int) -> Advance {
 }
 
 test "a move that isn't listed is refused and changes nothing, whatever its numbers" (drawn: Int) {
-  listed = Advance { from: on(1), to: on(2), captures: 1 }
+  listed = Advance { from: at_square(1), to: at_square(2), captures: 1 }
   opening = begun(senet(), fair_throws(1))
   expect opening.legal_moves().has(:advance(listed))
 
@@ -581,8 +579,6 @@ test "a move that isn't listed is refused and changes nothing, whatever its numb
   }
 }
 
-fn walk(from: Place, to: Place) -> Move { :advance(Advance { from, to, captures: 0 }) }
-
 test "wary players part from hunters where a hunter walks into senet's water" {
   wary = played(senet(), fair_throws(4), :wary)
   hunting = played(senet(), fair_throws(4), :hunter)
@@ -590,10 +586,10 @@ test "wary players part from hunters where a hunter walks into senet's water" {
 
   turn = wary.replay()[136]
   expect turn.player == 1
-  expect turn.move is :advance(dry) and (dry.from, dry.to) == (on(18), on(23))
+  expect turn.move is :advance(dry) and (dry.from, dry.to) == (at_square(18), at_square(23))
   expect hunting.replay()[136].move == :advance(Advance {
-    from: on(22),
-    to: on(15),
+    from: at_square(22),
+    to: at_square(15),
     captures: 1,
     jumped_from: Spot { step: 26, square: 27 },
   })
@@ -663,7 +659,8 @@ fn lone_pitfall(passing: Passing) -> Rules {
 
 test "a wary player who may pass at will does so to avoid a setback" {
   game = played(lone_pitfall(:at_will), :recorded([2, 3, 2]), :wary)
-  expect moves_made(game) == [:pass, walk(on(6), on(9)), walk(on(9), :finished)]
+  expect moves_made(game)
+    == [:pass, walk(at_square(6), at_square(9)), walk(at_square(9), :finished)]
   expect game.summary()
     == Summary { status: :won(0), tally: Tally { turns: 3, moves_or_passes: 3 } }
 }
@@ -705,7 +702,7 @@ test "a wary player bounces back if no throw could do better, and otherwise wait
 
   tally = Tally { turns: 2, moves_or_passes: 2 }
   game = played(rules, :recorded([1, 0]), :wary)
-  expect moves_made(game) == [walk(on(10), on(9)), walk(on(9), :finished)]
+  expect moves_made(game) == [walk(at_square(10), at_square(9)), walk(at_square(9), :finished)]
   expect game.summary() == Summary { status: :won(0), tally }
 
   // The record doesn't include this throw.

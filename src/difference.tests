@@ -1,11 +1,9 @@
 import ./moves { Advance }
 import ./position { Place, Side, Spot }
+import ./samples { walk }
 
+// Games are compared by their squares, so most of these tests leave the step out.
 fn on(square: Int, step: Size = 0) -> Place { :on_board(Spot { step, square }) }
-
-fn go(from: Place, to: Place, captures: Size = 0) -> Move {
-  :advance(Advance { from, to, captures })
-}
 
 fn turn_with(options: List<Move>, move: Move, sides: [List<Place>]) -> Turn {
   after = Position { sides: sides.map(pieces => Side { pieces }), player: 0, turn: 1 }
@@ -27,14 +25,14 @@ fn compare_boards(a: [List<Place>], b: [List<Place>]) -> Aspect? {
 }
 
 test "moves differ by where they start, where they end and how much they capture" {
-  move = go(on(1), on(2), 1)
+  move = walk(on(1), on(2), 1)
   other = each(
-    go(on(3), on(2), 1),
-    go(:waiting, on(2), 1),
-    go(on(1), on(3), 1),
-    go(on(1), :finished, 1),
-    go(on(1), on(2), 0),
-    go(on(1), on(2), 2),
+    walk(on(3), on(2), 1),
+    walk(:waiting, on(2), 1),
+    walk(on(1), on(3), 1),
+    walk(on(1), :finished, 1),
+    walk(on(1), on(2), 0),
+    walk(on(1), on(2), 2),
     Move.pass,
   )
 
@@ -48,28 +46,28 @@ fn leap(to: Place, square: Int, step: Size = 0) -> Move {
 
 test "moves differ by the square that they jump from, or if only one jumps" {
   move = leap(on(9), 2)
-  other = each(leap(on(9), 3), go(on(1), on(9)))
+  other = each(leap(on(9), 3), walk(on(1), on(9)))
   expect compare_options([move], [other]) == :options
   expect compare(turn_with([move, other], move, []), turn_with([move, other], other, [])) == :move
   expect compare_options([move], [leap(on(9), 2, step: 5)]) is none
-  expect compare_options([leap(:waiting, 2)], [go(on(1), :finished)]) == :options
+  expect compare_options([leap(:waiting, 2)], [walk(on(1), :finished)]) == :options
 }
 
 test "a move that never touches the board isn't a pass" {
-  expect compare_options([go(:waiting, :finished)], [:pass]) == :options
+  expect compare_options([walk(:waiting, :finished)], [:pass]) == :options
 }
 
 test "the steps of a move and the order of the moves make no difference" {
   expect compare_options(
-    [go(on(1, 5), on(2, 6)), go(on(3, 0), on(4, 1))],
-    [go(on(3, 7), on(4, 9)), go(on(1, 2), on(2, 4))],
+    [walk(on(1, 5), on(2, 6)), walk(on(3, 0), on(4, 1))],
+    [walk(on(3, 7), on(4, 9)), walk(on(1, 2), on(2, 4))],
   ) is none
 }
 
 // A route that loops can offer the same squares at two of its steps.
 test "it matters how many moves look alike" {
-  first = go(on(1), on(2))
-  second = go(on(3), on(4))
+  first = walk(on(1), on(2))
+  second = walk(on(3), on(4))
   expect compare_options([first, first, second], [first, second, second]) == :options
   expect compare_options([first, first], [first, second]) == :options
   expect compare_options([first], [first, first]) == :options
@@ -90,7 +88,7 @@ test "a player that only one game has counts once they have a piece on the board
 }
 
 test "of several differences, the one that would be noticed first is reported" {
-  move = go(:waiting, on(1))
+  move = walk(:waiting, on(1))
   turn = turn_with([move, :pass], move, [[on(1)]])
   var other = turn_with([move, :pass], :pass, [[:waiting]])
   expect compare(turn, other) == :move

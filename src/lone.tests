@@ -69,10 +69,10 @@ test "rules with a fault are refused, as for a game" {
   expect lone_pieces(rules) fails :empty_route(1)
 }
 
-fn twos() -> Rules { Rules { ..twos_and_threes(), scores: [plain_score(2)] } }
+fn only_twos() -> Rules { Rules { ..twos_and_threes(), scores: [plain_score(2)] } }
 
 fn opened_on(opening: List<Int>) -> List<LonePiece> {
-  var rules = twos()
+  var rules = only_twos()
   rules.routes[0].opening = opening
   lone_pieces(rules)
 }
@@ -86,7 +86,7 @@ test "a piece is tried from each place where one begins, and from waiting only i
 }
 
 test "a piece that can't enter keeps the others from finishing, though it's no dead end" {
-  var rules = twos()
+  var rules = only_twos()
   rules.scores[0].can_enter = false
   rules.routes[0].opening = [0]
   expect lone_pieces(rules) == [piece(false)]
@@ -94,7 +94,7 @@ test "a piece that can't enter keeps the others from finishing, though it's no d
 }
 
 test "a jump can lead a piece home, or round in a circle" {
-  var rules = twos()
+  var rules = only_twos()
   rules.routes[0].jumps = [jump(3, 4)]
   expect lone_pieces(rules) == [piece(true)]
   rules.routes[0].jumps = [jump(5, 1)]
@@ -102,7 +102,7 @@ test "a jump can lead a piece home, or round in a circle" {
 }
 
 test "a piece that jumps off to wait goes on from there, though none began there" {
-  var rules = Rules { ..twos(), pieces: 1 }
+  var rules = Rules { ..only_twos(), pieces: 1 }
   rules.routes[0].opening = [3]
   rules.routes[0].jumps = [jump_off(5)]
   expect lone_pieces(rules) == [piece(false, [(1, 2), (3, 4)])]

@@ -1,6 +1,5 @@
-import ./moves { Advance }
 import ./position { Place, Spot }
-import ./samples { fair_throws, track }
+import ./samples { fair_throws, track, walk }
 
 // The moves needn't be the position's. Its pieces are waiting, so some throw would move one ahead.
 fn Strategy.choice(self, moves: [Move], throws: Throws = fair_throws(1), turn: Size = 0) -> Move {
@@ -9,7 +8,7 @@ fn Strategy.choice(self, moves: [Move], throws: Throws = fair_throws(1), turn: S
 }
 
 fn move_from(step: Size, captures: Size) -> Move {
-  :advance(Advance { from: :on_board(Spot { step, square: step }), to: :finished, captures })
+  walk(:on_board(Spot { step, square: step }), :finished, captures)
 }
 
 const options: List<Move> = [
@@ -47,24 +46,20 @@ test "a random player follows the lot for the game's seed and turn" (seed: Int, 
 // The squares run the other way from the steps.
 fn at(step: Size) -> Place { :on_board(Spot { step, square: -step }) }
 
-fn going(from: Place, to: Place, captures: Size = 0) -> Move {
-  :advance(Advance { from, to, captures })
-}
-
 fn wary_choice(moves: [Move]) -> Move { Strategy.wary.choice(moves) }
 
 test "a wary player would sooner move on, enter, finish or pass than capture by a setback" {
-  setback = going(at(5), each(at(4), at(0), :waiting), 3)
-  other = each(going(at(1), at(2)), going(:waiting, at(0)), going(at(1), :finished), :pass)
+  setback = walk(at(5), each(at(4), at(0), :waiting), 3)
+  other = each(walk(at(1), at(2)), walk(:waiting, at(0)), walk(at(1), :finished), :pass)
   expect wary_choice([setback, other]) == other
 }
 
 test "a wary player hunts among the moves that aren't setbacks, and doesn't pass if there's one" {
   moves = [
-    going(at(8), at(2), 3),
-    going(at(7), at(9)),
-    going(at(4), at(6), 2),
-    going(at(3), at(5), 2),
+    walk(at(8), at(2), 3),
+    walk(at(7), at(9)),
+    walk(at(4), at(6), 2),
+    walk(at(3), at(5), 2),
     :pass,
   ]
 
@@ -72,6 +67,6 @@ test "a wary player hunts among the moves that aren't setbacks, and doesn't pass
 }
 
 test "a wary player with nothing but setbacks takes the one that a hunter would" {
-  moves = [going(at(8), at(7)), going(at(6), at(0), 1), going(at(4), at(3), 1)]
+  moves = [walk(at(8), at(7)), walk(at(6), at(0), 1), walk(at(4), at(3), 1)]
   expect wary_choice(moves) == moves[1]
 }

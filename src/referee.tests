@@ -27,10 +27,10 @@ test "a player who can't move passes, or stalls the game if that's forbidden" {
 }
 
 // Every throw is worth two steps, so a piece at step 5 can never finish exactly.
-fn twos() -> Rules { Rules { ..track(), scores: List.filled(5, plain_score(2)) } }
+fn track_of_twos() -> Rules { Rules { ..track(), scores: List.filled(5, plain_score(2)) } }
 
 test "a game is deadlocked only if no player could move on any throw" {
-  var rules = twos()
+  var rules = track_of_twos()
   expect outlook_of(rules, [[5], [3]], 0) == over(:stalled(:deadlock))
   expect outlook_of(rules, [[5], [2]], 0).status == :playing
 
@@ -39,7 +39,7 @@ test "a game is deadlocked only if no player could move on any throw" {
 }
 
 test "an opponent who would never get the sticks can't break a deadlock" {
-  var rules = twos()
+  var rules = track_of_twos()
   for edit score in rules.scores { score.throws_again = true }
   expect outlook_of(rules, [[5], [2]], 0) == over(:stalled(:deadlock))
 }
@@ -61,13 +61,13 @@ fn status_without_throws(rules: Rules, steps: [List<Int>]) -> Status {
 }
 
 test "a record that stops at a deadlock has stalled, whatever the rule on passing" {
-  rules = Rules { ..twos(), passing: each(Passing.all) }
+  rules = Rules { ..track_of_twos(), passing: each(Passing.all) }
   expect status_without_throws(rules, [[5], [3]]) == :stalled(:deadlock)
   expect status_without_throws(rules, [[2], [5]]) == :unfinished(:out_of_throws)
 }
 
 test "when a record stops, an opponent's move is only a way out if the thrower may pass" {
-  rules = Rules { ..twos(), passing: each(Passing.all) }
+  rules = Rules { ..track_of_twos(), passing: each(Passing.all) }
   expect status_without_throws(rules, [[5], [2]])
     == if rules.passing is :forbidden { :stalled(:deadlock) } else { :unfinished(:out_of_throws) }
 }

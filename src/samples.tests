@@ -1,6 +1,8 @@
-// Rules and throws that the tests share.
+// Rules, throws, moves and positions that the tests share.
 
-import ./position { Place, Position, Side }
+import ./moves { Advance }
+import ./position { Place, Position, Side, Spot }
+import ./referee { Move }
 import ./rules { Blocking, Capturing, Entering, Jump, JumpEnd, Route, Rules, Score }
 import ./throws { Seeded, Sticks, Throws }
 
@@ -93,6 +95,14 @@ pub fn fair_throws(seed: Int) -> Throws { :seeded(Seeded { sticks: fair_sticks, 
 
 // Lists the seeds from 1 up.
 pub fn first_seeds(count: Size) -> List<Int> { List.filled_by(count, at => at + 1) }
+
+// The place with this square, on a route whose squares count up from 1.
+pub fn at_square(square: Int) -> Place { :on_board(Spot { step: square - 1, square }) }
+
+// A move of a piece that takes no jump.
+pub fn walk(from: Place, to: Place, captures: Int = 0) -> Move {
+  :advance(Advance { from, to, captures })
+}
 
 // Puts each player's pieces at the given steps of their route, with the first player to throw. Any
 // pieces that are left out have finished, so that the position is one that a game could hold.
