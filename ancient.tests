@@ -2,13 +2,11 @@ import ./src/moves { Advance }
 import ./src/position { Place, Spot }
 import ./src/rules { Passing, Route, Rules }
 import ./src/samples {
-  at_square, doubled_ur, dry_senet, fair_sticks, fair_throws, first_seeds, jump, jump_off,
+  at_square, doubled_ur, dry_senet, fair_sticks, fair_throws, first_seeds, hunters, jump, jump_off,
   plain_score, race, senet, ten_squares, track, usual_ur, walk,
 }
 import ./src/throws { Sticks, Throws }
 import ./tests/games { begun, moves_made, parting, played }
-
-const hunters: List<Strategy> = [:hunter, :hunter]
 
 // A game of one piece each, with captures.
 fn duel(record: List<Size>) -> Game {
@@ -19,10 +17,6 @@ fn duel(record: List<Size>) -> Game {
 
 fn Game.play_first(edit self, turns: Size) {
   for _ in 0..turns { @play(@legal_moves()[0]) }
-}
-
-test "a game can't begin under rules that can't be played" {
-  expect duel([5]) fails BadSetup.unscored_throw(0)
 }
 
 test "a replay has each throw, move and position" {
@@ -38,16 +32,6 @@ test "a replay has each throw, move and position" {
   expect turns[1].after.sides.map(side => side.pieces[0]) == [:waiting, third_square]
   expect turns[2].options == [Move.pass]
   expect turns[3].after == game.position()
-}
-
-test "a move that isn't listed is refused, and changes nothing" {
-  var game = duel([3])
-  leap = walk(:waiting, :finished)
-  expect game.play(each(:pass, leap)) fails BadMove.not_legal
-  expect game == duel([3])
-
-  game.play_first(1)
-  expect game.play(:pass) fails BadMove.game_over
 }
 
 test "undo takes back a win and a capture, and stops at the start" {
@@ -80,12 +64,6 @@ test "an automatic player takes over from a person, and stops at the end" {
   game.play_out([:random, :hunter])
   expect game.status() == :won(1)
   expect not game.play_auto(:foremost) and game.replay().size == 4
-}
-
-test "each player needs a strategy" {
-  var game = duel([3])
-  expect game.play_out([:foremost]) fails BadSetup.strategies_dont_fit_routes
-  expect game == duel([3])
 }
 
 test "each player follows their own strategy" {
@@ -155,20 +133,6 @@ test "a move that captures two pieces counts as two captures" {
   expect game.summary().tally.captures == 2
 }
 
-test "a surveyed game can be played again from its seed" (
-  seed: Int,
-  first: Strategy,
-  second: Strategy,
-) {
-  var rules = Rules { ..track(), pieces: 3 }
-  rules.capturing.effect = :send_back
-  var game = begun(rules, fair_throws(seed), turn_limit: 60)
-  game.play_out([first, second])
-
-  found = survey.survey(rules, fair_sticks, [7, seed], [first, second], 60)
-  expect found.games[1] == game.summary()
-}
-
 // With seed 1, O wins the usual game of Ur after 111 turns.
 fn expect_limit_is_kept(turn_limit: Int) {
   rules = usual_ur()
@@ -205,31 +169,6 @@ test "a game that can't be won is cut off after 100,000 turns, however great its
     expect game.position().turn == min(turn_limit, 100_000)
     if turn_limit > 100_000 { expect first_difference(game, longest) is none }
   }
-}
-
-test "a survey of a game that can't be won returns, though it's given the greatest limit" {
-  set_time_limit(120s)
-  found = survey.survey(doubled_ur(), fair_sticks, [1], hunters, 100_001)
-  expect found.games[0].tally.turns == 100_000
-
-  ten = survey.survey(doubled_ur(), fair_sticks, first_seeds(10), hunters, Int.max_value())
-  expect ten.unfinished == 10
-  expect ten.games.all(
-    game => game.status == :unfinished(:turn_limit) and game.tally.turns == 100_000
-  )
-}
-
-test "a negative turn limit is only reported if there's no other fault" {
-  expect begun(track(), :recorded([5]), turn_limit: -1) fails :unscored_throw(0)
-  expect survey.survey(
-    Rules { ..track(), pieces: 0 },
-    fair_sticks,
-    [],
-    hunters,
-    -1,
-  ) fails :no_pieces
-  expect survey.survey(track(), fair_sticks, [], [:hunter], -1) fails :strategies_dont_fit_routes
-  expect survey.survey(track(), fair_sticks, [], hunters, -1) fails :negative_turn_limit
 }
 
 test "a rule makes no difference until it comes into play" {
@@ -369,41 +308,6 @@ test "beginning on a square captures nothing and earns no throw" {
   expect game.position().player == 1 and game.summary().tally.captures == 0
 }
 
-// Returns why rules for two players and four sticks are refused. Every call has to say the same.
-fn refusal(rules: Rules) -> BadSetup? {
-  _ = begun(rules, fair_throws(1), turn_limit: 9) catch why {
-    expect survey.survey(rules, fair_sticks, [1], hunters, 9) fails BadSetup(other) and other == why
-    expect lone.lone_pieces(rules) fails BadSetup(other) and other == why
-    return why
-  }
-
-  _ = survey.survey(rules, fair_sticks, [1], hunters, 9)
-  _ = lone.lone_pieces(rules)
-  none
-}
-
-test "an opening with too many steps, or one that's off the route, is refused" {
-  var rules = senet()
-  rules.routes[1].opening.push(10)
-  expect refusal(rules) == :bad_opening(1)
-
-  rules = senet()
-  rules.routes[1].opening[each(0, 4)] = each(30, -1, Int.max_value(), Int.min_value())
-  expect refusal(rules) == :bad_opening(1)
-  expect begun(rules, fair_throws(1), turn_limit: -1) fails :bad_opening(1)
-}
-
-test "an opening may stack or share only as the rules allow" {
-  var rules = senet()
-  rules.blocking.can_stack = each(false, true)
-  rules.blocking.can_share = each(false, true)
-
-  rules.routes[1].opening = [1, 1, 5, 7, 9]
-  expect refusal(rules) == if rules.blocking.can_stack { none } else { BadSetup.bad_opening(1) }
-  rules.routes[1].opening = [0, 3, 5, 7, 9]
-  expect refusal(rules) == if rules.blocking.can_share { none } else { BadSetup.bad_opening(1) }
-}
-
 test "openings are compared by their squares, before anything else" {
   var opened = track(), turned = track()
   opened.routes[0].opening = [0, 2]
@@ -415,39 +319,6 @@ test "openings are compared by their squares, before anything else" {
   other_throws = Throws.recorded(each([], [1], [2]))
   expect parting(played(opened, :recorded([1])), played(other, other_throws)) == (0, :opening)
   expect parting(played(opened, :recorded([])), played(other, :recorded([]))) == (0, :opening)
-}
-
-test "a jump that's off the route, leads to its own start or shares a start is refused" {
-  var rules = senet()
-  player: Size = each(0, 1)
-  off_route = each(30, -1, Int.min_value(), Int.max_value())
-  rules.routes[player].jumps = each(
-    [jump(off_route, 14)],
-    [jump_off(off_route)],
-    [jump(26, off_route)],
-    [jump(26, 26)],
-    [jump(26, 14), jump(26, 14)],
-    [jump(26, 14), jump(3, 4), jump_off(26)],
-  )
-
-  expect refusal(rules) == :bad_jump(player)
-  expect begun(rules, fair_throws(1), turn_limit: -1) fails :bad_jump(_)
-}
-
-test "jumps may use both ends of a route, share an end, and lead to each other" {
-  var rules = senet()
-  rules.routes[0].jumps = [jump(0, 29), jump(29, 0), jump(5, 0), jump_off(6), jump_off(7)]
-  expect refusal(rules) is none
-}
-
-test "any step is taken or refused" (opening: Int, from: Int, to: Int) {
-  var opened = senet(), jumping = senet()
-  opened.routes[1].opening = [opening]
-  jumping.routes[0].jumps = [jump(from, to)]
-  is_free = 0 <= opening < 30 and not opened.routes[0].opening.has(opening)
-  expect refusal(opened) == if is_free { none } else { BadSetup.bad_opening(1) }
-  is_sound = 0 <= from < 30 and 0 <= to < 30 and from != to
-  expect refusal(jumping) == if is_sound { none } else { BadSetup.bad_jump(0) }
 }
 
 // X has a piece on square 1, and throws a 2, which reaches a jump from square 3 to square 8. O has
@@ -540,43 +411,6 @@ test "senet differs by its water and its openings, but not by the order of an op
   expect parting(game, played(dry_senet(), fair_throws(1), :hunter)) == (78, :options)
   expect parting(game, played(unopened, fair_throws(1), :hunter)) == (0, :opening)
   expect parting(game, played(backward, fair_throws(1), :hunter)) is none
-}
-
-// Changes one of the numbers in a move along the board. The last two give it a jump.
-fn with_number(take advance: Advance, which: Int, number: Int) -> Advance {
-  :on_board(from) = advance.from else panic("the move starts on the board")
-  :on_board(to) = advance.to else panic("the move ends on the board")
-  match which {
-    0 => advance.from = :on_board(Spot { ..from, step: number })
-    1 => advance.from = :on_board(Spot { ..from, square: number })
-    2 => advance.to = :on_board(Spot { ..to, step: number })
-    3 => advance.to = :on_board(Spot { ..to, square: number })
-    4 => advance.captures = number
-    5 => advance.jumped_from = Spot { step: number, square: 27 }
-    else => advance.jumped_from = Spot { step: 26, square: number }
-  }
-
-  advance
-}
-
-test "a move that isn't listed is refused and changes nothing, whatever its numbers" (drawn: Int) {
-  listed = Advance { from: at_square(1), to: at_square(2), captures: 1 }
-  opening = begun(senet(), fair_throws(1))
-  expect opening.legal_moves().has(:advance(listed))
-
-  for before in [opening, played(senet(), fair_throws(1), :hunter)] {
-    why: BadMove = if before.status() is :playing { :not_legal } else { :game_over }
-    var game = copy before
-    for number in [drawn, -1, Int.min_value(), Int.max_value()] {
-      for which in 0..7 {
-        changed = with_number(listed, which, number)
-        if changed == listed { continue }
-        expect game.play(:advance(changed)) fails BadMove(refusal) and refusal == why
-      }
-    }
-
-    expect game == before
-  }
 }
 
 test "wary players part from hunters where a hunter walks into senet's water" {

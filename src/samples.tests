@@ -1,6 +1,7 @@
-// Rules, throws, moves and positions that the tests share.
+// Rules, throws, players, moves and positions that the tests share.
 
 import ./moves { Advance }
+import ./players { Strategy }
 import ./position { Place, Position, Side, Spot }
 import ./referee { Move }
 import ./rules { Blocking, Capturing, Entering, Jump, JumpEnd, Route, Rules, Score }
@@ -95,6 +96,8 @@ pub fn fair_throws(seed: Int) -> Throws { :seeded(Seeded { sticks: fair_sticks, 
 
 // Lists the seeds from 1 up.
 pub fn first_seeds(count: Size) -> List<Int> { List.filled_by(count, at => at + 1) }
+
+pub const hunters: List<Strategy> = [:hunter, :hunter]
 
 // The place with this square, on a route whose squares count up from 1.
 pub fn at_square(square: Int) -> Place { :on_board(Spot { step: square - 1, square }) }

@@ -1,5 +1,7 @@
+import ../tests/games { begun }
 import ./samples {
-  dry_senet, fair_sticks, first_seeds, plain_score, race, senet, ten_squares, track, usual_ur,
+  doubled_ur, dry_senet, fair_sticks, fair_throws, first_seeds, hunters, plain_score, race, senet,
+  ten_squares, track, usual_ur,
 }
 
 const racers: List<Strategy> = [:foremost, :foremost]
@@ -55,7 +57,7 @@ test "a survey checks its setup, even with no seeds" {
 test "passing at will turns forced moves into moves or passes, and adds no choices" {
   set_time_limit(120s)
   rules = Rules { ..usual_ur(), passing: each(:when_stuck, :at_will) }
-  found = survey(rules, fair_sticks, first_seeds(1000), [:hunter, :hunter], 1000)
+  found = survey(rules, fair_sticks, first_seeds(1000), hunters, 1000)
   tallies = found.games.map(game => game.tally)
   expect tallies.sum(tally => tally.turns) == 114_458
   expect tallies.sum(tally => tally.forced_passes) == 9_112
@@ -119,4 +121,30 @@ test "wary players who may pass at will never fall into senet's water" {
   set_time_limit(120s)
   expect totals(Rules { ..senet(), passing: :at_will }, :wary, first_seeds(200))
     == ([91, 109], 64_327, 46_629, 0)
+}
+
+test "a surveyed game can be played again from its seed" (
+  seed: Int,
+  first: Strategy,
+  second: Strategy,
+) {
+  var rules = Rules { ..track(), pieces: 3 }
+  rules.capturing.effect = :send_back
+  var game = begun(rules, fair_throws(seed), turn_limit: 60)
+  game.play_out([first, second])
+
+  found = survey(rules, fair_sticks, [7, seed], [first, second], 60)
+  expect found.games[1] == game.summary()
+}
+
+test "a survey of a game that can't be won returns, though it's given the greatest limit" {
+  set_time_limit(120s)
+  found = survey(doubled_ur(), fair_sticks, [1], hunters, 100_001)
+  expect found.games[0].tally.turns == 100_000
+
+  ten = survey(doubled_ur(), fair_sticks, first_seeds(10), hunters, Int.max_value())
+  expect ten.unfinished == 10
+  expect ten.games.all(
+    game => game.status == :unfinished(:turn_limit) and game.tally.turns == 100_000
+  )
 }
