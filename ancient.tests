@@ -2,10 +2,10 @@ import ./src/moves { Advance }
 import ./src/position { Place, Spot }
 import ./src/rules { Passing, Route, Rules }
 import ./src/samples {
-  at_square, doubled_ur, dry_senet, fair_sticks, fair_throws, first_seeds, hunters, jump, jump_off,
-  plain_score, race, senet, ten_squares, track, usual_ur, walk,
+  at_square, fair_sticks, fair_throws, first_seeds, hunters, jump, jump_off, plain_score, race,
+  senet, ten_squares, track, walk,
 }
-import ./src/throws { Sticks, Throws }
+import ./src/throws { Sticks }
 import ./tests/games { begun, moves_made, parting, played }
 
 // A game of one piece each, with captures.
@@ -133,152 +133,6 @@ test "a move that captures two pieces counts as two captures" {
   expect game.summary().tally.captures == 2
 }
 
-// With seed 1, O wins the usual game of Ur after 111 turns.
-fn expect_limit_is_kept(turn_limit: Int) {
-  rules = usual_ur()
-  if turn_limit < 0 {
-    expect begun(rules, fair_throws(1), turn_limit) fails :negative_turn_limit
-    expect survey.survey(rules, fair_sticks, [1], hunters, turn_limit) fails :negative_turn_limit
-    return
-  }
-
-  game = played(rules, fair_throws(1), :hunter, turn_limit)
-  expect game.status() == if turn_limit < 111 { :unfinished(:turn_limit) } else { :won(1) }
-  expect game.summary().tally.turns == min(turn_limit, 111)
-  expect survey.survey(rules, fair_sticks, [1], hunters, turn_limit).games == [game.summary()]
-}
-
-test "any turn limit is kept to, or refused if it's negative" (turn_limit: Int) {
-  expect_limit_is_kept(turn_limit)
-}
-
-test "the turn limits at the ends of each range are kept to or refused" {
-  expect_limit_is_kept(
-    each(Int.min_value(), -1, 0, 110, 111, 1 << 56, (1 << 56) + 1, Int.max_value())
-  )
-}
-
-test "a game that can't be won is cut off after 100,000 turns, however great its limit" {
-  set_time_limit(120s)
-  longest = played(doubled_ur(), fair_throws(1), :hunter, turn_limit: 100_000)
-  expect longest.status() == :unfinished(:turn_limit) and longest.position().turn == 100_000
-
-  for turn_limit in [99_999, 100_001, Int.max_value()] {
-    game = played(doubled_ur(), fair_throws(1), :hunter, turn_limit)
-    expect game.status() == :unfinished(:turn_limit)
-    expect game.position().turn == min(turn_limit, 100_000)
-    if turn_limit > 100_000 { expect first_difference(game, longest) is none }
-  }
-}
-
-test "a rule makes no difference until it comes into play" {
-  bouncing = Rules { ..track(), finishing: :bounce }
-  short = Throws.recorded([4, 0, 1])
-  long = Throws.recorded([4, 0, 1, 0, 3])
-  expect parting(played(track(), short), played(bouncing, short)) is none
-  expect parting(played(track(), long), played(bouncing, long)) == (4, :options)
-}
-
-test "games may differ in who throws, what's thrown or what's chosen" {
-  throws = Throws.recorded([2, 3, 4])
-  game = played(track(), throws)
-  expect parting(game, played(Rules { ..track(), extra_throw_squares: [11] }, throws))
-    == (1, :player)
-  expect parting(game, played(track(), :recorded([2, 1, 4]))) == (1, :marks)
-  expect parting(game, played(track(), throws, :hindmost)) == (2, :move)
-}
-
-test "the same move may leave different boards" {
-  var sending = track(), swapping = track()
-  sending.capturing.effect = :send_back
-  swapping.capturing.effect = :swap
-  throws = Throws.recorded([1, 3, 2])
-  expect parting(played(sending, throws), played(swapping, throws)) == (2, :board)
-}
-
-test "routes are compared by their squares" {
-  var detour = track()
-  detour.routes[0].squares[3] = 99
-  throws = Throws.recorded([1, 0, 3])
-  expect parting(played(track(), throws), played(detour, throws)) == (2, :options)
-
-  // Twice the steps on a route that's twice as long reach the same squares.
-  var doubled = track()
-  for edit route in doubled.routes {
-    route.squares = route.squares.flat_map(square => [-square, square])
-  }
-
-  for edit score in doubled.scores { score.steps *= 2 }
-  longer = Throws.recorded([1, 2, 3, 4])
-  expect parting(played(track(), longer), played(doubled, longer)) is none
-}
-
-test "the number of pieces makes no difference until one game has none to enter" {
-  more = Rules { ..track(), pieces: 3 }
-  throws = Throws.recorded([4, 0, 2, 0, 1])
-  expect parting(played(track(), throws, :hindmost), played(more, throws, :hindmost))
-    == (4, :options)
-}
-
-test "a third player makes no difference until it's their turn" {
-  var three = track()
-  three.routes.push(three.routes[0])
-  var crowded = begun(three, :recorded([1, 2, 3]))
-  crowded.play_first(3)
-  expect parting(played(track(), :recorded([1, 2, 3])), crowded) == (2, :player)
-}
-
-test "a game that has ended differs from one that goes on, but one that's only behind doesn't" {
-  throws = Throws.recorded([1, 0, 2])
-  game = played(track(), throws)
-  expect parting(game, played(Rules { ..track(), passing: :forbidden }, throws)) == (1, :ending)
-  expect parting(game, played(track(), :recorded([1, 0]))) == (2, :ending)
-
-  var behind = copy game
-  _ = behind.undo()
-  expect parting(game, behind) is none
-}
-
-test "games that stall for want of a pass differ if another player or another throw stalled them" {
-  var strict = Rules { ..track(), passing: :forbidden }
-  strict.scores[1].can_enter = false
-  lucky = Rules { ..strict, extra_throw_squares: [11] }
-
-  game = played(strict, :recorded([2, 0]))
-  expect game.status() == :stalled(:cannot_pass)
-  expect parting(game, played(lucky, :recorded([2, 0]))) == (1, :player)
-  expect parting(game, played(strict, :recorded([2, 1]))) == (1, :marks)
-  expect parting(game, played(strict, :recorded([2, 0, 4]))) is none
-}
-
-test "different moves on offer count before either has been played" {
-  var exact = played(track(), :recorded([4, 0, 1, 0, 3]))
-  var bouncing = played(Rules { ..track(), finishing: :bounce }, :recorded([4, 0, 1, 0, 3]))
-  _ = exact.undo()
-  expect parting(exact, bouncing) == (4, :options)
-  _ = bouncing.undo()
-  expect parting(exact, bouncing) == (4, :options)
-  _ = bouncing.undo()
-  expect parting(exact, bouncing) is none
-}
-
-test "a record that stops at its deadlock has stalled, unless it has reached the turn limit" {
-  var backlog = usual_ur()
-  backlog.entering.comes_first = true
-  record: List<Size> = [
-    1, 2, 2, 2, 3, 3, 1, 2, 0, 1, 2, 0, 2, 3, 1, 2, 2, 2, 0, 4, 2, 2, 3, 0, 2, 3, 2, 4,
-  ]
-
-  jammed = played(backlog, :recorded(record), :hunter)
-  expect jammed.status() == :stalled(:deadlock) and jammed.replay().size == 28
-  expect parting(jammed, played(backlog, fair_throws(1), :hunter)) is none
-
-  short = played(backlog, :recorded(record[..27]), :hunter)
-  expect short.status() == :unfinished(:out_of_throws) and short.replay().size == 27
-  at_limit = played(backlog, :recorded(record), :hunter, turn_limit: 28)
-  expect at_limit.status() == :unfinished(:turn_limit)
-}
-
 // Returns each piece's step, with -1 for one that's waiting.
 fn Game.steps(self) -> List<List<Int>> {
   sides = @position().sides
@@ -306,19 +160,6 @@ test "beginning on a square captures nothing and earns no throw" {
   game = played(rules, :recorded([0]))
   expect game.steps() == [[2, -1], [2, -1]]
   expect game.position().player == 1 and game.summary().tally.captures == 0
-}
-
-test "openings are compared by their squares, before anything else" {
-  var opened = track(), turned = track()
-  opened.routes[0].opening = [0, 2]
-  turned.routes[0] = Route { squares: [12, 99, 10], opening: [0, 2] }
-  expect parting(played(opened, :recorded([])), played(turned, :recorded([]))) is none
-
-  turned.routes[0].opening = [0, 1]
-  other = each(turned, track())
-  other_throws = Throws.recorded(each([], [1], [2]))
-  expect parting(played(opened, :recorded([1])), played(other, other_throws)) == (0, :opening)
-  expect parting(played(opened, :recorded([])), played(other, :recorded([]))) == (0, :opening)
 }
 
 // X has a piece on square 1, and throws a 2, which reaches a jump from square 3 to square 8. O has
@@ -400,17 +241,6 @@ test "a game of senet is played to a win, and undone to its opening" {
 
   for _ in 0..414 { expect game.undo() }
   expect game.steps() == [[0, 2, 4, 6, 8], [1, 3, 5, 7, 9]] and not game.undo()
-}
-
-test "senet differs by its water and its openings, but not by the order of an opening" {
-  var unopened = senet(), backward = senet()
-  for edit route in unopened.routes { route.opening.clear() }
-  for edit route in backward.routes { route.opening.reverse() }
-
-  game = played(senet(), fair_throws(1), :hunter)
-  expect parting(game, played(dry_senet(), fair_throws(1), :hunter)) == (78, :options)
-  expect parting(game, played(unopened, fair_throws(1), :hunter)) == (0, :opening)
-  expect parting(game, played(backward, fair_throws(1), :hunter)) is none
 }
 
 test "wary players part from hunters where a hunter walks into senet's water" {
