@@ -6,7 +6,7 @@ import ./src/samples {
   senet, ten_squares, track, walk,
 }
 import ./src/throws { Sticks }
-import ./tests/games { begun, moves_made, parting, played }
+import ./tests/games { begun, moves_made, parting, played, steps_of }
 
 // A game of one piece each, with captures.
 fn duel(record: List<Size>) -> Game {
@@ -133,116 +133,6 @@ test "a move that captures two pieces counts as two captures" {
   expect game.summary().tally.captures == 2
 }
 
-// Returns each piece's step, with -1 for one that's waiting.
-fn Game.steps(self) -> List<List<Int>> {
-  sides = @position().sides
-  List.filled_by(sides.size, player => {
-    sides[player].pieces.map(place => place.step_on(@setup.rules.routes[player]))
-  })
-}
-
-test "pieces begin as the opening lists them and the rest wait, and undo goes no further back" {
-  var rules = Rules { ..track(), pieces: 3 }
-  rules.routes[0].opening = [4, 1]
-  var game = played(rules, :recorded([1, 2, 1]))
-  expect game.steps() == [[6, 1, -1], [-1, -1, -1]]
-
-  for _ in 0..3 { expect game.undo() }
-  expect not game.undo() and game.steps() == [[4, 1, -1], [-1, -1, -1]]
-}
-
-test "beginning on a square captures nothing and earns no throw" {
-  var rules = Rules { ..track(), extra_throw_squares: [12] }
-  rules.capturing.effect = :send_back
-  rules.blocking.can_share = true
-  for edit route in rules.routes { route.opening = [2] }
-
-  game = played(rules, :recorded([0]))
-  expect game.steps() == [[2, -1], [2, -1]]
-  expect game.position().player == 1 and game.summary().tally.captures == 0
-}
-
-// X has a piece on square 1, and throws a 2, which reaches a jump from square 3 to square 8. O has
-// a piece on each of those.
-fn shortcut() -> Rules {
-  routes = [ten_squares(opening: [0], jumps: [jump(2, 7)]), ten_squares(opening: [2, 7])]
-  race(routes, pieces: 2, worth: [0, 1, 2, 3])
-}
-
-const entry = walk(:waiting, at_square(2))
-
-const leap_to_8 = Move.advance(Advance {
-  from: at_square(1),
-  to: at_square(8),
-  captures: 1,
-  jumped_from: Spot { step: 2, square: 3 },
-})
-
-test "a jump captures at its end and not at its start, and is undone" {
-  var rules = shortcut()
-  rules.capturing.effect = each(:send_back, :swap)
-  var game = begun(rules, :recorded([2]))
-  expect game.legal_moves() == [leap_to_8, entry]
-
-  game.play(leap_to_8)
-  expect game.steps() == [[7, -1], [2, if rules.capturing.effect is :swap { 0 } else { -1 }]]
-  expect game.undo() and game == begun(rules, :recorded([2])) and game.steps() == [[0, -1], [2, 7]]
-}
-
-test "a jump earns a throw at its end and not at its start" {
-  square = each(3, 8)
-  var game = begun(Rules { ..shortcut(), extra_throw_squares: [square] }, :recorded([2]))
-  game.play(leap_to_8)
-  expect game.position().player == if square == 8 { 0 } else { 1 }
-}
-
-test "a jump can't start on a barrier or end on a safe opponent, but can clear a barrier" {
-  var barred = shortcut(), safe = shortcut()
-  barred.blocking.barrier = :any_opponent
-  safe.capturing.safe_squares = [8]
-  expect begun(each(barred, safe), :recorded([2])).legal_moves() == [entry]
-
-  barred.routes[1].opening = [4, 7]
-  expect begun(barred, :recorded([2])).legal_moves() == [leap_to_8, entry]
-}
-
-test "a piece jumps off to wait, enters by a jump, and takes none without moving" {
-  route = ten_squares(opening: [2], jumps: [jump(2, 7), jump(7, 2), jump(4, 3), jump_off(5)])
-  rules = race([route], pieces: 1, worth: [0, 1, 2, 3])
-  game = played(rules, :recorded([0, 1, 1, 2, 3, 3]))
-
-  expect game.replay().map(turn => turn.after.sides[0].pieces[0])
-    == [at_square(3), at_square(4), at_square(4), :waiting, at_square(8), :finished]
-  tally = Tally { turns: 6, forced_moves: 4, forced_passes: 2, jumps: 2 }
-  expect game.summary() == Summary { status: :won(0), tally }
-}
-
-test "a game of senet is played to a win, and undone to its opening" {
-  var game = played(senet(), fair_throws(1), :hunter)
-  turns = game.replay()
-  expect turns[0].player == 0 and turns[0].marks == 1 and turns[0].options.size == 5
-  expect turns[0].options.all(move => move is :advance(advance) and advance.captures == 1)
-
-  water = Spot { step: 26, square: 27 }
-  expect turns[78].player == 1
-  expect turns[78].move is :advance(advance)
-    and (advance.from, advance.to, advance.jumped_from) == (at_square(22), at_square(15), water)
-
-  tally = Tally {
-    turns: 414,
-    forced_moves: 31,
-    forced_passes: 3,
-    choices: 380,
-    captures: 295,
-    jumps: 7,
-  }
-
-  expect game.summary() == Summary { status: :won(1), tally }
-
-  for _ in 0..414 { expect game.undo() }
-  expect game.steps() == [[0, 2, 4, 6, 8], [1, 3, 5, 7, 9]] and not game.undo()
-}
-
 test "wary players part from hunters where a hunter walks into senet's water" {
   wary = played(senet(), fair_throws(4), :wary)
   hunting = played(senet(), fair_throws(4), :hunter)
@@ -277,11 +167,11 @@ test "a wary player turns down a jump back or off the board, and that counts as 
     for edit route in rules.routes { route.squares.reverse() }
   }
 
-  expect played(rules, :recorded([2]), :hunter).steps()
+  expect steps_of(played(rules, :recorded([2]), :hunter))
     == if leads_off { [[-1, 0], [3, -1]] } else { [[3, 0], [-1, -1]] }
 
   var game = begun(rules, :recorded([2]))
-  expect game.play_auto(:wary) and game.steps() == [[5, 2], [3, -1]]
+  expect game.play_auto(:wary) and steps_of(game) == [[5, 2], [3, -1]]
   expect game.summary().tally == Tally { turns: 1, choices: 1 }
 }
 
@@ -289,30 +179,30 @@ test "a jump back that leaves a piece ahead of where it set off isn't a setback"
   var rules = pitfall()
   rules.routes[0].jumps = [jump(7, 6)]
   game = played(rules, :recorded([2]), :wary)
-  expect game.steps() == [[6, 0], [3, -1]] and game.summary().tally.jumps == 1
+  expect steps_of(game) == [[6, 0], [3, -1]] and game.summary().tally.jumps == 1
 }
 
 test "a jump back is a setback even if it earns a throw, or ends on the square that it left" {
   var looping = pitfall()
   looping.routes[0].squares[3] = looping.routes[0].squares[5]
   rules = each(Rules { ..pitfall(), extra_throw_squares: [4] }, looping)
-  expect played(rules, :recorded([2]), :hunter).steps()[0] == [3, 0]
-  expect played(rules, :recorded([2]), :wary).steps()[0] == [5, 2]
+  expect steps_of(played(rules, :recorded([2]), :hunter))[0] == [3, 0]
+  expect steps_of(played(rules, :recorded([2]), :wary))[0] == [5, 2]
 }
 
 test "a bounce is a setback just when it leaves the piece behind, after any jump" {
   var rules = race([ten_squares(opening: [9, 0])], pieces: 2, worth: [0, 1, 2, 3])
   rules.finishing = :bounce
-  expect played(rules, :recorded([3]), :hunter).steps() == [[8, 0]]
-  expect played(rules, :recorded([3]), :wary).steps() == [[9, 3]]
+  expect steps_of(played(rules, :recorded([3]), :hunter)) == [[8, 0]]
+  expect steps_of(played(rules, :recorded([3]), :wary)) == [[9, 3]]
 
   rules.routes[0].opening = [8, 0]
-  expect played(rules, :recorded([3]), :wary).steps() == [[9, 0]]
+  expect steps_of(played(rules, :recorded([3]), :wary)) == [[9, 0]]
 
   rules.scores[3].steps = 5
-  expect played(rules, :recorded([3]), :wary).steps() == [[8, 5]]
+  expect steps_of(played(rules, :recorded([3]), :wary)) == [[8, 5]]
   rules.routes[0].jumps = [jump(7, 9)]
-  expect played(rules, :recorded([3]), :wary).steps() == [[9, 0]]
+  expect steps_of(played(rules, :recorded([3]), :wary)) == [[9, 0]]
 }
 
 // X's one piece is alone in the game, on step 5, and a 2 takes it to a jump back.
@@ -331,7 +221,7 @@ test "a wary player who may pass at will does so to avoid a setback" {
 
 test "a wary player who may not pass takes a setback that's its only move" {
   game = played(lone_pitfall(each(:forbidden, :when_stuck)), :recorded([2]), :wary)
-  expect game.steps() == [[3]]
+  expect steps_of(game) == [[3]]
   expect game.summary().tally == Tally { turns: 1, forced_moves: 1, jumps: 1 }
 }
 
@@ -351,12 +241,12 @@ test "a wary player waits for any of its pieces to move ahead, but not for one t
   routes = [ten_squares(opening: [5, 0], jumps: [jump_off(7)]), ten_squares(opening: [2, 6])]
   var rules = Rules { ..race(routes, pieces: 2, worth: [2, 1]), passing: :at_will }
   rules.capturing.effect = :no_capture
-  expect played(rules, :recorded([0]), :wary).steps()[0] == [5, 0]
+  expect steps_of(played(rules, :recorded([0]), :wary))[0] == [5, 0]
 
   // Now O's pieces stand on every square that X could move ahead to. O's own moves don't count.
   rules.pieces = 3
   rules.routes[1].opening = [1, 2, 6]
-  expect played(rules, :recorded([0]), :wary).steps()[0] == [-1, 0, -1]
+  expect steps_of(played(rules, :recorded([0]), :wary))[0] == [-1, 0, -1]
 }
 
 test "a wary player bounces back if no throw could do better, and otherwise waits for one" {

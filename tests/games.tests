@@ -25,6 +25,17 @@ pub fn played(
 
 pub fn moves_made(game: Game) -> List<Move> { game.replay().map(turn => turn.move) }
 
+pub const finished = Int.max_value()
+
+// Returns the step of each player's pieces, with -1 for one that's waiting, or else `finished`.
+pub fn steps_of(game: Game) -> List<List<Int>> {
+  game.position().sides.map(side => side.pieces.map(place => match place {
+    :waiting => -1
+    :on_board(spot) => spot.step
+    :finished => finished
+  }))
+}
+
 // Returns where two games first differ. It checks that their order doesn't matter, too.
 pub fn parting(a: Game, b: Game) -> (Size, Aspect)? {
   expect first_difference(a, b) == first_difference(b, a)
