@@ -1,6 +1,8 @@
 import ./samples {
-  doubled_ur, jump, jump_off, plain_score, race, senet, ten_squares, track, usual_ur,
+  doubled_ur, fair_sticks, first_seeds, hunters, jump, jump_off, plain_score, race, senet,
+  ten_squares, track, usual_ur,
 }
+import ./survey { survey }
 
 // Unless it's given, the answer from waiting is the same as from where the pieces begin.
 fn piece(can_finish: Bool, dead_ends: [(Size, Int)] = [], from_waiting: Bool? = none) -> LonePiece {
@@ -135,4 +137,32 @@ test "waiting is tried though no piece can be there, and adds no dead ends" {
   rules.entering.at = :first_square
   expect lone_pieces(rules)
     == [piece(false, [(1, 2), (3, 4), (5, 6), (7, 8), (9, 10)], from_waiting: true)]
+}
+
+fn is_all_clear(rules: Rules) -> Bool {
+  lone_pieces(rules)
+    .all(piece => piece.can_finish and piece.dead_ends.is_empty() and piece.can_finish_from_waiting)
+}
+
+// README.md warns of this and the next.
+test "the lone piece's report can be all clear for a guess that can never be won" {
+  set_time_limit(120s)
+  var rules = Rules { ..senet(), pieces: 7 }
+  rules.entering.comes_first = true
+  for edit route in rules.routes { route.opening.clear() }
+  expect is_all_clear(rules)
+  expect survey(rules, fair_sticks, first_seeds(1000), hunters, 1000).unfinished == 1000
+}
+
+test "the players' own choices can keep a game going, though the report is all clear" {
+  // The way home from step 4 begins with a 3, and a jump back to step 0. A 1 leads to step 5, from
+  // which every throw jumps back to step 4.
+  jumps = [jump(7, 0), jump(6, 4), jump(8, 4), jump(1, 9), jump(3, 9)]
+  route = ten_squares(opening: [4], jumps: jumps)
+  rules = Rules { ..race([route], pieces: 1, worth: [1, 1, 3, 3, 3]), passing: :at_will }
+  expect is_all_clear(rules)
+
+  seeds = first_seeds(20)
+  expect survey(rules, fair_sticks, seeds, [:hunter], 1000).wins == [20]
+  expect survey(rules, fair_sticks, seeds, [:wary], 1000).unfinished == 20
 }
