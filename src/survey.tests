@@ -66,13 +66,8 @@ test "passing at will turns forced moves into moves or passes, and adds no choic
     == if rules.passing is :at_will { (0, 32_166) } else { (32_166, 0) }
 }
 
-// Returns the wins, turns, captures and jumps of games between two players with the same strategy.
-fn totals(
-  rules: Rules,
-  strategy: Strategy = :hunter,
-  seeds: [Int] = first_seeds(1000),
-) -> (List<Size>, Int, Int, Int) {
-  found = survey(rules, fair_sticks, seeds, [strategy, strategy], 1000)
+// Returns the wins, turns, captures and jumps.
+fn totals_of(found: Survey) -> (List<Size>, Int, Int, Int) {
   tallies = found.games.map(game => game.tally)
   (
     found.wins,
@@ -80,6 +75,15 @@ fn totals(
     tallies.sum(tally => tally.captures),
     tallies.sum(tally => tally.jumps),
   )
+}
+
+// Returns the totals of games between two players with the same strategy.
+fn totals(
+  rules: Rules,
+  strategy: Strategy = :hunter,
+  seeds: [Int] = first_seeds(1000),
+) -> (List<Size>, Int, Int, Int) {
+  totals_of(survey(rules, fair_sticks, seeds, [strategy, strategy], 1000))
 }
 
 test "a survey of senet counts the falls into the water" {
@@ -121,6 +125,16 @@ test "wary players who may pass at will never fall into senet's water" {
   set_time_limit(120s)
   expect totals(Rules { ..senet(), passing: :at_will }, :wary, first_seeds(200))
     == ([91, 109], 64_327, 46_629, 0)
+}
+
+test "three players of senet each follow their own strategy" {
+  set_time_limit(120s)
+  var rules = Rules { ..senet(), pieces: 3, passing: :at_will }
+  rules.routes.push(rules.routes[0])
+  for player, edit route in rules.routes { route.opening = [player, player + 3, player + 6] }
+
+  found = survey(rules, fair_sticks, first_seeds(100), [:wary, :hunter, :hindmost], 1000)
+  expect totals_of(found) == ([67, 29, 4], 19_254, 10_407, 251)
 }
 
 test "a surveyed game can be played again from its seed" (

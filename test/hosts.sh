@@ -49,6 +49,15 @@ diff test/expected/replay.txt dist/replay.txt
 echo 1 9 2 u q | dist/ur play usual 1 > dist/play.txt
 diff test/expected/play.txt dist/play.txt
 
+for arguments in "replay nonsense 1" "replay usual 1x" "replay usual 9223372036854775808" \
+  "replay usual" "watch usual 1"; do
+  status=0
+  dist/ur $arguments > dist/output.txt 2> dist/error.txt || status=$?
+  test "$status" = 2
+  diff /dev/null dist/output.txt
+  diff test/expected/usage.txt dist/error.txt
+done
+
 # Output that's open only for reading stands in for a full disk.
 for arguments in "" "replay backlog 1" "play usual 1"; do
   status=0

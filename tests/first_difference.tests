@@ -118,3 +118,25 @@ test "senet differs by its water and its openings, but not by the order of an op
   expect parting(game, played(unopened, fair_throws(1), :hunter)) == (0, :opening)
   expect parting(game, played(backward, fair_throws(1), :hunter)) is none
 }
+
+// README.md warns of this.
+test "random players play a record of a seed's throws differently, and hunters don't" {
+  seeded = fair_throws(1)
+  record = Throws.recorded(List.filled_by(1000, turn => {
+    seeded.marks_at(turn) else panic("a seed's throws never run out")
+  }))
+
+  by_seed = played(senet(), seeded, :random)
+  by_record = played(senet(), record, :random)
+  expect by_seed.status() == :won(1) and by_seed.replay().size == 139
+  expect by_record.status() == :won(1) and by_record.replay().size == 160
+  expect parting(by_seed, by_record) == (1, :move)
+  expect parting(played(senet(), seeded, :hunter), played(senet(), record, :hunter)) is none
+}
+
+test "being cut off is a difference, unless the last allowed turn wins the game" {
+  turn_limit: Size = each(50, 413, 414)
+  whole = played(senet(), fair_throws(1), :hunter)
+  found = parting(whole, played(senet(), fair_throws(1), :hunter, turn_limit))
+  expect if turn_limit == 414 { found is none } else { found == (turn_limit, :ending) }
+}

@@ -9,6 +9,7 @@ import ../src/samples {
   at_square, fair_sticks, fair_throws, hunters, jump, jump_off, senet, track, walk,
 }
 import ../src/survey { survey }
+import ../src/throws { Seeded, Sticks }
 import ./games { begun, played }
 
 test "a game can't begin under rules that can't be played" {
@@ -94,6 +95,26 @@ test "any step is taken or refused" (opening: Int, from: Int, to: Int) {
   expect refusal(opened) == if is_free { none } else { BadSetup.bad_opening(1) }
   is_sound = 0 <= from < 30 and 0 <= to < 30 and from != to
   expect refusal(jumping) == if is_sound { none } else { BadSetup.bad_jump(0) }
+}
+
+test "of several faults, the throws' come first, and a bad opening comes before a bad jump" {
+  var rules = senet()
+  rules.routes[0].jumps = [jump(26, 26)]
+  rules.routes[1].opening = [30]
+  expect refusal(rules) == :bad_opening(1)
+  expect survey(rules, fair_sticks, [1], [:hunter], -1) fails :bad_opening(1)
+  expect begun(rules, :recorded([1, 5])) fails :unscored_throw(1)
+
+  sticks = Sticks { count: each(4, 3), marked_per_thousand: 0 }
+  why: BadSetup = if sticks.count == 4 { :bad_stick_odds } else { :scores_dont_fit_sticks }
+  expect begun(rules, :seeded(Seeded { sticks, seed: 1 })) fails BadSetup(other) and other == why
+  expect survey(rules, sticks, [], hunters, 1000) fails BadSetup(other) and other == why
+}
+
+test "rules that leave out something needed are refused for that, whatever the throws" {
+  rules = Rules { ..track(), pieces: 0 }
+  expect begun(rules, :recorded([5])) fails :no_pieces
+  expect survey(rules, Sticks { count: 3, marked_per_thousand: 0 }, [], hunters, 9) fails :no_pieces
 }
 
 test "a move that isn't listed is refused, and changes nothing" {

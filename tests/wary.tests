@@ -108,6 +108,17 @@ test "a wary player waits for any of its pieces to move ahead, but not for one t
   expect steps_of(played(rules, :recorded([0]), :wary))[0] == [-1, 0, -1]
 }
 
+test "a wary player doesn't wait for a throw that a barrier would block" {
+  routes = [ten_squares(opening: [2], jumps: [jump(4, 0)]), ten_squares(opening: [5])]
+  var rules = Rules { ..race(routes, pieces: 1, worth: [2, 4]), passing: :at_will }
+  is_barred = each(false, true)
+  if is_barred { rules.blocking.barrier = :any_opponent }
+
+  game = played(rules, :recorded([0]), :wary)
+  expect steps_of(game) == [[if is_barred { 0 } else { 2 }], [5]]
+  expect game.summary().tally == Tally { turns: 1, moves_or_passes: 1, jumps: Int(is_barred) }
+}
+
 test "a wary player bounces back if no throw could do better, and otherwise waits for one" {
   var rules = race([ten_squares(opening: [9])], pieces: 1, worth: [2, 3])
   rules.finishing = :bounce
