@@ -1,16 +1,15 @@
 // Compares what one of the library's calls says with what its others show, on random
 // reconstructions.
 
-import random
 import ../ancient { Game, first_difference }
 import ../src/difference { Aspect, Difference }
 import ../src/players { Strategy }
-import ../src/referee { Move, Setup, Status }
+import ../src/referee { Move, Status }
 import ../src/rules { Passing, Rules }
 import ../src/survey { survey }
 import ../src/throws { Seeded, Sticks }
-import ./draw { on_both_kinds, pick, random_record, random_rules, varied }
-import ./games { played }
+import ./draw { Trial, on_both_kinds, pick }
+import ./games { begun, played }
 
 // Whether more throws would move a piece. It tries each throw for each player, after passes by the
 // players before.
@@ -29,10 +28,9 @@ fn could_go_on(rules: Rules, record: List<Size>) -> Bool {
 }
 
 // Plays a game, and then again with its record cut to the throws that were played.
-fn stop_at_last_turn(seed: Int, is_plain: Bool) -> (Passing, Status) {
-  var rng = random.new(seed)
-  rules = random_rules(edit rng, is_plain)
-  record: List<Size> = List.filled_by(rng.below(30), _ => rng.below(rules.scores.size))
+fn stop_at_last_turn(edit trial: Trial) -> (Passing, Status) {
+  rules = trial.rules
+  record = trial.random_record(trial.rng.below(30))
   used = played(rules, :recorded(record)).replay().map(turn => turn.marks)
   status = played(rules, :recorded(used)).status()
   if status is not :won(_) {
@@ -53,18 +51,17 @@ test "a game is out of throws just when more throws could move a piece" {
 }
 
 // A survey has a loop of its own, which keeps no replay. Returns the games' endings.
-fn survey_both(seed: Int, is_plain: Bool) -> List<Status> {
-  var rng = random.new(seed)
-  rules = random_rules(edit rng, is_plain)
-  sticks = Sticks { count: rules.scores.size - 1, marked_per_thousand: rng.between(1, 999) }
-  seeds = List.filled_by(3, _ => rng.between(-1000, 1000))
-  strategies = List.filled_by(rules.routes.size, _ => pick(edit rng, Strategy.all))
-  turn_limit = rng.below(60)
+fn survey_both(edit trial: Trial) -> List<Status> {
+  rules = trial.rules
+  sticks = Sticks { count: rules.scores.size - 1, marked_per_thousand: trial.rng.between(1, 999) }
+  seeds = List.filled_by(3, _ => trial.rng.between(-1000, 1000))
+  strategies = List.filled_by(rules.routes.size, _ => pick(edit trial.rng, Strategy.all))
+  turn_limit = trial.rng.below(60)
 
   found = survey(rules, sticks, seeds, strategies, turn_limit)
   for at, summary in found.games {
     throws = Seeded { sticks, seed: seeds[at] }
-    var game = Game.new(Setup { rules, throws: :seeded(throws), turn_limit })
+    var game = begun(rules, :seeded(throws), turn_limit)
     game.play_out(strategies)
     expect summary == game.summary()
   }
@@ -127,12 +124,10 @@ fn noticed_before_moving(a: Screen, b: Screen) -> Aspect? {
 
 // Plays two variants side by side, and asks for their first difference whenever either has moved.
 // Returns how the first stood before the turn on which they parted, and what differed.
-fn watch_both(seed: Int, is_plain: Bool) -> (Status, Aspect?) {
-  var rng = random.new(seed)
-  rules = random_rules(edit rng, is_plain)
-  setup = Setup { rules, throws: random_record(edit rng, rules), turn_limit: rng.below(30) }
-  var a = Game.new(setup), b = Game.new(varied(edit rng, setup, is_plain))
-  b_strategy = pick(edit rng, Strategy.all)
+fn watch_both(edit trial: Trial) -> (Status, Aspect?) {
+  setup = trial.random_setup()
+  var a = Game.new(setup), b = Game.new(trial.varied(setup))
+  b_strategy = pick(edit trial.rng, Strategy.all)
   loop {
     turn = a.position().turn
     status = a.status()

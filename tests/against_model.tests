@@ -1,12 +1,11 @@
 // Compares the library with the slow model, on random reconstructions.
 
-import random
-import ../ancient { Game }
 import ../src/lone { LonePiece, lone_pieces }
 import ../src/position { Position, Spot }
-import ../src/referee { Setup, Status }
+import ../src/referee { Status }
 import ../src/survey { Tally }
-import ./draw { on_both_kinds, plain_rules, random_rules }
+import ./draw { Trial, on_both_kinds, on_one_kind }
+import ./games { begun }
 import ./model { Model, Outcome, Piece, wanderings }
 
 // Reads the library's position as the model's pieces.
@@ -29,15 +28,15 @@ fn Model.pieces_of(self, position: Position) -> List<Piece> {
 }
 
 // Returns whose opening was refused.
-fn open_both(seed: Int) -> Int? {
-  var rng = random.new(seed)
-  var rules = plain_rules(edit rng)
+fn open_both(edit trial: Trial) -> Int? {
+  edit rules = trial.rules
   for edit route in rules.routes {
-    route.opening = List.filled_by(rng.below(4), _ => rng.between(-1, route.squares.size))
+    route.opening =
+      List.filled_by(trial.rng.below(4), _ => trial.rng.between(-1, route.squares.size))
   }
 
   model = Model.opened(rules)
-  game = Game.new(Setup { rules, throws: :recorded([]), turn_limit: 0 }) catch why {
+  game = begun(rules, :recorded([]), turn_limit: 0) catch why {
     expect why is :bad_opening(player) and model.bad_opener() == player
     return model.bad_opener()
   }
@@ -47,7 +46,7 @@ fn open_both(seed: Int) -> Int? {
 }
 
 test "the library agrees with the model on which openings are refused, and whose" {
-  refused = List.filled_by(3000, seed => open_both(seed))
+  refused = on_one_kind(:plain, 3000, open_both)
   expect refused.has(none) and refused.has(0) and refused.has(2)
 }
 
@@ -67,13 +66,12 @@ fn Model.expect_no_harm(self, after: [Piece]) {
 }
 
 // Plays a game at random. On each turn it tries every legal move and undoes it.
-fn play_both(seed: Int, is_plain: Bool) -> Status {
-  var rng = random.new(seed)
-  rules = random_rules(edit rng, is_plain)
-  record: List<Size> = List.filled_by(rng.between(20, 60), _ => rng.below(rules.scores.size))
-  turn_limit = rng.between(20, 60)
+fn play_both(edit trial: Trial) -> Status {
+  rules = trial.rules
+  record = trial.random_record(trial.rng.between(20, 60))
+  turn_limit = trial.rng.between(20, 60)
 
-  var game = Game.new(Setup { rules, throws: :recorded(record), turn_limit })
+  var game = begun(rules, :recorded(record), turn_limit)
   var model = Model.opened(rules), turn = 0, tally = Tally {}
   loop {
     status = model.status(record, turn, turn_limit)
@@ -106,7 +104,7 @@ fn play_both(seed: Int, is_plain: Bool) -> Status {
     expected = model.outcomes(rules.scores[record[turn]])
     expect outcomes.size == expected.size and expected.all(outcome => outcomes.has(outcome))
 
-    chosen = rng.below(moves.size)
+    chosen = trial.rng.below(moves.size)
     game.play(moves[chosen])
     tally.turns += 1
     piece_moves = model.piece_moves(model.player, rules.scores[record[turn]]).size
@@ -134,13 +132,10 @@ test "the library agrees with the model, on games that end in every way" {
 type Response = moved_ahead | passed | had_to_go_back | chose_to_go_back
 
 // Plays a game between wary players. Hunters play beside them until a setback is on offer.
-fn play_both_warily(seed: Int, is_plain: Bool) -> List<Response> {
-  var rng = random.new(seed)
-  rules = random_rules(edit rng, is_plain)
-  record: List<Size> = List.filled_by(40, _ => rng.below(rules.scores.size))
-  setup = Setup { rules, throws: :recorded(record), turn_limit: 40 }
-
-  var game = Game.new(setup), hunting = Game.new(setup)
+fn play_both_warily(edit trial: Trial) -> List<Response> {
+  rules = trial.rules
+  record = trial.random_record(40)
+  var game = begun(rules, :recorded(record), turn_limit: 40), hunting = copy game
   var model = Model.opened(rules), responses = List<Response>()
   for marks in record {
     if not game.play_auto(:wary) { break }
@@ -168,9 +163,8 @@ test "a wary player chooses as the model does, and as a hunter until a setback i
   for response in Response.all { expect responses.has(response) }
 }
 
-fn explore_both(seed: Int, is_plain: Bool) -> List<LonePiece> {
-  var rng = random.new(seed)
-  rules = random_rules(edit rng, is_plain)
+fn explore_both(edit trial: Trial) -> List<LonePiece> {
+  rules = trial.rules
   expected = List.filled_by(rules.routes.size, owner => {
     squares = rules.routes[owner].squares
     home = Piece { owner, walked: squares.size + 1 }

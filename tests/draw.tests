@@ -6,8 +6,40 @@ import ../src/rules {
   Barrier, Blocking, Capture, Capturing, Entering, Entry, Finishing, Jump, Passing, Route, Rules,
   Score,
 }
-import ../src/throws { Throws }
 import ./model { Model }
+
+// Plain rules have no openings or jumps, and most full ones have both. The two kinds are tried as
+// often, since games that begin with an empty board meet some rare cases more often.
+pub type Kind = plain | full
+
+// A random reconstruction, and the generator that drew it, for whatever else a comparison draws.
+pub data Trial { kind: Kind, rules: Rules, rng: random.Rng }
+
+// Makes a comparison on the rules that each seed gives, and lists what it returns.
+pub fn on_one_kind<T: Owned, E>(
+  kind: Kind,
+  seeds: Size,
+  compare: fn(edit Trial) -> T fails E,
+) -> List<T> fails E {
+  List.filled_by(seeds, seed => {
+    var rng = random.new(seed)
+    rules = random_rules(edit rng, kind)
+    var trial = Trial { kind, rules, rng }
+    compare(edit trial)
+  })
+}
+
+pub fn on_both_kinds<T: Owned, E>(seeds: Size, compare: fn(edit Trial) -> T fails E) -> List<T>
+    fails E {
+  var found = on_one_kind(:plain, seeds, compare)
+  found.append(on_one_kind(:full, seeds, compare))
+  found
+}
+
+// Draws a record in which every throw has a score.
+pub fn Trial.random_record(edit self, size: Size) -> List<Size> {
+  List.filled_by(size, _ => @rng.below(@rules.scores.size))
+}
 
 pub fn pick<T: Copy>(edit rng: random.Rng, items: [T]) -> T { items[rng.below(items.size)] }
 
@@ -16,20 +48,15 @@ fn some_squares(edit rng: random.Rng, fewest: Int, most: Int) -> List<Int> {
   List.filled_by(rng.between(fewest, most), _ => rng.below(7))
 }
 
-// Plain rules have no openings or jumps. They're tried as often as the others, since games that
-// begin with an empty board meet some rare cases more often.
-pub fn random_rules(edit rng: random.Rng, is_plain: Bool) -> Rules {
+fn random_rules(edit rng: random.Rng, kind: Kind) -> Rules {
   rules = plain_rules(edit rng)
-  if is_plain { rules } else { with_jumps(edit rng, with_openings(edit rng, rules)) }
+  match kind {
+    :plain => rules
+    :full => with_jumps(edit rng, with_openings(edit rng, rules))
+  }
 }
 
-// Tries each seed on plain rules, and then on the others.
-pub fn on_both_kinds<T: Owned, E>(seeds: Size, attempt: fn(Int, Bool) -> T fails E) -> List<T>
-    fails E {
-  List.filled_by(2 * seeds, at => attempt(at % seeds, at < seeds))
-}
-
-pub fn plain_rules(edit rng: random.Rng) -> Rules {
+fn plain_rules(edit rng: random.Rng) -> Rules {
   common = Route { squares: some_squares(edit rng, 1, 9) }
   Rules {
     routes: List.filled_by(rng.between(1, 3), _ => {
@@ -91,24 +118,47 @@ fn without_openings(take rules: Rules) -> Rules {
   rules
 }
 
+// Draws a setup whose game is short, and may be cut off by either its record or its limit.
+pub fn Trial.random_setup(edit self) -> Setup {
+  record = @random_record(@rng.between(20, 30))
+  Setup { rules: @rules, throws: :recorded(record), turn_limit: @rng.below(30) }
+}
+
+// The things in a setup that a variant can change.
+type Change =
+  | routes
+  | pieces
+  | extra_throw_squares
+  | entering
+  | blocking
+  | capturing
+  | finishing
+  | passing
+  | throws
+  | turn_limit
+  | openings
+  | jumps
+
 // Returns a setup with one thing drawn afresh, and without its openings if they no longer fit.
-pub fn varied(edit rng: random.Rng, setup: Setup, is_plain: Bool) -> Setup {
-  other = random_rules(edit rng, is_plain)
+// Plain rules stay plain.
+pub fn Trial.varied(edit self, setup: Setup) -> Setup {
+  other = random_rules(edit @rng, @kind)
+  changes = Change.all.filter(change => @kind is :full or change is not :openings | :jumps)
   var variant = copy setup
   edit rules = variant.rules
-  match rng.below(if is_plain { 10 } else { 12 }) {
-    0 => rules.routes = other.routes
-    1 => rules.pieces = other.pieces
-    2 => rules.extra_throw_squares = other.extra_throw_squares
-    3 => rules.entering = other.entering
-    4 => rules.blocking = other.blocking
-    5 => rules.capturing = other.capturing
-    6 => rules.finishing = other.finishing
-    7 => rules.passing = other.passing
-    8 => variant.throws = random_record(edit rng, setup.rules)
-    9 => variant.turn_limit = rng.below(30)
-    10 => rules.routes = with_openings(edit rng, without_openings(rules)).routes
-    else => rules.routes = with_jumps(edit rng, rules).routes
+  match pick(edit @rng, changes) {
+    :routes => rules.routes = other.routes
+    :pieces => rules.pieces = other.pieces
+    :extra_throw_squares => rules.extra_throw_squares = other.extra_throw_squares
+    :entering => rules.entering = other.entering
+    :blocking => rules.blocking = other.blocking
+    :capturing => rules.capturing = other.capturing
+    :finishing => rules.finishing = other.finishing
+    :passing => rules.passing = other.passing
+    :throws => variant.throws = :recorded(@random_record(@rng.between(20, 30)))
+    :turn_limit => variant.turn_limit = @rng.below(30)
+    :openings => rules.routes = with_openings(edit @rng, without_openings(rules)).routes
+    :jumps => rules.routes = with_jumps(edit @rng, rules).routes
   }
 
   if Model.opened(variant.rules).bad_opener() is not none {
@@ -116,8 +166,4 @@ pub fn varied(edit rng: random.Rng, setup: Setup, is_plain: Bool) -> Setup {
   }
 
   variant
-}
-
-pub fn random_record(edit rng: random.Rng, rules: Rules) -> Throws {
-  :recorded(List.filled_by(rng.between(20, 30), _ => rng.below(rules.scores.size)))
 }
