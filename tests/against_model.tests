@@ -1,9 +1,11 @@
 // Compares the library with the slow model, on random reconstructions.
 
+import ../ancient { Game }
 import ../src/lone { LonePiece, lone_pieces }
 import ../src/position { Position, Spot }
-import ../src/referee { Status }
-import ../src/survey { Tally }
+import ../src/referee { Move, Status }
+import ../src/rules { Score }
+import ../src/survey { Summary, Tally }
 import ./draw { Trial, on_both_kinds, on_one_kind }
 import ./games { begun }
 import ./model { Model, Outcome, Piece, wanderings }
@@ -65,58 +67,54 @@ fn Model.expect_no_harm(self, after: [Piece]) {
   expect @first_to_crowd(after) is none
 }
 
-// Plays a game at random. On each turn it tries every legal move and undoes it.
+// Plays a move and undoes it, which has to restore the game. Returns what the move left.
+fn try_move(edit game: Game, model: Model, move: Move) -> Outcome {
+  before = game.position()
+  moves = game.legal_moves()
+  game.play(move)
+  after = game.position()
+  expect game.undo() and game.position() == before and game.legal_moves() == moves
+
+  Outcome {
+    pieces: model.pieces_of(after),
+    player: after.player,
+    captures: if move is :advance(advance) { advance.captures } else { 0 },
+    jumped_from: if move is :advance(advance) { advance.jumped_from } else { none },
+  }
+}
+
+// The library's moves have to leave just what the model's do, in any order.
+fn Model.expect_outcomes(self, score: Score, outcomes: [Outcome]) {
+  for outcome in outcomes { @expect_no_harm(outcome.pieces) }
+  expected = @outcomes(score)
+  expect outcomes.size == expected.size and expected.all(outcome => outcomes.has(outcome))
+}
+
+// Plays a game at random, and compares every legal move on the way. Returns how it ended.
 fn play_both(edit trial: Trial) -> Status {
   rules = trial.rules
   record = trial.random_record(trial.rng.between(20, 60))
   turn_limit = trial.rng.between(20, 60)
 
   var game = begun(rules, :recorded(record), turn_limit)
-  var model = Model.opened(rules), turn = 0, tally = Tally {}
+  var model = Model.opened(rules), tally = Tally {}
   loop {
-    status = model.status(record, turn, turn_limit)
-    expect game.status() == status
+    status = model.status(record, tally.turns, turn_limit)
     moves = game.legal_moves()
-    expect moves.is_empty() == (status != :playing)
+    expect game.status() == status and moves.is_empty() == (status != :playing)
     if status != :playing {
-      expect game.summary().tally == tally and game.summary().status == status
+      expect game.summary() == Summary { status, tally }
       return status
     }
 
-    position = game.position()
-    var outcomes = List<Outcome>()
-    for move in moves {
-      game.play(move)
-      after = game.position()
-      captures = if move is :advance(advance) { advance.captures } else { 0 }
-      jumped_from = if move is :advance(advance) { advance.jumped_from } else { none }
-      outcomes.push(Outcome {
-        pieces: model.pieces_of(after),
-        player: after.player,
-        captures,
-        jumped_from,
-      })
-
-      model.expect_no_harm(model.pieces_of(after))
-      expect game.undo() and game.position() == position and game.legal_moves() == moves
-    }
-
-    expected = model.outcomes(rules.scores[record[turn]])
-    expect outcomes.size == expected.size and expected.all(outcome => outcomes.has(outcome))
+    score = rules.scores[record[tally.turns]]
+    outcomes = moves.map(move => try_move(edit game, model, move))
+    model.expect_outcomes(score, outcomes)
 
     chosen = trial.rng.below(moves.size)
     game.play(moves[chosen])
-    tally.turns += 1
-    piece_moves = model.piece_moves(model.player, rules.scores[record[turn]]).size
-    tally.choices += Int(piece_moves > 1)
-    tally.moves_or_passes += Int(piece_moves == 1 and expected.size == 2)
-    tally.forced_moves += Int(expected.size == 1 and expected[0].pieces != model.pieces)
-    tally.forced_passes += Int(expected.size == 1 and expected[0].pieces == model.pieces)
-    tally.captures += outcomes[chosen].captures
-    tally.jumps += Int(outcomes[chosen].jumped_from is not none)
-    model.pieces = outcomes[chosen].pieces
-    model.player = outcomes[chosen].player
-    turn += 1
+    model.count_turn(edit tally, score, outcomes[chosen])
+    model.play(outcomes[chosen])
   }
 }
 
@@ -150,8 +148,7 @@ fn play_both_warily(edit trial: Trial) -> List<Response> {
     }
 
     if responses.is_empty() { expect hunting.play_auto(:hunter) and hunting == game }
-    model.pieces = best.pieces
-    model.player = best.player
+    model.play(best)
   }
 
   responses

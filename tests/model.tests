@@ -4,6 +4,7 @@
 import ../src/position { Spot }
 import ../src/referee { Status }
 import ../src/rules { Rules, Score }
+import ../src/survey { Tally }
 
 // `walked` is 0 for a waiting piece, and one more than the route's size for a finished one.
 pub data Piece { owner: Int, walked: Int }
@@ -107,7 +108,7 @@ fn Model.moved(self, index: Int, score: Score) -> List<Piece>? {
 // What a move leaves. A pass leaves the pieces as they were.
 pub data Outcome { pieces: List<Piece>, player: Int, captures: Int, jumped_from: Spot? = none }
 
-pub fn Model.piece_moves(self, player: Int, score: Score) -> List<Outcome> {
+fn Model.piece_moves(self, player: Int, score: Score) -> List<Outcome> {
   var outcomes = List<Outcome>()
   for index, piece in @pieces {
     if piece.owner != player or @pieces[..index].has(piece) { continue }
@@ -150,6 +151,24 @@ pub fn Model.outcomes(self, score: Score) -> List<Outcome> {
   }
 
   outcomes
+}
+
+pub fn Model.play(edit self, outcome: Outcome) {
+  @pieces = outcome.pieces
+  @player = outcome.player
+}
+
+// Adds the coming turn to a tally, given its throw and what's done with it.
+pub fn Model.count_turn(self, edit tally: Tally, score: Score, chosen: Outcome) {
+  outcomes = @outcomes(score)
+  movable = @piece_moves(@player, score).size
+  tally.turns += 1
+  tally.choices += Int(movable > 1)
+  tally.moves_or_passes += Int(movable == 1 and outcomes.size == 2)
+  tally.forced_moves += Int(outcomes.size == 1 and outcomes[0].pieces != @pieces)
+  tally.forced_passes += Int(outcomes.size == 1 and outcomes[0].pieces == @pieces)
+  tally.captures += chosen.captures
+  tally.jumps += Int(chosen.jumped_from is not none)
 }
 
 // Follows every run of passes that the rules allow, to see whether any of them leads to a move.
