@@ -9,7 +9,7 @@ import ./src/players { Strategy }
 import ./src/position { Position }
 import ./src/referee { Move, Setup, Status, Turn }
 import ./src/rulebook
-import ./src/rules { BadSetup, checked_turn_limit }
+import ./src/rules { BadSetup, capped_turn_limit }
 import ./src/survey { Summary, Tally }
 
 // `not_legal` means that the move isn't among the legal moves of this turn.
@@ -17,7 +17,7 @@ pub type BadMove = game_over | not_legal
 
 // A game under one reconstruction. It keeps its own copy of the setup, and every turn so far.
 pub type Game { setup: Setup, start: Position, turns: List<Turn> }
-  claim @setup.rules.can_play(@setup.throws)
+  claim @setup.rules.is_sound() and @setup.rules.suits_throws(@setup.throws)
   // No piece is lost, added or off its route, now or anywhere in the replay.
   claim @start.fits(@setup.rules)
   claim every turn in @turns { turn.after.fits(@setup.rules) }
@@ -49,16 +49,16 @@ spec fn position_after(start: Position, turns: [Turn], count: Int) -> Position {
 
 // Begins a game with the pieces as each route opens, and the first route's player to throw.
 export fn Game.new(setup: Setup) -> Game fails BadSetup {
-  claim succeeds == (setup.rules.is_sound(setup.throws) and setup.turn_limit >= 0)
-  claim (fails :negative_turn_limit)
-    == (setup.rules.is_sound(setup.throws) and setup.turn_limit < 0)
+  spec is_playable = setup.rules.is_sound() and setup.rules.suits_throws(setup.throws)
+  claim succeeds == (is_playable and setup.turn_limit >= 0)
+  claim (fails :negative_turn_limit) == (is_playable and setup.turn_limit < 0)
   claim if succeeds {
     result.setup == Setup { ..setup, turn_limit: min(setup.turn_limit, 100_000) }
       and result.turns.is_empty()
   }
 
-  setup.rules.check(setup.throws)
-  turn_limit = checked_turn_limit(setup.turn_limit)
+  setup.rules.check_for_game(setup.throws, setup.turn_limit)
+  turn_limit = capped_turn_limit(setup.turn_limit)
   Game { setup: Setup { ..setup, turn_limit }, start: Position.start(setup.rules), turns: [] }
 }
 

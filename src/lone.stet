@@ -42,13 +42,13 @@ spec fn LonePiece.is_true_of(self, rules: Rules, route: Route) -> Bool {
 // turn it is play no part. Nor do other pieces, though in a game they can block a way home, and a
 // capture can rescue one from a dead end.
 export fn lone_pieces(rules: Rules) -> List<LonePiece> fails BadSetup {
-  claim succeeds == rules.is_sound(:recorded([]))
+  claim succeeds == rules.is_sound()
   claim if succeeds {
     result.size == rules.routes.size
       and every player, piece in result { piece.is_true_of(rules, rules.routes[player]) }
   }
 
-  rules.check(:recorded([]))  // An empty record adds no fault of its own.
+  rules.check_alone()
   rules.routes.map(route => explore(rules, route))
 }
 

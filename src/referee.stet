@@ -62,8 +62,14 @@ pub type Status = playing | won(Size) | stalled(Stall) | unfinished(Cutoff)
 // How a game stands, and the moves that its next throw allows.
 pub data Outlook { status: Status, moves: List<Move> }
 
+// Whether a turn's throw has a score, if there's a throw for that turn.
+pub spec fn Setup.has_score_on(self, turn: Size) -> Bool {
+  if @throws.marks_at(turn) is some(marks) { marks < @rules.scores.size }
+}
+
 pub fn Setup.outlook(self, position: Position) -> Outlook {
-  proved require @rules.can_play(@throws) and position.fits(@rules)
+  proved require position.fits(@rules) and @rules.has_sound_jumps()
+  proved require @has_score_on(position.turn)
   claim every move in result.moves { move.fits(@rules.routes[position.player]) }
   claim result.moves.is_empty() == (result.status is not :playing)
   claim rulebook.stands(self, position, result.status)
@@ -132,7 +138,7 @@ pub fn Setup.marks(self, position: Position) -> Size {
 
 // Plays one of the moves that `outlook` lists.
 pub fn Setup.play(self, edit position: Position, move: Move) {
-  proved require @rules.can_play(@throws)
+  proved require @has_score_on(position.turn)
   proved require position.fits(@rules) and move.fits(@rules.routes[position.player])
   claim position.fits(@rules) and position.turn == old position.turn + 1
   claim rulebook.plays(self, old position, move, position)

@@ -1,6 +1,6 @@
 // A reconstruction: one complete guess at how the game was played.
 
-import ./throws { Throws }
+import ./throws { Sticks, Throws }
 
 // A jump leads to a step of the same route, forward or back, or off the board to wait.
 pub type JumpEnd = step(Int) | waiting
@@ -114,17 +114,26 @@ pub type BadSetup =
   // have the same start.
   | bad_jump(Size)
 
-// There's somebody to play, something to race, a way to begin, jumps that can be taken, and a score
-// for every throw.
-pub spec fn Rules.can_play(self, throws: Throws) -> Bool {
+// Whether the rules themselves have none of the faults that BadSetup names.
+pub spec fn Rules.is_sound(self) -> Bool {
   @routes.size > 0
+    and (every route in @routes { route.squares.size > 0 })
     and @pieces > 0
+    and @scores.size > 0
     and @has_sound_openings()
     and @has_sound_jumps()
-    and match throws {
-      :seeded(seeded) => seeded.sticks.count < @scores.size
-      :recorded(record) => every marks in record { marks < @scores.size }
-    }
+}
+
+// Whether throws have none of those faults, when they're used with these rules.
+pub spec fn Rules.suits_throws(self, throws: Throws) -> Bool {
+  match throws {
+    :seeded(seeded) => @suits_sticks(seeded.sticks)
+    :recorded(record) => every marks in record { marks < @scores.size }
+  }
+}
+
+pub spec fn Rules.suits_sticks(self, sticks: Sticks) -> Bool {
+  sticks.count == @scores.size - 1 and 1 <= sticks.marked_per_thousand <= 999
 }
 
 pub spec fn Rules.has_sound_openings(self) -> Bool {
@@ -174,23 +183,45 @@ pub spec fn Route.has_sound_jumps(self) -> Bool {
   }
 }
 
-// Whether there's none of the faults that BadSetup names, as far as rules and throws go.
-pub spec fn Rules.is_sound(self, throws: Throws) -> Bool {
-  @can_play(throws)
-    and @scores.size > 0
-    and (every route in @routes { route.squares.size > 0 })
-    and if throws is :seeded(seeded) {
-      seeded.sticks.count == @scores.size - 1 and 1 <= seeded.sticks.marked_per_thousand <= 999
-    }
+// Each of the next three functions checks all that one kind of call is given. Only the first fault
+// is reported, so a caller would notice if the checks were put in another order.
+
+pub fn Rules.check_alone(self) fails BadSetup {
+  claim succeeds == @is_sound()
+
+  @check_nothing_is_missing()
+  @check_openings_and_jumps()
 }
 
-pub fn Rules.check(self, throws: Throws) fails BadSetup {
-  claim succeeds == @is_sound(throws)
-  claim if fails :bad_opening(player) { player < @routes.size and not @has_sound_opening(player) }
-  claim if fails :bad_jump(player) {
-    player < @routes.size and not @routes[player].has_sound_jumps()
+pub fn Rules.check_for_game(self, throws: Throws, turn_limit: Int) fails BadSetup {
+  spec is_playable = @is_sound() and @suits_throws(throws)
+  claim succeeds == (is_playable and turn_limit >= 0)
+  claim (fails :negative_turn_limit) == (is_playable and turn_limit < 0)
+
+  @check_nothing_is_missing()
+  match throws {
+    :seeded(seeded) => @check_sticks(seeded.sticks)
+    :recorded(record) => @check_record(record)
   }
 
+  @check_openings_and_jumps()
+  if turn_limit < 0 { fail :negative_turn_limit }
+}
+
+pub fn Rules.check_for_survey(self, sticks: Sticks, strategy_count: Size, turn_limit: Int)
+    fails BadSetup {
+  spec is_playable = @is_sound() and @suits_sticks(sticks) and strategy_count == @routes.size
+  claim succeeds == (is_playable and turn_limit >= 0)
+  claim (fails :negative_turn_limit) == (is_playable and turn_limit < 0)
+
+  @check_nothing_is_missing()
+  @check_sticks(sticks)
+  @check_openings_and_jumps()
+  if strategy_count != @routes.size { fail :strategies_dont_fit_routes }
+  if turn_limit < 0 { fail :negative_turn_limit }
+}
+
+fn Rules.check_nothing_is_missing(self) fails BadSetup {
   if @routes.is_empty() { fail :no_routes }
   if @routes.find_where(route => route.squares.is_empty()) is some(player) {
     fail :empty_route(player)
@@ -198,17 +229,21 @@ pub fn Rules.check(self, throws: Throws) fails BadSetup {
 
   if @pieces == 0 { fail :no_pieces }
   if @scores.is_empty() { fail :no_scores }
+}
 
-  match throws {
-    :seeded(seeded) => {
-      if @scores.size != seeded.sticks.count + 1 { fail :scores_dont_fit_sticks }
-      if not 0 < seeded.sticks.marked_per_thousand < 1000 { fail :bad_stick_odds }
-    }
-    :recorded(record) => {
-      if record.find_where(marks => marks >= @scores.size) is some(turn) {
-        fail :unscored_throw(turn)
-      }
-    }
+fn Rules.check_sticks(self, sticks: Sticks) fails BadSetup {
+  if @scores.size != sticks.count + 1 { fail :scores_dont_fit_sticks }
+  if not 0 < sticks.marked_per_thousand < 1000 { fail :bad_stick_odds }
+}
+
+fn Rules.check_record(self, record: [Size]) fails BadSetup {
+  if record.find_where(marks => marks >= @scores.size) is some(turn) { fail :unscored_throw(turn) }
+}
+
+fn Rules.check_openings_and_jumps(self) fails BadSetup {
+  claim if fails :bad_opening(player) { player < @routes.size and not @has_sound_opening(player) }
+  claim if fails :bad_jump(player) {
+    player < @routes.size and not @routes[player].has_sound_jumps()
   }
 
   if @first_bad_opening() is some(player) { fail :bad_opening(player) }
@@ -263,8 +298,9 @@ fn Rules.first_bad_opening(self) -> Size? {
 // No game lasts for more turns than this, since a Game keeps every one of them in memory.
 export const max_turn_limit = 100_000
 
-// Returns the limit that play keeps to, given the caller's. Call it after every other check.
-pub fn checked_turn_limit(turn_limit: Int) -> Size fails BadSetup {
-  if turn_limit < 0 { fail :negative_turn_limit }
+// Returns the limit that play keeps to, given the caller's.
+pub fn capped_turn_limit(turn_limit: Int) -> Size {
+  proved require turn_limit >= 0
+
   min(turn_limit, max_turn_limit)
 }

@@ -1,5 +1,7 @@
 import ./samples { fair_throws, track }
-import ./throws { Seeded, Sticks }
+import ./throws { Seeded }
+
+fn Rules.check(self, throws: Throws) { @check_for_game(throws, turn_limit: 100) }
 
 test "rules that leave out something needed are refused" {
   throws = fair_throws(1)

@@ -5,8 +5,8 @@ part proofs/survey
 import ./players { Strategy }
 import ./position { Position }
 import ./referee { Move, Setup, Status }
-import ./rules { BadSetup, Rules, checked_turn_limit }
-import ./throws { Seeded, Sticks, Throws }
+import ./rules { BadSetup, Rules, capped_turn_limit }
+import ./throws { Seeded, Sticks }
 
 // Every turn is a forced move, a forced pass, a move or pass, or a choice.
 pub data Tally {
@@ -83,7 +83,7 @@ export fn survey(
 ) -> Survey fails BadSetup {
   claim terminates
   spec is_playable =
-    rules.is_sound(:seeded(Seeded { sticks, seed: 0 })) and strategies.size == rules.routes.size
+    rules.is_sound() and rules.suits_sticks(sticks) and strategies.size == rules.routes.size
   claim succeeds == (is_playable and turn_limit >= 0)
   claim (fails :negative_turn_limit) == (is_playable and turn_limit < 0)
   claim if succeeds {
@@ -106,14 +106,21 @@ export fn survey(
     result.wins.sum() + result.stalled + result.unfinished == seeds.size
   }
 
-  rules.check(Throws.seeded(Seeded { sticks, seed: 0 }))
-  if strategies.size != rules.routes.size { fail :strategies_dont_fit_routes }
+  rules.check_for_survey(sticks, strategies.size, turn_limit)
 
-  var setup = Setup { rules, throws: :recorded([]), turn_limit: checked_turn_limit(turn_limit) }
   var games = List<Summary>()
-  for seed in seeds {
-    setup.throws = :seeded(Seeded { sticks, seed })
-    games.push(summarize(setup, strategies))
+  if seeds.first() is some(first) {
+    // One setup serves every game, since making another would copy the rules.
+    var setup = Setup {
+      rules,
+      throws: :seeded(Seeded { sticks, seed: first }),
+      turn_limit: capped_turn_limit(turn_limit),
+    }
+
+    for seed in seeds {
+      setup.throws = :seeded(Seeded { sticks, seed })
+      games.push(summarize(setup, strategies))
+    }
   }
 
   wins: List<Size> =
@@ -131,8 +138,9 @@ export fn survey(
 
 // This keeps no replay, so a game that never ends takes no more memory than a short one.
 fn summarize(setup: Setup, strategies: [Strategy]) -> Summary {
-  proved require setup.rules.can_play(setup.throws) and strategies.size == setup.rules.routes.size
-  proved require setup.throws is :seeded(_) and 0 <= setup.turn_limit <= 100_000
+  proved require setup.rules.is_sound() and strategies.size == setup.rules.routes.size
+  proved require setup.throws is :seeded(seeded) and setup.rules.suits_sticks(seeded.sticks)
+  proved require 0 <= setup.turn_limit <= 100_000
   claim result.keeps_to(setup.turn_limit)
   claim if result.status is :won(winner) { winner < setup.rules.routes.size }
 
