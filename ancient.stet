@@ -24,7 +24,7 @@ pub type Game { setup: Setup, start: Position, turns: List<Turn> }
   // Pieces never stack or share a square against the rules, in the opening or after any move.
   claim rulebook.is_orderly(@setup.rules, @start.sides)
   claim every turn in @turns { rulebook.is_orderly(@setup.rules, turn.after.sides) }
-  // No game runs past its limit, or past 100,000 turns.
+  // No game runs past its limit, or past 100,000 turns (see max_turn_limit on spelling that out).
   claim @start.turn == 0 and @turns.size <= @setup.turn_limit <= 100_000
   claim every number, turn in @turns { turn.after.turn == number + 1 }
   // Each turn had the throw for its number, whatever the rules and the earlier moves.

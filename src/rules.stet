@@ -296,6 +296,8 @@ fn Rules.first_bad_opening(self) -> Size? {
 }
 
 // No game lasts for more turns than this, since a Game keeps every one of them in memory.
+// The claims on Game and survey spell the number out on purpose. It's a promise to callers, and if
+// they named this constant, a slip here would change what they prove.
 export const max_turn_limit = 100_000
 
 // Returns the limit that play keeps to, given the caller's.

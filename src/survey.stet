@@ -5,7 +5,7 @@ part proofs/survey
 import ./players { Strategy }
 import ./position { Position }
 import ./referee { Move, Setup, Status }
-import ./rules { BadSetup, Rules, capped_turn_limit }
+import ./rules { BadSetup, Rules, capped_turn_limit, max_turn_limit }
 import ./throws { Seeded, Sticks }
 
 // Every turn is a forced move, a forced pass, a move or pass, or a choice.
@@ -140,7 +140,7 @@ export fn survey(
 fn summarize(setup: Setup, strategies: [Strategy]) -> Summary {
   proved require setup.rules.is_sound() and strategies.size == setup.rules.routes.size
   proved require setup.throws is :seeded(seeded) and setup.rules.suits_sticks(seeded.sticks)
-  proved require 0 <= setup.turn_limit <= 100_000
+  proved require 0 <= setup.turn_limit <= max_turn_limit
   claim result.keeps_to(setup.turn_limit)
   claim if result.status is :won(winner) { winner < setup.rules.routes.size }
 
