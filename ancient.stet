@@ -135,7 +135,7 @@ export fn Game.play_auto(edit self, strategy: Strategy) -> Bool {
 
   // No automatic player passes up a move to wait for a throw that doesn't exist.
   claim if result and @turns[old @turns.size].move is :pass and (old self).legal_moves().size > 1 {
-    rulebook.could_move_ahead(@setup.rules, (old self).now())
+    rulebook.has_something_to_wait_for(@setup.rules, (old self).now())
   }
 
   options = @legal_moves()
@@ -203,13 +203,13 @@ export fn Game.replay(self) -> List<Turn> {
 // Returns how the game stands, how long it has lasted, and how many of its turns were forced.
 export fn Game.summary(self) -> Summary {
   claim result.tally.turns == @turns.size and result.tally.adds_up()
-  claim result.tally.choices == @turns.count(turn => turn.piece_moves() > 1)
+  claim result.tally.choices == @turns.count(turn => turn.piece_move_count() > 1)
   claim result.tally.forced_moves
     == @turns.count(turn => turn.options.size == 1 and turn.move is not :pass)
   claim result.tally.forced_passes
     == @turns.count(turn => turn.options.size == 1 and turn.move is :pass)
   claim result.tally.moves_or_passes
-    == @turns.count(turn => turn.piece_moves() == 1 and turn.options.has(:pass))
+    == @turns.count(turn => turn.piece_move_count() == 1 and turn.options.has(:pass))
   claim result.tally.captures == @turns.sum(turn => turn.move.captured())
   claim result.tally.jumps
     == @turns.count(turn => turn.move is :advance(advance) and advance.jumped_from is not none)

@@ -137,7 +137,8 @@ pub proof fn a_wary_player_loses_no_ground(setup: Setup, before: Position, turn:
         and progress(route, advance.to) > progress(route, advance.from)
     }
 
-  spec can_wait = setup.rules.passing is :at_will and rulebook.could_move_ahead(setup.rules, before)
+  spec can_wait =
+    setup.rules.passing is :at_will and rulebook.has_something_to_wait_for(setup.rules, before)
   claim if can_move_ahead or can_wait {
     every piece, place in before.sides[before.player].pieces {
       progress(route, turn.after.sides[before.player].pieces[piece]) >= progress(route, place)
@@ -146,7 +147,7 @@ pub proof fn a_wary_player_loses_no_ground(setup: Setup, before: Position, turn:
 
   prove rulebook.offers(setup, before, turn.options)
   prove rulebook.plays(setup, before, turn.move, turn.after)
-  prove if can_move_ahead or can_wait { not players.loses_ground(turn.move) }
+  prove if can_move_ahead or can_wait { not rulebook.is_setback(turn.move) }
   prove if turn.move is :advance(_) { turn.options.has(turn.move) }
   prove if turn.move is :advance(advance) {
     advance.from is not :finished and advance.from.fits(route)
@@ -157,7 +158,7 @@ pub proof fn a_wary_player_loses_no_ground(setup: Setup, before: Position, turn:
 pub proof fn a_wary_player_otherwise_hunts(setup: Setup, before: Position, turn: Turn) {
   require before.fits(setup.rules) and setup.rules.has_sound_jumps()
   require not turn.options.is_empty()
-  require every option in turn.options { not players.loses_ground(option) }
+  require every option in turn.options { not rulebook.is_setback(option) }
 
   claim Strategy.wary.made(turn, setup.rules, before)
     == Strategy.hunter.made(turn, setup.rules, before)

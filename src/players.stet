@@ -3,7 +3,7 @@
 import ./moves { Advance }
 import ./position { Position }
 import ./referee { Move, Setup, Turn }
-import ./rulebook { could_move_ahead }
+import ./rulebook
 import ./rules { Rules }
 import ./throws { Throws }
 
@@ -18,23 +18,24 @@ import ./throws { Throws }
 // that has a score would let it move a piece without a setback, with all the pieces where they are.
 pub type Strategy = foremost | hindmost | hunter | random | wary
 
-spec fn piece_moves(moves: [Move]) -> [Advance] {
-  moves.filter_map(move => if move is :advance(advance) { advance } else { none })
-}
-
-pub spec fn loses_ground(move: Move) -> Bool {
-  move is :advance(advance)
-    and advance.from is :on_board(start)
-    and (advance.to is :waiting or (advance.to is :on_board(end) and end.step < start.step))
+spec fn advances_among(options: [Move]) -> [Advance] {
+  options.filter_map(move => if move is :advance(advance) { advance } else { none })
 }
 
 // The moves that a strategy doesn't set aside.
-pub spec fn Strategy.considers(self, moves: [Move], rules: Rules, position: Position) -> [Move] {
-  has_better = any move in moves {
-    if move is :pass { could_move_ahead(rules, position) } else { not loses_ground(move) }
+pub spec fn Strategy.considers(self, options: [Move], rules: Rules, position: Position) -> [Move] {
+  has_better = any move in options {
+    match move {
+      :pass => rulebook.has_something_to_wait_for(rules, position)
+      :advance(_) => not rulebook.is_setback(move)
+    }
   }
 
-  if self is :wary and has_better { moves.filter(move => not loses_ground(move)) } else { moves }
+  if self is :wary and has_better {
+    options.filter(move => not rulebook.is_setback(move))
+  } else {
+    options
+  }
 }
 
 spec fn Strategy.prefers(self, chosen: Advance, among: [Advance]) -> Bool {
@@ -50,7 +51,7 @@ spec fn Strategy.prefers(self, chosen: Advance, among: [Advance]) -> Bool {
 spec fn Strategy.picks(self, chosen: Move, among: [Move]) -> Bool {
   match chosen {
     :pass => every move in among { move is :pass }
-    :advance(advance) => @prefers(advance, piece_moves(among))
+    :advance(advance) => @prefers(advance, advances_among(among))
   }
 }
 
@@ -59,7 +60,50 @@ pub spec fn Strategy.made(self, turn: Turn, rules: Rules, before: Position) -> B
   @picks(turn.move, @considers(turn.options, rules, before))
 }
 
+// Picks one of a turn's legal moves, which come foremost first.
+pub fn Strategy.choose(self, options: [Move], setup: Setup, position: Position) -> Move {
+  require not options.is_empty()
+  proved require position.fits(setup.rules) and setup.rules.has_sound_jumps()
+  claim options.has(result)
+  claim @picks(result, @considers(options, setup.rules, position))
+
+  if self is :wary and has_setbacks_to_avoid(options, setup.rules, position) {
+    return @favorite(options.filter(move => not is_setback(move)), setup.throws, position.turn)
+  }
+
+  @favorite(options, setup.throws, position.turn)
+}
+
+fn Strategy.favorite(self, options: [Move], throws: Throws, turn: Size) -> Move {
+  require not options.is_empty()
+  claim options.has(result)
+  claim @picks(result, options)
+
+  advances = options.filter_map(move => if move is :advance(advance) { advance } else { none })
+  if advances.is_empty() { return :pass }
+
+  :advance(match self {
+    :foremost => advances[0]
+    :hindmost => advances[advances.size - 1]
+    :hunter | :wary => advances.max_by(advance => advance.captures) else panic("there's a move")
+    :random => advances[throws.lot_at(turn, advances.size)]
+  })
+}
+
+// Returns whether a turn offers a setback, and also something that a wary player would sooner do.
+fn has_setbacks_to_avoid(options: [Move], rules: Rules, position: Position) -> Bool {
+  proved require position.fits(rules) and rules.has_sound_jumps()
+
+  if not options.any(move => is_setback(move)) { return false }
+  if options.any(move => move is :advance(_) and not is_setback(move)) { return true }
+
+  // This comes last, since it lists the moves for every throw.
+  options.has(:pass) and has_something_to_wait_for(rules, position)
+}
+
 fn is_setback(move: Move) -> Bool {
+  claim result == rulebook.is_setback(move)
+
   :advance(advance) = move else return false
   :on_board(start) = advance.from else return false
   match advance.to {
@@ -71,7 +115,7 @@ fn is_setback(move: Move) -> Bool {
 
 fn has_something_to_wait_for(rules: Rules, position: Position) -> Bool {
   proved require position.fits(rules) and rules.has_sound_jumps()
-  claim result == could_move_ahead(rules, position)
+  claim result == rulebook.has_something_to_wait_for(rules, position)
 
   for score in rules.scores {
     offered = moves.advances(rules, position, position.player, score)
@@ -79,38 +123,4 @@ fn has_something_to_wait_for(rules: Rules, position: Position) -> Bool {
   }
 
   false
-}
-
-// Picks one of a turn's legal moves, which come foremost first.
-pub fn Strategy.choose(self, moves: [Move], setup: Setup, position: Position) -> Move {
-  require not moves.is_empty()
-  proved require position.fits(setup.rules) and setup.rules.has_sound_jumps()
-  claim moves.has(result)
-  claim @picks(result, @considers(moves, setup.rules, position))
-
-  if self is :wary and moves.any(move => is_setback(move)) {
-    // These end with the pass, if the rules allow one.
-    others = moves.filter(move => not is_setback(move))
-    if others.any(move => move is not :pass or has_something_to_wait_for(setup.rules, position)) {
-      return @favorite(others, setup.throws, position.turn)
-    }
-  }
-
-  @favorite(moves, setup.throws, position.turn)
-}
-
-fn Strategy.favorite(self, moves: [Move], throws: Throws, turn: Size) -> Move {
-  require not moves.is_empty()
-  claim moves.has(result)
-  claim @picks(result, moves)
-
-  advances = moves.filter_map(move => if move is :advance(advance) { advance } else { none })
-  if advances.is_empty() { return :pass }
-
-  :advance(match self {
-    :foremost => advances[0]
-    :hindmost => advances[advances.size - 1]
-    :hunter | :wary => advances.max_by(advance => advance.captures) else panic("there's a move")
-    :random => advances[throws.lot_at(turn, advances.size)]
-  })
 }

@@ -47,7 +47,7 @@ pub data Turn {
   after: Position,
 }
 
-pub spec fn Turn.piece_moves(self) -> Int { @options.count(option => option is :advance(_)) }
+pub spec fn Turn.piece_move_count(self) -> Int { @options.count(option => option is :advance(_)) }
 
 // `deadlock` means that no throw could ever move a piece again, even if the record of throws ends
 // there. `cannot_pass` means that a player has thrown and has no move, and the rules forbid

@@ -1,6 +1,6 @@
 // Says which moves the rules allow, what they do and when a game is over, for the claims on
-// moves.stet, referee.stet, lone.stet and Game. It calls none of the code that it judges, so that
-// one slip can't change both. It takes the throws as given.
+// moves.stet, referee.stet, players.stet, lone.stet and Game. It calls none of the code that it
+// judges, so that one slip can't change both. It takes the throws as given.
 
 part proofs/rulebook
 
@@ -256,8 +256,15 @@ pub spec fn can_move(rules: Rules, position: Position, player: Int, score: Score
   any advance: Advance { allows(rules, position, player, score, advance) }
 }
 
+// Whether a move leaves its piece waiting, or on an earlier step than it set off from.
+pub spec fn is_setback(move: Move) -> Bool {
+  move is :advance(advance)
+    and advance.from is :on_board(start)
+    and (advance.to is :waiting or (advance.to is :on_board(end) and end.step < start.step))
+}
+
 // Whether some throw would let the player whose turn it is move a piece ahead, as the board stands.
-pub spec fn could_move_ahead(rules: Rules, position: Position) -> Bool {
+pub spec fn has_something_to_wait_for(rules: Rules, position: Position) -> Bool {
   route = rules.routes.get(position.player) else return false
   any score in rules.scores {
     any advance: Advance {

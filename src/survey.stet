@@ -31,10 +31,10 @@ pub spec fn Tally.adds_up(self) -> Bool {
 
 pub fn Tally.count_turn(edit self, options: [Move], move: Move) {
   @turns += 1
-  piece_moves = options.count(option => option is not :pass)
-  if piece_moves > 1 {
+  piece_move_count = options.count(option => option is not :pass)
+  if piece_move_count > 1 {
     @choices += 1
-  } else if piece_moves == 0 {
+  } else if piece_move_count == 0 {
     @forced_passes += 1
   } else if options.has(:pass) {
     @moves_or_passes += 1
