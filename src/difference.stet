@@ -10,6 +10,7 @@ import ./referee { Move, Status, Turn }
 // anything else. The rest are in the order that they would be noticed. `board` is the pieces on the
 // board after the move. `ending` means that a game was over before this turn, and the other went on
 // or ended another way.
+// `opening` was added last and has to stay there, since C callers rely on the cases' numbers.
 pub type Aspect = player | marks | options | move | board | ending | opening
 
 pub data Difference { turn: Size, aspect: Aspect }

@@ -9,7 +9,8 @@ pub data Advance {
   from: Place,
   // Where it ends up, after any jump.
   to: Place,
-  // How many opposing pieces it captures.
+  // How many opposing pieces it captures. It's an Int and not a Size, so that a move with a bad
+  // count is refused, and doesn't abort the caller.
   captures: Int,
   // The start of the jump that it takes, if it takes one.
   jumped_from: Spot? = none,

@@ -4,7 +4,12 @@ import ./rulebook
 import ./rules { Route, Rules }
 
 // A point on a player's route: its index there, and the square that it names.
-pub data Spot { step: Int, square: Int }
+pub data Spot {
+  // This is an Int and not a Size, so that a caller's move with a bad step is refused. A number
+  // outside its type's range would abort the caller.
+  step: Int,
+  square: Int,
+}
 
 pub type Place = waiting | on_board(Spot) | finished
 

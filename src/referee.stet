@@ -11,7 +11,7 @@ pub data Setup {
   rules: Rules,
   throws: Throws,
   // The most turns that are played. One over 100,000, such as INT64_MAX, is taken as 100,000. A
-  // negative one is refused.
+  // negative one is refused. It's an Int and not a Size, so that no limit aborts the caller.
   turn_limit: Int,
 }
 

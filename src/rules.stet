@@ -8,7 +8,12 @@ pub type JumpEnd = step(Int) | waiting
 // A piece whose move would end on the step `from` is carried to `to` in the same move, and takes no
 // second jump. The start counts as passed over, so a barrier there blocks the move, and nothing is
 // captured or earned there. The jump itself passes over nothing. All else is judged at its end.
-pub data Jump { from: Int, to: JumpEnd }
+pub data Jump {
+  // This, the step in `to` and the steps of an opening are Ints and not Sizes, so that a bad one is
+  // refused, and doesn't abort the caller.
+  from: Int,
+  to: JumpEnd,
+}
 
 // The squares that one player's pieces travel, in order. Number the board as you like. A square
 // that's on two routes is shared, and a route may come to a square more than once. The finish is
@@ -90,7 +95,8 @@ pub data Rules {
   passing: Passing,
 }
 
-// Why rules, or the throws, players or turn limit given with them, can't be played.
+// Why rules, or the throws, players or turn limit given with them, can't be played. C numbers
+// the cases in this order, so a new one goes last.
 pub type BadSetup =
   | no_routes
   // This player's route has no squares.

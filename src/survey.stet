@@ -19,7 +19,8 @@ pub data Tally {
   choices: Size = 0,
   // How many pieces were captured.
   captures: Size = 0,
-  // Turns that offered just one piece's move and a pass. Only passing at will gives any.
+  // Turns that offered just one piece's move and a pass. Only passing at will gives any. It was
+  // added after `captures` and has to stay here, since C callers rely on the order of the fields.
   moves_or_passes: Size = 0,
   // How many jumps were taken.
   jumps: Size = 0,

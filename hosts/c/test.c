@@ -258,7 +258,9 @@ static void an_older_caller_gets_the_same_answers(void) {
   EXPECT(ancient_Game_play(&game, &move).kind == ancient_NothingOrBadMove_ok);
   ancient_drop_Game(&game);
 
-  EXPECT(ancient_Aspect_player == 0 && ancient_Aspect_ending == 5);
+  ancient_Tally tally = {0, 1, 2, 3, 4, 5, 6};
+  EXPECT(tally.choices == 3 && tally.captures == 4 && tally.moves_or_passes == 5 && tally.jumps == 6);
+  EXPECT(ancient_Aspect_player == 0 && ancient_Aspect_ending == 5 && ancient_Aspect_opening == 6);
   EXPECT(ancient_BadSetup_negative_turn_limit == 8);
   EXPECT(ancient_Strategy_foremost == 0 && ancient_Strategy_hindmost == 1);
   EXPECT(ancient_Strategy_hunter == 2 && ancient_Strategy_random == 3);
