@@ -73,18 +73,10 @@ pub fn Setup.outlook(self, position: Position) -> Outlook {
   claim every move in result.moves { move.fits(@rules.routes[position.player]) }
   claim result.moves.is_empty() == (result.status is not :playing)
   claim rulebook.stands(self, position, result.status)
-  claim if result.status is :playing { rulebook.offers(self, position, result.moves) }
 
-  // A pass is listed just when the rules allow it.
+  // The moves are all that the rules allow and no others, and that goes for the pass too.
+  claim if result.status is :playing { rulebook.offers(self, position, result.moves) }
   claim permits(@rules.passing, result.moves)
-  claim if result.status is :playing {
-    result.moves.has(:pass) == match @rules.passing {
-      :forbidden => false
-      :when_stuck =>
-        advances(@rules, position, position.player, @rules.scores[@marks(position)]).is_empty()
-      :at_will => true
-    }
-  }
 
   // Only bringing every piece home wins. Short of that, reaching the limit leaves a game
   // unfinished.
