@@ -20,6 +20,10 @@ static ancient_Score scores[] = {
   {.steps = 3, .can_enter = true},
   {.steps = 4, .can_enter = true},
 };
+static ancient_Score twos_and_fours[] = {{.steps = 2, .can_enter = true}, {.steps = 4, .can_enter = true}};
+static const ancient_Sticks fair_sticks = {.count = 4, .marked_per_thousand = 500};
+static const ancient_Strategy two_strategies[] = {ancient_Strategy_foremost, ancient_Strategy_random};
+static const ancient_StrategySlice runners = {two_strategies, 2};
 
 // One piece each on six shared squares. The second player captures, and wins on the fourth turn.
 static ancient_Setup duel(void) {
@@ -41,6 +45,12 @@ static ancient_Game begin(ancient_Setup setup) {
   ancient_GameOrBadSetup made = ancient_Game_new(&setup);
   EXPECT(made.kind == ancient_GameOrBadSetup_ok);
   return made.ok;
+}
+
+// Surveys a setup's rules, with its turn limit, on seed 1 alone.
+static ancient_SurveyOrBadSetup survey_once(ancient_Setup setup, ancient_Sticks sticks, ancient_StrategySlice players) {
+  int64_t seed = 1;
+  return ancient_survey(&setup.rules, &sticks, (ancient_IntSlice){&seed, 1}, players, setup.turn_limit);
 }
 
 static void play_only_move(ancient_Game *game) {
@@ -97,73 +107,77 @@ static void bad_setups_are_refused(void) {
   EXPECT(ancient_TRY(NULL, made = ancient_Game_new(&setup)) != ancient_RETURNED);
 }
 
-static const ancient_Strategy runners[] = {ancient_Strategy_foremost, ancient_Strategy_random};
-
-static void a_turn_limit_is_taken_or_refused(int64_t limit) {
-  ancient_Setup setup = duel();
-  setup.turn_limit = limit;
-  ancient_Sticks sticks = {.count = 4, .marked_per_thousand = 500};
-  ancient_GameOrBadSetup made = ancient_Game_new(&setup);
-  ancient_SurveyOrBadSetup found = ancient_survey(
-    &setup.rules, &sticks, (ancient_IntSlice){(int64_t[]){1}, 1}, (ancient_StrategySlice){runners, 2}, limit);
-  if (limit < 0) {
-    EXPECT(made.kind == ancient_GameOrBadSetup_failed && made.failed.kind == ancient_BadSetup_negative_turn_limit);
-    EXPECT(found.kind == ancient_SurveyOrBadSetup_failed && found.failed.kind == ancient_BadSetup_negative_turn_limit);
-    return;
-  }
-
-  EXPECT(made.kind == ancient_GameOrBadSetup_ok && found.kind == ancient_SurveyOrBadSetup_ok);
-  while (ancient_Game_play_auto(&made.ok, ancient_Strategy_foremost)) {}
-  EXPECT(ancient_Game_summary(&made.ok).tally.turns == (limit < 4 ? limit : 4));
-  ancient_drop_Game(&made.ok);
-  ancient_drop_Survey(&found.ok);
-}
-
-// These run from INT64_MAX and INT64_MIN to 0 and -1.
-static void no_turn_limit_aborts(void) {
+// Tries numbers of every size, from INT64_MAX and INT64_MIN down to 0 and -1.
+static void across_the_integers(void (*test)(int64_t)) {
   for (int shift = 0; shift < 64; shift++) {
-    a_turn_limit_is_taken_or_refused(INT64_MAX >> shift);
-    a_turn_limit_is_taken_or_refused(-(INT64_MAX >> shift) - 1);
+    test(INT64_MAX >> shift);
+    test(-(INT64_MAX >> shift) - 1);
   }
 }
 
-static bool is_refused(ancient_BadSetup why, int kind) {
-  return why.kind == kind && (kind == ancient_BadSetup_bad_opening ? why.bad_opening : why.bad_jump) == 1;
+static bool is_same_fault(ancient_BadSetup a, ancient_BadSetup b) {
+  if (a.kind != b.kind) return false;
+  if (a.kind == ancient_BadSetup_bad_opening) return a.bad_opening == b.bad_opening;
+  if (a.kind == ancient_BadSetup_bad_jump) return a.bad_jump == b.bad_jump;
+  return true;
 }
 
-// Gives the second player this route, which has an opening or a jump with the step in it.
-static void a_step_is_taken_or_refused(int64_t step, ancient_Route route, int kind) {
-  route.squares = routes[1].squares;
-  ancient_Route both[] = {routes[0], route};
-  ancient_Setup setup = duel();
-  setup.rules.routes = (ancient_RouteList){both, 2, 0};
-  ancient_Sticks sticks = {.count = 4, .marked_per_thousand = 500};
-  ancient_GameOrBadSetup made = ancient_Game_new(&setup);
-  ancient_SurveyOrBadSetup found = ancient_survey(
-    &setup.rules, &sticks, (ancient_IntSlice){(int64_t[]){1}, 1}, (ancient_StrategySlice){runners, 2}, 100);
+// A game, a survey and the lone piece's report all have to take this setup.
+static void expect_taken(ancient_Setup setup) {
+  ancient_Game game = begin(setup);
+  ancient_SurveyOrBadSetup found = survey_once(setup, fair_sticks, runners);
   ancient_LonePieceListOrBadSetup lone = ancient_lone_pieces(&setup.rules);
-  if (step < 0 || step >= 6) {
-    EXPECT(made.kind == ancient_GameOrBadSetup_failed && is_refused(made.failed, kind));
-    EXPECT(found.kind == ancient_SurveyOrBadSetup_failed && is_refused(found.failed, kind));
-    EXPECT(lone.kind == ancient_LonePieceListOrBadSetup_failed && is_refused(lone.failed, kind));
-    return;
-  }
-
-  EXPECT(made.kind == ancient_GameOrBadSetup_ok && found.kind == ancient_SurveyOrBadSetup_ok);
-  EXPECT(lone.kind == ancient_LonePieceListOrBadSetup_ok);
-  ancient_drop_Game(&made.ok);
+  EXPECT(found.kind == ancient_SurveyOrBadSetup_ok && lone.kind == ancient_LonePieceListOrBadSetup_ok);
+  ancient_drop_Game(&game);
   ancient_drop_Survey(&found.ok);
   ancient_drop_LonePieceList(&lone.ok);
 }
 
-static void no_step_aborts(void) {
-  for (int i = 0; i < 128; i++) {
-    int64_t step = i < 64 ? INT64_MAX >> i : -(INT64_MAX >> (i - 64)) - 1;
-    ancient_Jump from = {.from = step, .to = {.kind = ancient_JumpEnd_waiting}};
-    ancient_Jump to = {.from = 2, .to = {.kind = ancient_JumpEnd_step, .step = step}};
-    a_step_is_taken_or_refused(step, (ancient_Route){.opening = {&step, 1, 0}}, ancient_BadSetup_bad_opening);
-    a_step_is_taken_or_refused(step, (ancient_Route){.jumps = {&from, 1, 0}}, ancient_BadSetup_bad_jump);
-    a_step_is_taken_or_refused(step, (ancient_Route){.jumps = {&to, 1, 0}}, ancient_BadSetup_bad_jump);
+// They all have to refuse this one for the same fault, except that the report has no turn limit.
+static void expect_refused(ancient_Setup setup, ancient_BadSetup fault) {
+  ancient_GameOrBadSetup made = ancient_Game_new(&setup);
+  EXPECT(made.kind == ancient_GameOrBadSetup_failed && is_same_fault(made.failed, fault));
+  ancient_SurveyOrBadSetup found = survey_once(setup, fair_sticks, runners);
+  EXPECT(found.kind == ancient_SurveyOrBadSetup_failed && is_same_fault(found.failed, fault));
+  if (fault.kind == ancient_BadSetup_negative_turn_limit) return;
+
+  ancient_LonePieceListOrBadSetup lone = ancient_lone_pieces(&setup.rules);
+  EXPECT(lone.kind == ancient_LonePieceListOrBadSetup_failed && is_same_fault(lone.failed, fault));
+}
+
+static void a_turn_limit_is_kept_or_refused(int64_t limit) {
+  ancient_Setup setup = duel();
+  setup.turn_limit = limit;
+  if (limit < 0) {
+    expect_refused(setup, (ancient_BadSetup){.kind = ancient_BadSetup_negative_turn_limit});
+    return;
+  }
+
+  expect_taken(setup);
+  ancient_Game game = begin(setup);
+  while (ancient_Game_play_auto(&game, ancient_Strategy_foremost)) {}
+  EXPECT(ancient_Game_summary(&game).tally.turns == (limit < 4 ? limit : 4));
+  ancient_drop_Game(&game);
+}
+
+// Puts the step in the second player's opening, and then at each end of a jump.
+static void a_step_is_taken_or_refused(int64_t step) {
+  ancient_Jump from = {.from = step, .to = {.kind = ancient_JumpEnd_waiting}};
+  ancient_Jump to = {.from = 2, .to = {.kind = ancient_JumpEnd_step, .step = step}};
+  ancient_BadSetup bad_opening = {.kind = ancient_BadSetup_bad_opening, .bad_opening = 1};
+  ancient_BadSetup bad_jump = {.kind = ancient_BadSetup_bad_jump, .bad_jump = 1};
+  struct { ancient_Route route; ancient_BadSetup fault; } cases[] = {
+    {{.squares = routes[1].squares, .opening = {&step, 1, 0}}, bad_opening},
+    {{.squares = routes[1].squares, .jumps = {&from, 1, 0}}, bad_jump},
+    {{.squares = routes[1].squares, .jumps = {&to, 1, 0}}, bad_jump},
+  };
+
+  for (int i = 0; i < 3; i++) {
+    ancient_Route both[] = {routes[0], cases[i].route};
+    ancient_Setup setup = duel();
+    setup.rules.routes = (ancient_RouteList){both, 2, 0};
+    if (0 <= step && step < 6) expect_taken(setup);
+    else expect_refused(setup, cases[i].fault);
   }
 }
 
@@ -185,7 +199,7 @@ static ancient_Setup senet(void) {
       .capturing = {.effect = ancient_Capture_swap, .safe_squares = {safe, 4, 0}},
       .passing = ancient_Passing_when_stuck,
     },
-    .throws = {.kind = ancient_Throws_seeded, .seeded = {.sticks = {.count = 4, .marked_per_thousand = 500}, .seed = 1}},
+    .throws = {.kind = ancient_Throws_seeded, .seeded = {.sticks = fair_sticks, .seed = 1}},
     .turn_limit = 1000,
   };
 }
@@ -289,7 +303,7 @@ static void every_call_takes_a_wary_player(void) {
   ancient_drop_TurnList(&replay);
   ancient_drop_Game(&game);
 
-  ancient_SurveyOrBadSetup found = ancient_survey(&setup.rules, &sticks, (ancient_IntSlice){(int64_t[]){1}, 1}, wary, 100);
+  ancient_SurveyOrBadSetup found = survey_once(setup, sticks, wary);
   EXPECT(found.kind == ancient_SurveyOrBadSetup_ok && found.ok.unfinished == 1);
   EXPECT(found.ok.games.data[0].tally.moves_or_passes == 100);
   ancient_drop_Survey(&found.ok);
@@ -298,16 +312,15 @@ static void every_call_takes_a_wary_player(void) {
 static void a_game_that_never_ends_is_unfinished(void) {
   enum { LIMIT = ancient_max_turn_limit };
   EXPECT(LIMIT == 100000);
-  ancient_Score twos[] = {{.steps = 2, .can_enter = true}, {.steps = 4, .can_enter = true}};
   ancient_Sticks stick = {.count = 1, .marked_per_thousand = 500};
   ancient_Setup setup = duel();
-  setup.rules.scores = (ancient_ScoreList){twos, 2, 0};
+  setup.rules.scores = (ancient_ScoreList){twos_and_fours, 2, 0};
   setup.rules.finishing = ancient_Finishing_bounce;
   setup.throws = (ancient_Throws){.kind = ancient_Throws_seeded, .seeded = {.sticks = stick, .seed = INT64_MIN}};
   setup.turn_limit = INT64_MAX;
 
   ancient_Game game = begin(setup);
-  EXPECT(ancient_Game_play_out(&game, (ancient_StrategySlice){runners, 2}).kind == ancient_NothingOrBadSetup_ok);
+  EXPECT(ancient_Game_play_out(&game, runners).kind == ancient_NothingOrBadSetup_ok);
   ancient_Summary summary = ancient_Game_summary(&game);
   EXPECT(summary.status.kind == ancient_Status_unfinished);
   EXPECT(summary.status.unfinished == ancient_Cutoff_turn_limit && summary.tally.turns == LIMIT);
@@ -324,13 +337,12 @@ static void a_board_far_larger_than_any_found_is_played_to_a_win(void) {
   int64_t long_way[SQUARES];
   for (int i = 0; i < SQUARES; i++) long_way[i] = i;
   ancient_Route both[] = {{.squares = {long_way, SQUARES, 0}}, {.squares = {long_way, SQUARES, 0}}};
-  ancient_Rules rules = duel().rules;
-  rules.routes = (ancient_RouteList){both, 2, 0};
-  rules.pieces = 100;
+  ancient_Setup setup = duel();
+  setup.rules.routes = (ancient_RouteList){both, 2, 0};
+  setup.rules.pieces = 100;
+  setup.turn_limit = ancient_max_turn_limit;
 
-  ancient_Sticks sticks = {.count = 4, .marked_per_thousand = 500};
-  ancient_SurveyOrBadSetup found = ancient_survey(
-    &rules, &sticks, (ancient_IntSlice){(int64_t[]){1}, 1}, (ancient_StrategySlice){runners, 2}, 1000000);
+  ancient_SurveyOrBadSetup found = survey_once(setup, fair_sticks, runners);
   EXPECT(found.kind == ancient_SurveyOrBadSetup_ok);
   EXPECT(found.ok.games.data[0].status.kind == ancient_Status_won);
   ancient_drop_Survey(&found.ok);
@@ -343,10 +355,9 @@ static void a_lone_piece_is_followed_along_a_million_squares(void) {
   static int64_t long_way[SQUARES];
   for (int i = 0; i < SQUARES; i++) long_way[i] = -i;
   ancient_Route both[] = {{.squares = {long_way, SQUARES, 0}}, {.squares = {long_way, SQUARES - 1, 0}}};
-  ancient_Score twos[] = {{.steps = 2, .can_enter = true}, {.steps = 4, .can_enter = true}};
   ancient_Rules rules = duel().rules;
   rules.routes = (ancient_RouteList){both, 2, 0};
-  rules.scores = (ancient_ScoreList){twos, 2, 0};
+  rules.scores = (ancient_ScoreList){twos_and_fours, 2, 0};
   rules.finishing = ancient_Finishing_bounce;
 
   ancient_LonePieceListOrBadSetup found = ancient_lone_pieces(&rules);
@@ -388,8 +399,8 @@ int main(void) {
   a_game_is_played_replayed_and_undone();
   a_game_keeps_its_own_copy_of_the_rules();
   bad_setups_are_refused();
-  no_turn_limit_aborts();
-  no_step_aborts();
+  across_the_integers(a_turn_limit_is_kept_or_refused);
+  across_the_integers(a_step_is_taken_or_refused);
   a_move_with_an_impossible_number_is_refused();
   a_piece_that_cannot_enter_is_reported_as_stranded();
   an_older_caller_gets_the_same_answers();
