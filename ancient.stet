@@ -38,7 +38,7 @@ pub type Game { setup: Setup, start: Position, turns: List<Turn> }
     rulebook.is_by_the_rules(@setup, position_after(@start, @turns, number), turn)
   }
 
-// Each method that edits a Game claims that it keeps the setup and the start, and test/hosts.sh
+// Each method that edits a Game claims that it keeps the setup and the start, and test/header.sh
 // checks that none leaves that out. One `claim every method` would do, but the C header lists any
 // such claim as not proved.
 

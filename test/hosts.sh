@@ -4,26 +4,6 @@ set -eu
 
 stet build --lib c ancient.stet -o dist/c
 
-# Each call that can change a game has to claim that it keeps the setup and the start.
-awk '
-  /^$/ { is_claimed = 0 }
-  index($0, "`@setup == old @setup and @start == old @start`") { is_claimed = 1; claims++ }
-  /[(,] ?ancient_Game \*.*;$/ && !/ancient_drop_Game/ && !is_claimed { print "May change the setup: " $0; bad = 1 }
-  END { exit bad || !claims }
-' dist/c/ancient.h
-
-# A value outside its range aborts the caller, so no field or parameter may give a turn limit one.
-if grep 'turn_limit[;:] .* where ' dist/c/ancient.h; then exit 1; fi
-
-# Nor may a number in a move have one, at any depth. The header gives each type after those in it.
-awk '
-  /^typedef struct/ { is_ranged = 0 }
-  /; +\/\/ .* where / || ($1 ";") in ranged { is_ranged = 1 }
-  /^} ancient_/ && is_ranged { ranged[$2] }
-  /^} ancient_Move;/ { takes_any = !is_ranged }
-  END { if (!takes_any) print "A number in a Move has a range."; exit !takes_any }
-' dist/c/ancient.h
-
 compile() {
   cc -O1 -Wall -Wextra -Werror -fsanitize=address -iquote dist/c \
     "$@" dist/c/ancient_rt.c dist/c/libancient.a -pthread
@@ -49,6 +29,7 @@ diff test/expected/replay.txt dist/replay.txt
 echo 1 9 2 u q | dist/ur play usual 1 > dist/play.txt
 diff test/expected/play.txt dist/play.txt
 
+# Bad arguments get only the usage.
 for arguments in "replay nonsense 1" "replay usual 1x" "replay usual 9223372036854775808" \
   "replay usual" "watch usual 1"; do
   status=0
