@@ -12,12 +12,16 @@ compile() {
 compile hosts/c/test.c -o dist/test
 dist/test
 
-# The README's senet runs as shown.
-shown() { sed -n "/^\`\`\`$1 senet$/,/^\`\`\`$/p" README.md | sed '1d;$d'; }
-shown c > dist/senet.c
-compile dist/senet.c -o dist/senet
-dist/senet > dist/senet.txt
-shown text | diff - dist/senet.txt
+# Prints the README's block that has this language and name.
+shown() { sed -n "/^\`\`\`$1 $2\$/,/^\`\`\`\$/p" README.md | sed '1d;$d'; }
+
+# The README's programs run as shown.
+for example in compare senet; do
+  shown c $example > dist/example.c
+  compile dist/example.c -o dist/example
+  dist/example > dist/example.txt
+  shown text $example | diff - dist/example.txt
+done
 
 compile hosts/c/ur.c -o dist/ur
 dist/ur > dist/compare.txt
