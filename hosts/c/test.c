@@ -107,6 +107,24 @@ static void bad_setups_are_refused(void) {
   EXPECT(ancient_TRY(NULL, made = ancient_Game_new(&setup)) != ancient_RETURNED);
 }
 
+// Makes two games, and stops a call about the first. Returns how a call about the second then goes.
+static ancient_TryStatus after_a_stopped_call(ancient_Heap *heap) {
+  ancient_Game first, second;
+  EXPECT(ancient_TRY(heap, first = begin(duel()), second = begin(duel())) == ancient_RETURNED);
+  EXPECT(ancient_TRY(heap, ancient_Game_throw_at(&first, -1)) == ancient_PANICKED);
+
+  ancient_TryStatus status = ancient_TRY(heap, ancient_Game_summary(&second));
+  ancient_TRY(heap, ancient_drop_Game(&first), ancient_drop_Game(&second));
+  return status;
+}
+
+// README.md warns of this.
+static void a_stopped_call_loses_every_game_on_its_heap(void) {
+  ancient_Heap heap = {0};
+  EXPECT(after_a_stopped_call(&heap) == ancient_HEAP_LOST);
+  EXPECT(after_a_stopped_call(NULL) == ancient_RETURNED);
+}
+
 // Tries numbers of every size, from INT64_MAX and INT64_MIN down to 0 and -1.
 static void across_the_integers(void (*test)(int64_t)) {
   for (int shift = 0; shift < 64; shift++) {
@@ -399,6 +417,7 @@ int main(void) {
   a_game_is_played_replayed_and_undone();
   a_game_keeps_its_own_copy_of_the_rules();
   bad_setups_are_refused();
+  a_stopped_call_loses_every_game_on_its_heap();
   across_the_integers(a_turn_limit_is_kept_or_refused);
   across_the_integers(a_step_is_taken_or_refused);
   a_move_with_an_impossible_number_is_refused();
